@@ -1,0 +1,13 @@
+# Notes
+
+## Open questions
+- **How wide is a weight?** SPEC.md only says that the width is fixed. Here it's any Int that isn't negative, so 63 bits. Totals have 128 bits, so no mix of weights is refused.
+- **What if a caller asks for more keys than can be drawn?** They get every key that has a weight above zero, as `sample` in Stet's `random` would give them, and no failure.
+
+## Rules that must always hold
+1. A key that I removed, or gave a weight of zero, is never drawn.
+2. A key's chance of being drawn is exactly its weight divided by the total.
+3. Each group's total, and the map's, is the exact sum of its members' weights, however often they've changed.
+4. Drawing several keys without replacement gives no repeats, and leaves all weights as they were.
+5. A key has the weight that I last gave it until I remove it, whatever happens to other keys.
+6. A lookup, a change, a removal or a draw takes no more steps, on average, with a million keys than with a thousand.
