@@ -1,0 +1,121 @@
+// Hashes keys for the index. Stet doesn't expose the hash that its own Map uses, so this package
+// has a trait of its own. The hash is fast and has no secret, so an attacker could find collisions.
+
+import splitmix
+import type_parts
+
+// What a key's type has to meet. `hash` returns `state` with the value mixed in, and values that
+// are equal must give the same result.
+pub trait Hashable reads { hash(self, state: u64) -> u64 uses nothing }
+
+// Returns a hash whose low bits and high bits both depend on the whole key.
+pub fn hash_of<K: Hashable>(key: K) -> u64 { splitmix.mix(key.hash(splitmix.increment)) }
+
+// Mixes in one word, by folding together the two halves of a 128-bit product.
+fn absorb(state: u64, word: u64) -> u64 {
+  mixed = state ^ word
+  (mixed *% splitmix.increment) ^ mixed.mul_high(splitmix.increment)
+}
+
+Text is Hashable {
+  fn hash(self, state: u64) -> u64 {
+    bytes = @bytes
+    var mixed = bytes.size.hash(state)
+    if bytes.size < 8 { return absorb(mixed, bytes.load_le64_padded()) }
+
+    // The last word may overlap the one before it, which saves a loop over the odd bytes.
+    last = bytes.size - 8
+    for at in 0..last by 8 { mixed = absorb(mixed, bytes.load_le64(at)) }
+    absorb(mixed, bytes.load_le64(last))
+  }
+}
+
+u8 is Hashable {
+  fn hash(self, state: u64) -> u64 { absorb(state, self) }
+}
+
+u16 is Hashable {
+  fn hash(self, state: u64) -> u64 { absorb(state, self) }
+}
+
+u32 is Hashable {
+  fn hash(self, state: u64) -> u64 { absorb(state, self) }
+}
+
+u64 is Hashable {
+  fn hash(self, state: u64) -> u64 { absorb(state, self) }
+}
+
+i8 is Hashable {
+  fn hash(self, state: u64) -> u64 { absorb(state, u64.wrap(self)) }
+}
+
+i16 is Hashable {
+  fn hash(self, state: u64) -> u64 { absorb(state, u64.wrap(self)) }
+}
+
+i32 is Hashable {
+  fn hash(self, state: u64) -> u64 { absorb(state, u64.wrap(self)) }
+}
+
+Int is Hashable {
+  fn hash(self, state: u64) -> u64 { absorb(state, u64.wrap(self)) }
+}
+
+Bool is Hashable {
+  fn hash(self, state: u64) -> u64 { Int(self).hash(state) }
+}
+
+Char is Hashable {
+  fn hash(self, state: u64) -> u64 { Int(self).hash(state) }
+}
+
+i128 is Hashable {
+  fn hash(self, state: u64) -> u64 { absorb(absorb(state, u64.wrap(self)), u64.wrap(self >> 64)) }
+}
+
+List<T: Hashable> is Hashable {
+  fn hash(self, state: u64) -> u64 { hash_items(self, state) }
+}
+
+type_parts.Array<T: Hashable, n> is Hashable {
+  fn hash(self, state: u64) -> u64 { hash_items(self, state) }
+}
+
+fn hash_items<T: Hashable>(items: [T], state: u64) -> u64 {
+  var mixed = items.size.hash(state)
+  for item in items { mixed = item.hash(mixed) }
+  mixed
+}
+
+every Index is Hashable {
+  fn hash(self, state: u64) -> u64 { Int(self).hash(state) }
+}
+
+every record of Hashable is Hashable {
+  fn hash(self, state: u64) -> u64 {
+    var mixed = state
+    for part in Self { mixed = self[part].hash(mixed) }
+    mixed
+  }
+}
+
+every wrapper of Hashable is Hashable {
+  fn hash(self, state: u64) -> u64 {
+    var mixed = state
+    for part in Self { mixed = self[part].hash(mixed) }
+    mixed
+  }
+}
+
+every variant of Hashable is Hashable {
+  fn hash(self, state: u64) -> u64 {
+    match self {
+      for case(values) => {
+        var mixed = case.index.hash(state)
+        for part in case { mixed = values[part].hash(mixed) }
+        mixed
+      }
+    }
+  }
+}
