@@ -1,0 +1,79 @@
+// Keeps members in dense arrays, one for each power of two of weight, along with their totals.
+// Members are known only by their places here, and finding one by its key is the index's job.
+
+import ./slots { GroupNumber, Place }
+
+const group_count = 64
+
+pub type Weight = Int where it >= 0
+
+// `slot` is the slot of the hash index that points at this member.
+pub data Member<K: Owned> { weight: Weight, key: K, slot: Size }
+
+pub type Group<K: Owned> { pub readonly total: i128, pub readonly members: List<Member<K>> }
+
+pub type Groups<K: Owned + Copy> {
+  // Group 0 has the weights of zero, and group n has those from 2^(n - 1) to 2^n - 1.
+  pub readonly by_number: List<Group<K>>,
+  pub readonly size: Size,
+  pub readonly total: i128,
+} where by_number.size == group_count
+
+pub fn group_of(weight: Weight) -> GroupNumber { weight.bit_width() }
+
+pub fn Groups.new() -> Groups<K> {
+  by_number = List.filled(group_count, Group<K> { total: 0, members: [] })
+  Groups { by_number, size: 0, total: 0 }
+}
+
+pub fn Groups.member(self, place: Place) -> read Member<K> {
+  @by_number[place.group].members[place.position]
+}
+
+// Returns where `push` will put a member of this weight.
+pub fn Groups.next_place(self, weight: Weight) -> Place {
+  number = group_of(weight)
+  Place { group: number, position: @by_number[number].members.size }
+}
+
+pub fn Groups.push(edit self, take member: Member<K>) {
+  @size += 1
+  @total += member.weight
+  edit group = @by_number[group_of(member.weight)]
+  group.total += member.weight
+  group.members.push(member)
+}
+
+// Removes a member, and moves the last one of its group into its place.
+pub fn Groups.swap_remove(edit self, place: Place) -> Member<K> {
+  edit group = @by_number[place.group]
+  member = group.members.swap_remove(place.position)
+  group.total -= member.weight
+  @size -= 1
+  @total -= member.weight
+  member
+}
+
+pub fn Groups.set_weight(edit self, place: Place, weight: Weight) {
+  require group_of(weight) == place.group
+
+  edit group = @by_number[place.group]
+  change = weight - group.members[place.position].weight
+  group.members[place.position].weight = weight
+  group.total += change
+  @total += change
+}
+
+// Returns the slot of the member at a place, or none if the group ends before it.
+pub fn Groups.slot_at(self, place: Place) -> Size? {
+  @by_number[place.group].members.get(place.position)?.slot
+}
+
+// Gives every member a new slot.
+pub fn Groups.assign_slots(edit self, slot_for: fn(K, Place) -> Size) {
+  for number, edit group in @by_number {
+    for position, edit member in group.members {
+      member.slot = slot_for(member.key, Place { group: number, position })
+    }
+  }
+}
