@@ -2,6 +2,7 @@
 
 pub module
 
+import random { Rng }
 import ./groups { Groups, Member, group_of }
 import ./hashing { hash_of }
 import ./slots { Place, Slots }
@@ -55,6 +56,12 @@ pub fn DrawMap.remove(edit self, key: K) -> ignorable Weight? {
   member = @take_out(try @find(key, hash_of(key)))
   @index.remove(member.slot)
   member.weight
+}
+
+// Draws a key, with a chance of exactly its weight over the total. It returns none if no key has a
+// weight above zero. The result borrows from the map, so copy it to keep it across a change.
+pub fn DrawMap.draw(self, edit rng: Rng) -> read K? {
+  @groups.member(try @groups.draw(edit rng)).key
 }
 
 // Calls `visit` with each key and its weight, in no particular order. It stops if a call fails.

@@ -1,5 +1,3 @@
-import random
-
 const heaviest = Int.max_value()
 
 // Works out again, from the members alone, everything that the map keeps beside them.
@@ -13,6 +11,7 @@ fn expect_sound<K: Key + Hashable + Copy + Owned>(map: DrawMap<K>) {
     }
 
     expect group.total == group.members.sum(member => i128(member.weight))
+    expect (((map.groups.nonempty >> number) & 1) == 0) == group.members.is_empty()
     size += group.members.size
     total += group.total
   }
@@ -54,11 +53,23 @@ test "each stops at its closure's failure" {
   expect map.each((key, _) => { fail Found { key } }) fails Found { key: 7 }
 }
 
-type SmallKey = Int where 0 <= it < 12
-type Step = set(SmallKey, Weight) | remove(SmallKey) | reserve(u8)
+fn expect_allowed_draw<K: Key + Hashable + Copy + Owned>(
+  map: DrawMap<K>,
+  model: Map<K, Weight>,
+  edit rng: Rng,
+) {
+  if map.draw(edit rng) is some(key) {
+    expect model.get(key) is some(weight) and weight > 0
+  } else {
+    expect model.all((_, weight) => weight == 0)
+  }
+}
 
-test "it agrees with a plain Map" (steps: List<Step>) {
-  var map = DrawMap<Text>.new(), model = Map<Text, Weight>()
+type SmallKey = Int where 0 <= it < 12
+type Step = set(SmallKey, Weight) | remove(SmallKey) | reserve(u8) | draw
+
+test "it agrees with a plain Map" (steps: List<Step>, seed: Int) {
+  var rng = random.new(seed), map = DrawMap<Text>.new(), model = Map<Text, Weight>()
   for step in steps {
     match step {
       :set(key, weight) => {
@@ -66,6 +77,7 @@ test "it agrees with a plain Map" (steps: List<Step>) {
       }
       :remove(key) => { expect map.remove("{key}") == model.swap_remove("{key}") }
       :reserve(more) => map.reserve(more)
+      :draw => expect_allowed_draw(map, model, edit rng)
     }
 
     for key in 0..12 { expect map.get("{key}") == model.get("{key}") }
@@ -75,7 +87,7 @@ test "it agrees with a plain Map" (steps: List<Step>) {
 }
 
 // Every group is about as likely as any other, including the zeros'.
-fn any_weight(edit rng: random.Rng) -> Weight { Int(rng.next() >> 1) >> rng.below(64) }
+fn any_weight(edit rng: Rng) -> Weight { Int(rng.next() >> 1) >> rng.below(64) }
 
 // Generated steps are too few to fill the index with tombstones, so this makes thousands, in waves
 // that fill the map and then drain it.
@@ -90,6 +102,8 @@ fn expect_agreement_in_waves<K: Key + Hashable + Copy + Owned>(keys: [K], seed: 
         weight = any_weight(edit rng)
         expect map.set(key, weight) == model.put(key, weight)
       }
+
+      expect_allowed_draw(map, model, edit rng)
     }
 
     expect contents(map) == model
@@ -109,4 +123,56 @@ Colliding is Hashable {
 
 test "keys that all have the same hash are kept apart" {
   expect_agreement_in_waves(List.filled_by(100, id => Colliding { id }), 1)
+}
+
+// Returns a map whose keys are the positions of these weights.
+fn map_of(weights: [Int]) -> DrawMap<Int> {
+  var map = DrawMap<Int>.new()
+  for key, weight in weights { map.set(key, weight) }
+  map
+}
+
+test "nothing is drawn when nothing has weight" {
+  var rng = random.new(1)
+  expect map_of([]).draw(edit rng) is none
+  expect map_of([0, 0]).draw(edit rng) is none
+}
+
+test "a heavy key isn't drawn once it's removed or its weight is zero" {
+  var rng = random.new(1), map = map_of([heaviest, heaviest, 1])
+  map.remove(0)
+  map.set(1, 0)
+  for _ in 0..1_000 { expect map.draw(edit rng) == 2 }
+}
+
+const trials = 100_000
+
+// Allows 4.5 standard deviations, and so nothing at all if the chance is zero.
+fn expect_frequency(count: Int, chance: F64) {
+  mean = F64(trials) * chance
+  expect (F64(count) - mean).abs() <= 4.5 * (mean * (1.0 - chance)).sqrt()
+}
+
+// Among small weights, a slip of one shows as a large bias. The last totals pass 63 and 64 bits.
+const weight_mixes: List<List<Int>> = [
+  [1, 1, 1],
+  [2, 3],
+  [0, 1, 2, 3, 4, 5, 7, 8],
+  [100, 3, 3, 2, 64, 127],
+  [1 << 31, (1 << 32) - 1, 1 << 32, 3 << 32],
+  [1 << 62, (1 << 62) - 1],
+  [1 << 62, 1 << 61, 1 << 61],
+  [heaviest, heaviest, 1 << 62, 3 << 60, 1 << 60],
+]
+
+test "keys are drawn in proportion to their latest weights" {
+  weights = weight_mixes[each(0..weight_mixes.size)]
+  var rng = random.new(1), map = map_of(List.filled_by(20, key => 1 << key))
+  for key, weight in weights { map.set(key, weight) }
+  for key in weights.size..20 { map.remove(key) }
+
+  var counts = List.filled(weights.size, 0)
+  for _ in 0..trials { counts[try map.draw(edit rng)] += 1 }
+  total = weights.sum(weight => F64(weight))
+  for key, weight in weights { expect_frequency(counts[key], F64(weight) / total) }
 }

@@ -1,6 +1,7 @@
 // Keeps members in dense arrays, one for each power of two of weight, along with their totals.
 // Members are known only by their places here, and finding one by its key is the index's job.
 
+import random { Rng }
 import ./slots { GroupNumber, Place }
 
 const group_count = 64
@@ -17,13 +18,16 @@ pub type Groups<K: Owned + Copy> {
   pub readonly by_number: List<Group<K>>,
   pub readonly size: Size,
   pub readonly total: i128,
+
+  // Bit n is set if group n has members.
+  pub readonly nonempty: u64,
 } where by_number.size == group_count
 
 pub fn group_of(weight: Weight) -> GroupNumber { weight.bit_width() }
 
 pub fn Groups.new() -> Groups<K> {
   by_number = List.filled(group_count, Group<K> { total: 0, members: [] })
-  Groups { by_number, size: 0, total: 0 }
+  Groups { by_number, size: 0, total: 0, nonempty: 0 }
 }
 
 pub fn Groups.member(self, place: Place) -> read Member<K> {
@@ -39,7 +43,9 @@ pub fn Groups.next_place(self, weight: Weight) -> Place {
 pub fn Groups.push(edit self, take member: Member<K>) {
   @size += 1
   @total += member.weight
-  edit group = @by_number[group_of(member.weight)]
+  number = group_of(member.weight)
+  @nonempty |= u64(1) << number
+  edit group = @by_number[number]
   group.total += member.weight
   group.members.push(member)
 }
@@ -49,6 +55,7 @@ pub fn Groups.swap_remove(edit self, place: Place) -> Member<K> {
   edit group = @by_number[place.group]
   member = group.members.swap_remove(place.position)
   group.total -= member.weight
+  if group.members.is_empty() { @nonempty &= ~(u64(1) << place.group) }
   @size -= 1
   @total -= member.weight
   member
@@ -75,5 +82,44 @@ pub fn Groups.assign_slots(edit self, slot_for: fn(K, Place) -> Size) {
     for position, edit member in group.members {
       member.slot = slot_for(member.key, Place { group: number, position })
     }
+  }
+}
+
+// Picks a member with a chance of exactly its weight over the total, or none if that total is zero.
+pub fn Groups.draw(self, edit rng: Rng) -> Place? {
+  if @total == 0 { return none }
+  number = @group_holding(ticket_below(edit rng, @total))
+  members = @by_number[number].members
+
+  // Each try accepts its member with a chance of weight / 2^number, which is at least a half.
+  loop {
+    position = rng.below(members.size)
+    if rng.next() >> (64 - number) < u64(members[position].weight) {
+      return Place { group: number, position }
+    }
+  }
+}
+
+// Each group holds as many tickets as its total. The heaviest come first, as they usually hold
+// most.
+fn Groups.group_holding(self, ticket: i128) -> GroupNumber {
+  var number = @nonempty.bit_width() - 1, rest = ticket
+  while rest >= @by_number[number].total {
+    rest -= @by_number[number].total
+    number -= 1
+  }
+
+  number
+}
+
+// Returns a number from 0 to `total - 1`, each equally likely.
+fn ticket_below(edit rng: Rng, total: i128) -> i128 {
+  if Int.of(total) is some(narrow) { return rng.below(narrow) }
+
+  // At least half of these tries are in range.
+  blocks = Int(total >> 63) + 1
+  loop {
+    ticket = (i128(rng.below(blocks)) << 63) + (rng.next() >> 1)
+    if ticket < total { return ticket }
   }
 }
