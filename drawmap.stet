@@ -64,6 +64,13 @@ pub fn DrawMap.draw(self, edit rng: Rng) -> read K? {
   @groups.member(try @groups.draw(edit rng)).key
 }
 
+// Draws `count` different keys, and returns them in the order drawn. Each draw is in proportion to
+// the weights of the keys that are left. If fewer keys have a weight above zero, it returns all of
+// those. It needs `edit` only while it works, and leaves the map exactly as it was.
+pub fn DrawMap.sample(edit self, edit rng: Rng, count: Size) -> List<K> {
+  @groups.sample(edit rng, count)
+}
+
 // Calls `visit` with each key and its weight, in no particular order. It stops if a call fails.
 pub fn DrawMap.each<K, E>(self, visit: fn(K, Weight) fails E) fails E {
   for group in @groups.by_number {

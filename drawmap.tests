@@ -65,8 +65,22 @@ fn expect_allowed_draw<K: Key + Hashable + Copy + Owned>(
   }
 }
 
+fn expect_allowed_sample<K: Key + Hashable + Copy + Owned>(
+  edit map: DrawMap<K>,
+  model: Map<K, Weight>,
+  edit rng: Rng,
+  count: Size,
+) {
+  before = copy map
+  keys = map.sample(edit rng, count)
+  expect keys.size == min(count, model.count((_, weight) => weight > 0))
+  expect Set.of(keys).size == keys.size
+  expect keys.all(key => model.get(key) is some(weight) and weight > 0)
+  expect map == before
+}
+
 type SmallKey = Int where 0 <= it < 12
-type Step = set(SmallKey, Weight) | remove(SmallKey) | reserve(u8) | draw
+type Step = set(SmallKey, Weight) | remove(SmallKey) | reserve(u8) | draw | sample(SmallKey)
 
 test "it agrees with a plain Map" (steps: List<Step>, seed: Int) {
   var rng = random.new(seed), map = DrawMap<Text>.new(), model = Map<Text, Weight>()
@@ -78,6 +92,7 @@ test "it agrees with a plain Map" (steps: List<Step>, seed: Int) {
       :remove(key) => { expect map.remove("{key}") == model.swap_remove("{key}") }
       :reserve(more) => map.reserve(more)
       :draw => expect_allowed_draw(map, model, edit rng)
+      :sample(count) => expect_allowed_sample(edit map, model, edit rng, count)
     }
 
     for key in 0..12 { expect map.get("{key}") == model.get("{key}") }
@@ -104,6 +119,10 @@ fn expect_agreement_in_waves<K: Key + Hashable + Copy + Owned>(keys: [K], seed: 
       }
 
       expect_allowed_draw(map, model, edit rng)
+    }
+
+    for count in [keys.size / 10, keys.size] {
+      expect_allowed_sample(edit map, model, edit rng, count)
     }
 
     expect contents(map) == model
@@ -175,4 +194,27 @@ test "keys are drawn in proportion to their latest weights" {
   for _ in 0..trials { counts[try map.draw(edit rng)] += 1 }
   total = weights.sum(weight => F64(weight))
   for key, weight in weights { expect_frequency(counts[key], F64(weight) / total) }
+}
+
+test "a sample that asks for too many gets every key that has weight" {
+  var rng = random.new(1), map = map_of([1, 0, heaviest, 1 << 30])
+  expect map.sample(edit rng, 1 << 56) == [2, 3, 0]
+  expect map.sample(edit rng, 0).is_empty()
+}
+
+test "each draw of a sample is in proportion to the weights that are left" {
+  weights = [1, 4, 5, 7]
+  var rng = random.new(1), map = map_of(weights), counts = Map<List<Int>, Int>()
+  for _ in 0..trials { counts.increment(map.sample(edit rng, 3)) }
+
+  expect counts.size == 4 * 3 * 2
+  for keys, count in counts {
+    var chance = 1.0, left = weights.sum()
+    for key in keys {
+      chance *= F64(weights[key]) / F64(left)
+      left -= weights[key]
+    }
+
+    expect_frequency(count, chance)
+  }
 }

@@ -100,6 +100,27 @@ pub fn Groups.draw(self, edit rng: Rng) -> Place? {
   }
 }
 
+// Draws up to `count` keys without replacement. It removes each member that it draws, and then
+// undoes the removals in reverse. Every member ends up where it was, so the index needn't be told.
+pub fn Groups.sample(edit self, edit rng: Rng, count: Size) -> List<K> {
+  var removed = List<(Place, Member<K>)>()
+  for _ in 0..count {
+    place = @draw(edit rng) else break
+    removed.push((place, @swap_remove(place)))
+  }
+
+  keys = removed.map(((_, member)) => member.key)
+  while removed.pop() is some((place, member)) { @put_back(place, member) }
+  keys
+}
+
+// Undoes the latest `swap_remove`.
+fn Groups.put_back(edit self, place: Place, take member: Member<K>) {
+  @push(member)
+  edit members = @by_number[place.group].members
+  members.swap(place.position, members.size - 1)
+}
+
 // Each group holds as many tickets as its total. The heaviest come first, as they usually hold
 // most.
 fn Groups.group_holding(self, ticket: i128) -> GroupNumber {
