@@ -3,9 +3,11 @@
 pub module
 
 import random { Rng }
-import ./groups { Groups, Member, group_of }
+import ./groups { Groups, Member, group_count, group_of }
 import ./hashing { hash_of }
 import ./slots { Place, Slots }
+
+const rebuild_batch = 32
 
 // Any Int that isn't negative. A key whose weight is zero stays in the map, but is never drawn.
 pub type Weight = groups.Weight
@@ -61,7 +63,11 @@ pub fn DrawMap.remove(edit self, key: K) -> ignorable Weight? {
 // Draws a key, with a chance of exactly its weight over the total. It returns none if no key has a
 // weight above zero. The result borrows from the map, so copy it to keep it across a change.
 pub fn DrawMap.draw(self, edit rng: Rng) -> read K? {
-  @groups.member(try @groups.draw(edit rng)).key
+  member = @groups.member(try @groups.draw(edit rng))
+
+  // A simulation's next step is usually to change or remove this key.
+  @index.prefetch(member.slot)
+  member.key
 }
 
 // Draws `count` different keys, and returns them in the order drawn. Each draw is in proportion to
@@ -83,10 +89,25 @@ pub fn DrawMap.reserve(edit self, more: Size) {
   if not @index.has_room(more) { @rebuild_index(@size() + more) }
 }
 
+// This hashes a batch of keys before it inserts any, so that their cache misses overlap.
 fn DrawMap.rebuild_index(edit self, key_count: Size) {
-  var index = Slots.new(key_count)
-  @groups.assign_slots((key, place) => index.insert(hash_of(key), place))
-  @index = index
+  @index = Slots.new(key_count)
+  var hashes = [u64(0); rebuild_batch]
+  for group in 0..group_count {
+    size = @groups.by_number[group].members.size
+    for start in 0..size by rebuild_batch {
+      count = min(rebuild_batch, size - start)
+      for i in 0..count {
+        hashes[i] = hash_of(@groups.member(Place { group, position: start + i }).key)
+        @index.prefetch(@index.home(hashes[i]))
+      }
+
+      for i in 0..count {
+        place = Place { group, position: start + i }
+        @groups.set_slot(place, @index.insert(hashes[i], place))
+      }
+    }
+  }
 }
 
 fn DrawMap.find(self, key: K, hash: u64) -> Place? {

@@ -4,7 +4,7 @@
 import random { Rng }
 import ./slots { GroupNumber, Place }
 
-const group_count = 64
+pub const group_count = 64
 
 pub type Weight = Int where it >= 0
 
@@ -76,13 +76,8 @@ pub fn Groups.slot_at(self, place: Place) -> Size? {
   @by_number[place.group].members.get(place.position)?.slot
 }
 
-// Gives every member a new slot.
-pub fn Groups.assign_slots(edit self, slot_for: fn(K, Place) -> Size) {
-  for number, edit group in @by_number {
-    for position, edit member in group.members {
-      member.slot = slot_for(member.key, Place { group: number, position })
-    }
-  }
+pub fn Groups.set_slot(edit self, place: Place, slot: Size) {
+  @by_number[place.group].members[place.position].slot = slot
 }
 
 // Picks a member with a chance of exactly its weight over the total, or none if that total is zero.

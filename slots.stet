@@ -74,8 +74,12 @@ pub fn Slots.remove(edit self, slot: Size) {
   }
 }
 
-// The number of slots is a power of two, so a mask wraps around.
-fn Slots.home(self, hash: u64) -> Size { Int(hash & u64(@words.size - 1)) }
+// Starts to load a slot into the cache.
+pub fn Slots.prefetch(self, slot: Size) { @words.prefetch(slot) }
+
+// Returns the slot where a search begins. The number of slots is a power of two, so a mask wraps
+// around.
+pub fn Slots.home(self, hash: u64) -> Size { Int(hash & u64(@words.size - 1)) }
 fn Slots.after(self, slot: Size) -> Size { (slot + 1) & (@words.size - 1) }
 fn Slots.before(self, slot: Size) -> Size { (slot + @words.size - 1) & (@words.size - 1) }
 
