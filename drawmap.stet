@@ -118,5 +118,6 @@ fn DrawMap.find(self, key: K, hash: u64) -> Place? {
 fn DrawMap.take_out(edit self, place: Place) -> Member<K> {
   member = @groups.swap_remove(place)
   if @groups.slot_at(place) is some(moved) { @index.repoint(moved, place) }
+  @groups.release_spare_memory(place.group)
   member
 }

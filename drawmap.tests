@@ -1,3 +1,5 @@
+import tasks
+
 const heaviest = Int.max_value()
 
 // Works out again, from the members alone, everything that the map keeps beside them.
@@ -217,4 +219,27 @@ test "each draw of a sample is in proportion to the weights that are left" {
 
     expect_frequency(count, chance)
   }
+}
+
+// One full array of these members takes about 100 KB, so one in every group would take 6 MB.
+test "weights that drift through every group leave no memory behind" {
+  tasks.isolated(limits: tasks.Limits { memory: 1_000_000 }, () => {
+    var map = DrawMap<Int>.new()
+    for bit in 0..63 {
+      for key in 0..4_000 { map.set(key, 1 << bit) }
+    }
+
+    expect_sound(map)
+  })
+}
+
+test "a steady turnover of keys doesn't grow the index" {
+  var map = map_of(List.filled(1_000, 1))
+  for key in 1_000..50_000 {
+    expect map.remove(key - 1_000) == 1
+    map.set(key, 1)
+  }
+
+  expect not map.index.has_room(2_048)
+  expect_sound(map)
 }

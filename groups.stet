@@ -6,12 +6,21 @@ import ./slots { GroupNumber, Place }
 
 pub const group_count = 64
 
+// A group this small keeps its memory, so that a few keys coming and going don't allocate.
+const small_group = 64
+
 pub type Weight = Int where it >= 0
 
 // `slot` is the slot of the hash index that points at this member.
 pub data Member<K: Owned> { weight: Weight, key: K, slot: Size }
 
-pub type Group<K: Owned> { pub readonly total: i128, pub readonly members: List<Member<K>> }
+pub type Group<K: Owned> {
+  pub readonly total: i128,
+  pub readonly members: List<Member<K>>,
+
+  // The most members that it has had since it last released its spare memory.
+  peak: Size,
+}
 
 pub type Groups<K: Owned + Copy> {
   // Group 0 has the weights of zero, and group n has those from 2^(n - 1) to 2^n - 1.
@@ -26,7 +35,7 @@ pub type Groups<K: Owned + Copy> {
 pub fn group_of(weight: Weight) -> GroupNumber { weight.bit_width() }
 
 pub fn Groups.new() -> Groups<K> {
-  by_number = List.filled(group_count, Group<K> { total: 0, members: [] })
+  by_number = List.filled(group_count, Group<K> { total: 0, members: [], peak: 0 })
   Groups { by_number, size: 0, total: 0, nonempty: 0 }
 }
 
@@ -48,6 +57,7 @@ pub fn Groups.push(edit self, take member: Member<K>) {
   edit group = @by_number[number]
   group.total += member.weight
   group.members.push(member)
+  group.peak = max(group.peak, group.members.size)
 }
 
 // Removes a member, and moves the last one of its group into its place.
@@ -59,6 +69,16 @@ pub fn Groups.swap_remove(edit self, place: Place) -> Member<K> {
   @size -= 1
   @total -= member.weight
   member
+}
+
+// Shrinks a group's array once three quarters of its members have left. Otherwise weights that
+// drift would leave a full-sized array behind in every group that they passed through.
+pub fn Groups.release_spare_memory(edit self, number: GroupNumber) {
+  edit group = @by_number[number]
+  if group.peak > small_group and group.members.size < group.peak / 4 {
+    group.members.shrink_to_fit()
+    group.peak = group.members.size
+  }
 }
 
 pub fn Groups.set_weight(edit self, place: Place, weight: Weight) {
