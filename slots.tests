@@ -1,3 +1,5 @@
+import ./hashing { hash_of }
+
 test "any place is found under any hash" (hash: u64, first: Place, second: Place) {
   var slots = Slots.new(1)
   slot = slots.insert(hash, first)
@@ -51,4 +53,31 @@ test "a tombstone is reused, and cleared once nothing lies beyond it" {
   expect slots.occupied == 3
   slots.remove(1)
   expect slots.occupied == 0
+}
+
+// Theory gives 8.5 slots for a search that fails, at the index's fullest and whatever its size.
+test "a search looks at a few slots, among a thousand keys or a million" {
+  var slots = Slots.new(each(1_000, 1_000_000)), key = 0
+  while slots.has_room(1) {
+    _ = slots.insert(hash_of(key), Place { group: 0, position: key })
+    key += 1
+  }
+
+  searches = 10_000
+  var visited = searches, compared = 0
+  for absent in key..key + searches {
+    var slot = slots.home(hash_of(absent))
+    while slots.words[slot] != empty {
+      visited += 1
+      slot = slots.after(slot)
+    }
+
+    _ = slots.find(hash_of(absent), _ => {
+      compared += 1
+      false
+    })
+  }
+
+  expect visited < 12 * searches
+  expect compared < searches / 100
 }

@@ -1,0 +1,75 @@
+// Checks the package at its full size, against a plain array of weights.
+
+import drawmap { DrawMap }
+import random { Rng }
+
+const million = 1_000_000
+
+fn check(holds: Bool, rule: Str) {
+  if not holds { panic("it isn't true that {rule}") }
+}
+
+fn name_of(number: Int) -> Text { "event {number}" }
+
+fn number_of(name: Str) -> Int {
+  name.trim_prefix("event ").to_int() else panic("a key was drawn that was never added")
+}
+
+// Draws an event and removes it, over and over, while others change their weights or come back.
+fn check_simulation() {
+  var rng = random.new(1), map = DrawMap<Text>.new(), weights = List<Int?>()
+  for number in 0..million {
+    weight = any_weight(edit rng)
+    map.set(name_of(number), weight)
+    weights.push(weight)
+  }
+
+  for _ in 0..million {
+    drawn = number_of(map.draw(edit rng) else panic("nothing was drawn"))
+    check(has_weight(weights[drawn]), "a key that's drawn has weight")
+    check(map.remove(name_of(drawn)) == weights[drawn].take(), "a removal returns the weight")
+
+    other = rng.below(million)
+    weight = any_weight(edit rng)
+    check(map.set(name_of(other), weight) == weights[other], "a change returns the old weight")
+    weights[other] = weight
+  }
+
+  sampled = map.sample(edit rng, million).map(name => number_of(name)).sorted()
+  drawable = List.filled_by(million, number => number).filter(n => has_weight(weights[n]))
+  check(sampled == drawable, "a full sample has each key with weight once")
+
+  for number, weight in weights {
+    check(map.get(name_of(number)) == weight, "weights are kept")
+  }
+
+  present = weights.filter_map(weight => weight)
+  check(map.size() == present.size, "the size is right")
+  check(map.total() == present.sum(weight => i128(weight)), "the total is exact")
+}
+
+fn any_weight(edit rng: Rng) -> Int { Int(rng.next() >> 1) >> rng.below(64) }
+
+fn has_weight(weight: Int?) -> Bool { weight is some(amount) and amount > 0 }
+
+// Counts the random numbers that draws use, since a clock would be noisy. Powers of two are the
+// worst weights: a draw takes one number for its group and two for each of two tries, on average.
+fn check_work_of_draws(key_count: Size) {
+  draws = 10_000
+  var rng = random.new(1), map = DrawMap<Int>.new()
+  for key in 0..key_count {
+    map.set(key, if key % 2 == 0 { 0 } else { 1 << (key % 7) })
+  }
+
+  for _ in 0..draws { _ = map.draw(edit rng) }
+
+  following = rng.next()
+  var replay = random.new(1), used = 0
+  while replay.next() != following { used += 1 }
+  check(F64(used) / F64(draws) < 5.2, "a draw takes about five random numbers")
+}
+
+fn main() {
+  check_simulation()
+  for key_count in [1_000, million] { check_work_of_draws(key_count) }
+}
