@@ -63,6 +63,13 @@ pub fn DrawMap.remove(edit self, key: K) -> ignorable Weight? {
 // Draws a key, with a chance of exactly its weight over the total. It returns none if no key has a
 // weight above zero. The result borrows from the map, so copy it to keep it across a change.
 pub fn DrawMap.draw(self, edit rng: Rng) -> read K? {
+  claim (result is none) == (@total() == 0)
+  claim if result is some(key) {
+    any group in @groups.by_number {
+      any member in group.members { member.key == key and member.weight > 0 }
+    }
+  }
+
   member = @groups.member(try @groups.draw(edit rng))
 
   // A simulation's next step is usually to change or remove this key.

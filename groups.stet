@@ -21,6 +21,7 @@ pub type Group<K: Owned> {
   // The most members that it has had since it last released its spare memory.
   peak: Size,
 }
+  claim @total == @members.sum(member => member.weight)
 
 pub type Groups<K: Owned + Copy> {
   // Group 0 has the weights of zero, and group n has those from 2^(n - 1) to 2^n - 1.
@@ -31,6 +32,11 @@ pub type Groups<K: Owned + Copy> {
   // Bit n is set if group n has members.
   pub readonly nonempty: u64,
 } where by_number.size == group_count
+  claim @total == @by_number.sum(group => group.total)
+  claim @size == @by_number.sum(group => group.members.size)
+  claim every number, group in @by_number {
+    every member in group.members { member.weight.bit_width() == number }
+  }
 
 pub fn group_of(weight: Weight) -> GroupNumber { weight.bit_width() }
 
@@ -102,6 +108,9 @@ pub fn Groups.set_slot(edit self, place: Place, slot: Size) {
 
 // Picks a member with a chance of exactly its weight over the total, or none if that total is zero.
 pub fn Groups.draw(self, edit rng: Rng) -> Place? {
+  claim (result is none) == (@total == 0)
+  claim if result is some(place) { @member(place).weight > 0 }
+
   if @total == 0 { return none }
   number = @group_holding(ticket_below(edit rng, @total))
   members = @by_number[number].members
