@@ -11,3 +11,6 @@
 4. Drawing several keys without replacement gives no repeats, and leaves all weights as they were.
 5. A key has the weight that I last gave it until I remove it, whatever happens to other keys.
 6. A lookup, a change, a removal or a draw takes no more steps, on average, with a million keys than with a thousand.
+
+## Other rules
+- A group releases its spare memory once three quarters of its members have left. Removing keys doesn't shrink the index, which is only resized when new keys need room.
