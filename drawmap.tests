@@ -1,4 +1,5 @@
 import tasks
+import ./plain { PlainMap }
 
 const heaviest = Int.max_value()
 
@@ -144,6 +145,47 @@ Colliding is Hashable {
 
 test "keys that all have the same hash are kept apart" {
   expect_agreement_in_waves(List.filled_by(100, id => Colliding { id }), 1)
+}
+
+// Makes the same calls on a map and on the plain version, with weights of up to `width` bits.
+fn expect_same_as_plain<K: Key + Hashable + Copy + Owned>(keys: [K], width: Int, seed: Int) {
+  var map = DrawMap<K>.new(), plain = PlainMap<K>.new(), rng = random.new(seed)
+  for _ in 0..8 * keys.size {
+    key = keys[rng.below(keys.size)]
+    if rng.chance(0.25) {
+      expect map.remove(key) == plain.remove(key)
+    } else {
+      weight = Int(rng.next() >> (64 - width)) >> rng.below(5)
+      expect map.set(key, weight) == plain.set(key, weight)
+    }
+
+    var plain_rng = copy rng
+    expect map.draw(edit rng) == plain.draw(edit plain_rng)
+    if key == keys[0] {
+      expect map.sample(edit rng, 9) == plain.sample(edit plain_rng, 9)
+    }
+
+    expect rng.next() == plain_rng.next()
+  }
+
+  var entries = List<(K, Int)>()
+  map.each((key, weight) => entries.push((key, weight)))
+  expect entries == plain.entries()
+  expect_sound(map)
+}
+
+test "a seed gives the same draws as in the plain version" {
+  width = each(1, 4, 20, 33, 58, 63)
+  expect_same_as_plain(List.filled_by(80, n => n - 40), width, 1)
+  expect_same_as_plain(List.filled_by(80, n => "x".repeat(n)), width, 2)
+  expect_same_as_plain(List.filled_by(80, n => (n / 9, n % 9)), width, 3)
+  expect_same_as_plain(List.filled_by(20, id => Colliding { id }), width, 4)
+}
+
+type Width = Int where 1 <= it <= 63
+
+test "generated keys give the same draws too" (names: List<Text>, width: Width, seed: Int) {
+  expect_same_as_plain(names, width, seed)
 }
 
 // Returns a map whose keys are the positions of these weights.

@@ -1,0 +1,61 @@
+// A slow, plain version of DrawMap, with no index and no stored totals. It fixes the order of each
+// group and the random numbers that a draw uses, so a seed gives the same keys from both.
+
+import random { Rng }
+
+pub type PlainMap<K: Equal + Copy + Owned> { groups: List<List<(K, Int)>> }
+
+pub fn PlainMap.new() -> PlainMap<K> { PlainMap { groups: List.filled(64, List<(K, Int)>()) } }
+
+pub fn PlainMap.entries(self) -> List<(K, Int)> { @groups.flatten() }
+
+pub fn PlainMap.set(edit self, key: K, weight: Int) -> ignorable Int? {
+  if @groups[weight.bit_width()].find_where(entry => entry.0 == key) is some(at) {
+    return replace(edit @groups[weight.bit_width()][at].1, weight)
+  }
+
+  previous = @remove(key)
+  @groups[weight.bit_width()].push((key, weight))
+  previous
+}
+
+pub fn PlainMap.remove(edit self, key: K) -> ignorable Int? {
+  for edit group in @groups {
+    if group.find_where(entry => entry.0 == key) is some(at) { return group.swap_remove(at).1 }
+  }
+
+  none
+}
+
+pub fn PlainMap.draw(self, edit rng: Rng) -> K? {
+  totals = @groups.map(group => group.sum(entry => i128(entry.1)))
+  if totals.sum() == 0 { return none }
+  var ticket = ticket_below(edit rng, totals.sum()), number = 63
+  while ticket >= totals[number] {
+    ticket -= totals[number]
+    number -= 1
+  }
+
+  loop {
+    (key, weight) = @groups[number][rng.below(@groups[number].size)]
+    if rng.next() >> (64 - number) < u64(weight) { return key }
+  }
+}
+
+pub fn PlainMap.sample(self, edit rng: Rng, count: Size) -> List<K> {
+  var left = copy self, keys = List<K>()
+  while keys.size < count and left.draw(edit rng) is some(key) {
+    left.remove(key)
+    keys.push(key)
+  }
+
+  keys
+}
+
+fn ticket_below(edit rng: Rng, total: i128) -> i128 {
+  if total <= Int.max_value() { return rng.below(Int(total)) }
+  loop {
+    ticket = (i128(rng.below(Int(total >> 63) + 1)) << 63) + (rng.next() >> 1)
+    if ticket < total { return ticket }
+  }
+}
