@@ -4,7 +4,7 @@ pub module
 
 import random { Rng }
 import ./groups { Groups, Member, group_count, group_of }
-import ./hashing { hash_of }
+import ./hashing
 import ./slots { Place, Slots }
 
 const rebuild_batch = 32
@@ -16,7 +16,7 @@ pub type Weight = groups.Weight
 // `data` records and distinct types that are made of them.
 pub trait Hashable = hashing.Hashable
 
-pub type DrawMap<K: Key + Hashable + Copy + Owned> { groups: Groups<K>, index: Slots }
+pub type DrawMap<K: Key + Hashable + Copy + Owned> { groups: Groups<K>, index: Slots<K.IndexedAs> }
 
 pub fn DrawMap.new() -> DrawMap<K> { DrawMap { groups: Groups.new(), index: Slots.new(0) } }
 
@@ -26,27 +26,25 @@ pub fn DrawMap.size(self) -> Size { @groups.size }
 // Returns the exact sum of all the weights.
 pub fn DrawMap.total(self) -> i128 { @groups.total }
 
-pub fn DrawMap.has(self, key: K) -> Bool { @find(key, hash_of(key)) is not none }
+pub fn DrawMap.has(self, key: K) -> Bool { @find(key) is not none }
 
-pub fn DrawMap.get(self, key: K) -> Weight? { @groups.member(try @find(key, hash_of(key))).weight }
+pub fn DrawMap.get(self, key: K) -> Weight? { @groups.member(@index.place(try @find(key))).weight }
 
 // Adds a key or changes its weight, and returns the weight that it had.
 pub fn DrawMap.set(edit self, key: K, weight: Weight) -> ignorable Weight? {
-  hash = hash_of(key)
-  place = @find(key, hash) else {
-    @reserve(1)
-    slot = @index.insert(hash, @groups.next_place(weight))
-    @groups.push(Member { weight, key, slot })
+  slot = @find(key) else {
+    @add(key, weight)
     return none
   }
 
+  place = @index.place(slot)
   previous = @groups.member(place).weight
   if group_of(weight) == place.group {
     @groups.set_weight(place, weight)
   } else {
     var member = @take_out(place)
     member.weight = weight
-    @index.repoint(member.slot, @groups.next_place(weight))
+    @index.repoint(slot, @groups.next_place(weight))
     @groups.push(member)
   }
 
@@ -55,8 +53,9 @@ pub fn DrawMap.set(edit self, key: K, weight: Weight) -> ignorable Weight? {
 
 // Removes a key and returns its weight, or returns none if it isn't there.
 pub fn DrawMap.remove(edit self, key: K) -> ignorable Weight? {
-  member = @take_out(try @find(key, hash_of(key)))
-  @index.remove(member.slot)
+  slot = try @find(key)
+  member = @take_out(@index.place(slot))
+  @index.remove(slot, (place, new_slot) => @groups.set_slot(place, new_slot))
   member.weight
 }
 
@@ -96,29 +95,36 @@ pub fn DrawMap.reserve(edit self, more: Size) {
   if not @index.has_room(more) { @rebuild_index(@size() + more) }
 }
 
+fn DrawMap.add(edit self, key: K, weight: Weight) {
+  @reserve(1)
+  slot = @index.insert(key.drawmap_fingerprint(), @groups.next_place(weight))
+  @groups.push(Member { weight, key, slot })
+}
+
 // This hashes a batch of keys before it inserts any, so that their cache misses overlap.
 fn DrawMap.rebuild_index(edit self, key_count: Size) {
   @index = Slots.new(key_count)
-  var hashes = [u64(0); rebuild_batch]
+  var batch = [K.IndexedAs.from_word(0); rebuild_batch]
   for group in 0..group_count {
     size = @groups.by_number[group].members.size
     for start in 0..size by rebuild_batch {
       count = min(rebuild_batch, size - start)
       for i in 0..count {
-        hashes[i] = hash_of(@groups.member(Place { group, position: start + i }).key)
-        @index.prefetch(@index.home(hashes[i]))
+        batch[i] = @groups.member(Place { group, position: start + i }).key.drawmap_fingerprint()
+        @index.prefetch(@index.home(batch[i]))
       }
 
       for i in 0..count {
         place = Place { group, position: start + i }
-        @groups.set_slot(place, @index.insert(hashes[i], place))
+        @groups.set_slot(place, @index.insert(batch[i], place))
       }
     }
   }
 }
 
-fn DrawMap.find(self, key: K, hash: u64) -> Place? {
-  @index.find(hash, place => @groups.member(place).key == key)
+// Returns the key's slot.
+inline fn DrawMap.find(self, key: K) -> Size? {
+  @index.find(key.drawmap_fingerprint(), place => @groups.member(place).key == key)
 }
 
 // Takes a member out of its group. The caller has to repoint or remove that member's slot.

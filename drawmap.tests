@@ -10,7 +10,8 @@ fn expect_sound<K: Key + Hashable + Copy + Owned>(map: DrawMap<K>) {
     limit = i128(1) << number
     for position, member in group.members {
       expect limit / 2 <= member.weight < limit
-      expect map.find(member.key, hash_of(member.key)) == Place { group: number, position }
+      expect map.find(member.key) == member.slot
+      expect map.index.place(member.slot) == Place { group: number, position }
     }
 
     expect group.total == group.members.sum(member => i128(member.weight))

@@ -3,19 +3,25 @@
 
 import splitmix
 import type_parts
+import ./fingerprints { Digest, Fingerprint, TextWords, Word, folded_product, longest_short_text }
 
 // What a key's type has to meet. `hash` returns `state` with the value mixed in, and values that
 // are equal must give the same result.
-pub trait Hashable reads { hash(self, state: u64) -> u64 uses nothing }
+pub trait Hashable reads {
+  hash(self, state: u64) -> u64 uses nothing
+
+  // Only this package gives these. A caller's type couldn't have a method with the same name.
+  type IndexedAs: Fingerprint = Digest
+  internal drawmap_fingerprint(self) -> Self.IndexedAs uses nothing {
+    Self.IndexedAs.from_word(hash_of(self))
+  }
+}
 
 // Returns a hash whose low bits and high bits both depend on the whole key.
 pub fn hash_of<K: Hashable>(key: K) -> u64 { splitmix.mix(key.hash(splitmix.increment)) }
 
-// Mixes in one word, by folding together the two halves of a 128-bit product.
-fn absorb(state: u64, word: u64) -> u64 {
-  mixed = state ^ word
-  (mixed *% splitmix.increment) ^ mixed.mul_high(splitmix.increment)
-}
+// Mixes in one word.
+fn absorb(state: u64, word: u64) -> u64 { folded_product(state ^ word, splitmix.increment) }
 
 Text is Hashable {
   fn hash(self, state: u64) -> u64 {
@@ -28,46 +34,61 @@ Text is Hashable {
     for at in 0..last by 8 { mixed = absorb(mixed, bytes.load_le64(at)) }
     absorb(mixed, bytes.load_le64(last))
   }
+
+  inline fn drawmap_fingerprint(self) -> TextWords {
+    if @size > longest_short_text { return TextWords.from_word(@hash(splitmix.increment)) }
+    TextWords.of_short(@bytes)
+  }
 }
 
 u8 is Hashable {
   fn hash(self, state: u64) -> u64 { absorb(state, self) }
+  fn drawmap_fingerprint(self) -> Word { Word.from_word(self) }
 }
 
 u16 is Hashable {
   fn hash(self, state: u64) -> u64 { absorb(state, self) }
+  fn drawmap_fingerprint(self) -> Word { Word.from_word(self) }
 }
 
 u32 is Hashable {
   fn hash(self, state: u64) -> u64 { absorb(state, self) }
+  fn drawmap_fingerprint(self) -> Word { Word.from_word(self) }
 }
 
 u64 is Hashable {
   fn hash(self, state: u64) -> u64 { absorb(state, self) }
+  fn drawmap_fingerprint(self) -> Word { Word.from_word(self) }
 }
 
 i8 is Hashable {
   fn hash(self, state: u64) -> u64 { absorb(state, u64.wrap(self)) }
+  fn drawmap_fingerprint(self) -> Word { Word.from_word(u64.wrap(self)) }
 }
 
 i16 is Hashable {
   fn hash(self, state: u64) -> u64 { absorb(state, u64.wrap(self)) }
+  fn drawmap_fingerprint(self) -> Word { Word.from_word(u64.wrap(self)) }
 }
 
 i32 is Hashable {
   fn hash(self, state: u64) -> u64 { absorb(state, u64.wrap(self)) }
+  fn drawmap_fingerprint(self) -> Word { Word.from_word(u64.wrap(self)) }
 }
 
 Int is Hashable {
   fn hash(self, state: u64) -> u64 { absorb(state, u64.wrap(self)) }
+  fn drawmap_fingerprint(self) -> Word { Word.from_word(u64.wrap(self)) }
 }
 
 Bool is Hashable {
   fn hash(self, state: u64) -> u64 { Int(self).hash(state) }
+  fn drawmap_fingerprint(self) -> Word { Word.from_word(u64(Int(self))) }
 }
 
 Char is Hashable {
   fn hash(self, state: u64) -> u64 { Int(self).hash(state) }
+  fn drawmap_fingerprint(self) -> Word { Word.from_word(u64(Int(self))) }
 }
 
 i128 is Hashable {
@@ -89,7 +110,9 @@ fn hash_items<T: Hashable>(items: [T], state: u64) -> u64 {
 }
 
 every Index is Hashable {
+  IndexedAs = Word
   fn hash(self, state: u64) -> u64 { Int(self).hash(state) }
+  fn drawmap_fingerprint(self) -> Word { Word.from_word(u64(Int(self))) }
 }
 
 every record of Hashable is Hashable {

@@ -1,9 +1,13 @@
 const key_count = 4096
 
-// The index takes a key's slot from the low bits and its tag from the high bits. Random hashes
-// would hit 1 - 1/e of the values of twelve bits, which is 2,589, give or take 20.
+// Checks the hash that a key has as part of another, and the one that picks its own slot.
 fn is_well_spread<K: Hashable>(key_of: fn(Int) -> K) -> Bool {
-  hashes = List.filled_by(key_count, n => hash_of(key_of(n)))
+  look_random(List.filled_by(key_count, n => hash_of(key_of(n))))
+    and look_random(List.filled_by(key_count, n => key_of(n).drawmap_fingerprint().spread()))
+}
+
+// Random hashes would hit 1 - 1/e of the values of twelve bits, which is 2,589, give or take 20.
+fn look_random(hashes: [u64]) -> Bool {
   Set.of(hashes).size == key_count
     and Set.of(hashes.map(hash => hash & 0xfff)).size > 2_500
     and Set.of(hashes.map(hash => hash >> 52)).size > 2_500

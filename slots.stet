@@ -1,92 +1,98 @@
-// The flat hash index: one array of words, each of which says where a key is stored.
-//
-// It probes linearly, and a removal leaves a tombstone instead of shifting its neighbors. So a key
-// keeps its slot until the index is rebuilt, and a member that remembers its slot can be moved
-// without being hashed or searched for.
+// The flat hash index: one array of slots, each of which has a key's fingerprint and says where
+// that key is stored. It probes linearly, and a removal closes its gap, so searches stay short.
 
-// From the top, a slot in use has a one, 15 bits of the key's hash, a group and a position. The
-// 2^42 members that would overflow a position need about 100 TB.
+import ./fingerprints { Fingerprint }
+
+// The 2^42 members that would overflow a position need over 100 TB.
 const position_bits = 42
-const place_bits = 48
-const position_mask: u64 = (1 << position_bits) - 1
-const place_mask: u64 = (1 << place_bits) - 1
-const in_use: u64 = 1 << 63
-
-const empty: u64 = 0
-const tombstone: u64 = 1
+const empty = -1
 
 const min_slots = 8
 
-pub type GroupNumber = Int where 0 <= it < 1 << (place_bits - position_bits)
+pub type GroupNumber = Int where 0 <= it < 64
 pub type Position = Int where 0 <= it < 1 << position_bits
 pub data Place { group: GroupNumber, position: Position }
 
-// `occupied` counts the slots that aren't empty, including tombstones.
-pub type Slots { words: List<u64>, occupied: Size } where words.size >= min_slots
+data Slot<F: Fingerprint> { fingerprint: F, word: Int }
+
+pub type Slots<F: Fingerprint> { items: List<Slot<F>>, occupied: Size }
+  where items.size >= min_slots
 
 // Returns an empty index that this many keys would leave at most half full.
-pub fn Slots.new(key_count: Size) -> Slots {
+pub fn Slots.new(key_count: Size) -> Slots<F> {
   var size = min_slots
   while size < 2 * key_count { size *= 2 }
-  Slots { words: List.filled(size, empty), occupied: 0 }
+  Slots { items: List.filled(size, Slot { fingerprint: F.from_word(0), word: empty }), occupied: 0 }
 }
 
 // A quarter of the slots stay empty, so that every search soon ends.
-pub fn Slots.has_room(self, more: Size) -> Bool { @occupied + more <= @words.size / 4 * 3 }
+pub fn Slots.has_room(self, more: Size) -> Bool { @occupied + more <= @items.size / 4 * 3 }
 
-// Returns the place that was inserted with this hash and holds the wanted key.
-pub fn Slots.find(self, hash: u64, holds_key: fn(Place) -> Bool) -> Place? {
-  var slot = @home(hash)
-  loop {
-    word = @words[slot]
-    if (word & ~place_mask) == tag(hash) and holds_key(unpack(word)) { return unpack(word) }
-    if word == empty { return none }
+// Returns the slot of the wanted key. It only asks `holds_key` if the fingerprint isn't exact.
+pub inline fn Slots.find(self, fingerprint: F, holds_key: fn(Place) -> Bool) -> Size? {
+  var slot = @home(fingerprint)
+  while @items[slot].word != empty {
+    if @items[slot].fingerprint == fingerprint {
+      if fingerprint.is_exact() or holds_key(@place(slot)) { return slot }
+    }
+
     slot = @after(slot)
   }
+
+  none
 }
 
+pub fn Slots.place(self, slot: Size) -> Place { unpack(@items[slot].word) }
+
 // Records the place of a key that isn't in the index yet, and returns its slot.
-pub fn Slots.insert(edit self, hash: u64, place: Place) -> Size {
+pub fn Slots.insert(edit self, fingerprint: F, place: Place) -> Size {
   require @has_room(1)
 
-  var slot = @home(hash)
-  while @words[slot] >= in_use { slot = @after(slot) }
-  @occupied += Int(@words[slot] == empty)
-  @words[slot] = tag(hash) | pack(place)
+  var slot = @home(fingerprint)
+  while @items[slot].word != empty { slot = @after(slot) }
+  @occupied += 1
+  @items[slot] = Slot { fingerprint, word: pack(place) }
   slot
 }
 
 // Records that a slot's key has moved.
-pub fn Slots.repoint(edit self, slot: Size, place: Place) {
-  @words[slot] = (@words[slot] & ~place_mask) | pack(place)
-}
+pub fn Slots.repoint(edit self, slot: Size, place: Place) { @items[slot].word = pack(place) }
 
-pub fn Slots.remove(edit self, slot: Size) {
-  @words[slot] = tombstone
-  if @words[@after(slot)] != empty { return }
+// Empties a slot, and moves back the keys whose searches had to pass it. It calls `moved` with
+// the place and the new slot of each.
+pub fn Slots.remove(edit self, slot: Size, moved: fn(Place, Size)) {
+  var gap = slot, next = @after(slot)
+  while @items[next].word != empty {
+    if @distance(@home(@items[next].fingerprint), next) >= @distance(gap, next) {
+      @items[gap] = @items[next]
+      moved(@place(gap), gap)
+      gap = next
+    }
 
-  // No search has to get past the tombstones at the end of a run.
-  var last = slot
-  while @words[last] == tombstone {
-    @words[last] = empty
-    @occupied -= 1
-    last = @before(last)
+    next = @after(next)
   }
+
+  @items[gap].word = empty
+  @occupied -= 1
 }
 
 // Starts to load a slot into the cache.
-pub fn Slots.prefetch(self, slot: Size) { @words.prefetch(slot) }
+pub fn Slots.prefetch(self, slot: Size) { @items.prefetch(slot) }
 
-// Returns the slot where a search begins. The number of slots is a power of two, so a mask wraps
-// around.
-pub fn Slots.home(self, hash: u64) -> Size { Int(hash & u64(@words.size - 1)) }
-fn Slots.after(self, slot: Size) -> Size { (slot + 1) & (@words.size - 1) }
-fn Slots.before(self, slot: Size) -> Size { (slot + @words.size - 1) & (@words.size - 1) }
+// Returns the slot where a search begins.
+pub inline fn Slots.home(self, fingerprint: F) -> Size {
+  Int(fingerprint.spread().mul_high(u64(@items.size)))
+}
 
-fn tag(hash: u64) -> u64 { in_use | (hash & ~place_mask) }
+// The number of slots is a power of two, so a mask wraps around.
+fn Slots.after(self, slot: Size) -> Size { (slot + 1) & (@items.size - 1) }
 
-fn pack(place: Place) -> u64 { (u64(place.group) << position_bits) | u64(place.position) }
+fn Slots.distance(self, from: Size, to: Size) -> Size {
+  (to + @items.size - from) & (@items.size - 1)
+}
 
-fn unpack(word: u64) -> Place {
-  Place { group: Int((word & place_mask) >> position_bits), position: Int(word & position_mask) }
+fn pack(place: Place) -> Int { (place.group << position_bits) | place.position }
+
+fn unpack(word: Int) -> Place {
+  Place { group: word >> position_bits, position: word & ((1 << position_bits) - 1) }
 }

@@ -1,78 +1,71 @@
-import ./hashing { hash_of }
+import ./fingerprints { Digest }
+import ./hashing { Hashable }
 
 test "any place is found under any hash" (hash: u64, first: Place, second: Place) {
-  var slots = Slots.new(1)
-  slot = slots.insert(hash, first)
-  expect slots.find(hash, _ => true) == first
+  digest = Digest.from_word(hash)
+  var slots = Slots<Digest>.new(1)
+  slot = slots.insert(digest, first)
+  expect slots.find(digest, place => place == first) == slot
   slots.repoint(slot, second)
-  expect slots.find(hash, _ => true) == second
-  slots.remove(slot)
-  expect slots.find(hash, _ => true) is none
+  expect slots.find(digest, place => place == second) == slot
+  slots.remove(slot, (_, _) => {})
+  expect slots.find(digest, _ => true) is none
 }
 
-test "the first and last places aren't mistaken for an empty slot, a tombstone or a tag" {
-  hash = each(0, u64.max_value())
+test "the first and last places aren't mistaken for an empty slot" {
+  digest = Digest.from_word(each(0, u64.max_value()))
   place = Place { group: each(0, 63), position: each(0, 1, (1 << 42) - 1) }
-  var slots = Slots.new(1)
-  _ = slots.insert(hash, place)
-  expect slots.find(hash, _ => true) == place
+  var slots = Slots<Digest>.new(1)
+  slot = slots.insert(digest, place)
+  expect slots.find(digest, found => found == place) == slot
 }
 
 type SmallKey = Int where 0 <= it < 9
 
-// These keys share one tag and three homes, so their runs merge and wrap around the end.
-fn crowded_hash(key: SmallKey) -> u64 { u64(6 + key % 3) }
+// These keys share three hashes, whose homes are the last two of eight slots and the first. So
+// their runs merge and wrap around the end.
+fn crowded_hash(key: SmallKey) -> Digest { Digest.from_word(u64((6 + key % 3) % 8) << 61) }
 
-fn place_of(key: SmallKey) -> Place { Place { group: 0, position: key } }
+fn place_of(key: Position) -> Place { Place { group: 0, position: key } }
 
 test "keys that collide are found until they're removed" (toggled: List<SmallKey>) {
-  var slots = Slots.new(0), slot_of = Map<Int, Size>()
+  var slots = Slots<Digest>.new(0), slot_of = Map<Int, Size>()
   for key in toggled {
     if slot_of.swap_remove(key) is some(slot) {
-      slots.remove(slot)
+      slots.remove(slot, (place, new_slot) => { slot_of[place.position] = new_slot })
     } else if slots.has_room(1) {
       slot_of[key] = slots.insert(crowded_hash(key), place_of(key))
     }
 
     for other in 0..9 {
-      found = slots.find(crowded_hash(other), place => place == place_of(other))
-      expect (found is not none) == slot_of.has(other)
+      expect slots.find(crowded_hash(other), place => place == place_of(other))
+        == slot_of.get(other)
     }
 
-    expect slots.occupied == slots.words.count(word => word != empty)
-    expect slots.occupied <= 6
+    expect slots.occupied == slots.items.count(item => item.word != empty)
+    expect slots.occupied == slot_of.size and slots.occupied <= 6
   }
 }
 
-test "a tombstone is reused, and cleared once nothing lies beyond it" {
-  var slots = Slots.new(0)
-  expect [0, 1, 2].map(key => slots.insert(7, place_of(key))) == [7, 0, 1]
-  slots.remove(7)
-  expect slots.insert(7, place_of(3)) == 7
-  for slot in [7, 0] { slots.remove(slot) }
-  expect slots.occupied == 3
-  slots.remove(1)
-  expect slots.occupied == 0
-}
-
 // Theory gives 8.5 slots for a search that fails, at the index's fullest and whatever its size.
-test "a search looks at a few slots, among a thousand keys or a million" {
-  var slots = Slots.new(each(1_000, 1_000_000)), key = 0
+fn expect_short_searches<K: Hashable>(key_count: Size, key_of: fn(Int) -> K) {
+  var slots = Slots<K.IndexedAs>.new(key_count), key = 0
   while slots.has_room(1) {
-    _ = slots.insert(hash_of(key), Place { group: 0, position: key })
+    _ = slots.insert(key_of(key).drawmap_fingerprint(), place_of(key))
     key += 1
   }
 
   searches = 10_000
   var visited = searches, compared = 0
   for absent in key..key + searches {
-    var slot = slots.home(hash_of(absent))
-    while slots.words[slot] != empty {
+    fingerprint = key_of(absent).drawmap_fingerprint()
+    var slot = slots.home(fingerprint)
+    while slots.items[slot].word != empty {
       visited += 1
       slot = slots.after(slot)
     }
 
-    _ = slots.find(hash_of(absent), _ => {
+    _ = slots.find(fingerprint, _ => {
       compared += 1
       false
     })
@@ -80,4 +73,14 @@ test "a search looks at a few slots, among a thousand keys or a million" {
 
   expect visited < 12 * searches
   expect compared < searches / 100
+}
+
+test "a search looks at a few slots, among a thousand keys or a million" {
+  expect_short_searches(each(1_000, 1_000_000), n => n)
+}
+
+test "searches are as short for other patterns and types of key" {
+  for shift in [12, 32, 44] { expect_short_searches(30_000, n => n << shift) }
+  for width in [0, 8, 20, 40] { expect_short_searches(30_000, n => n.zero_pad(width)) }
+  expect_short_searches(30_000, n => (n / 100, n % 100))
 }

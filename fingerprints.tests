@@ -1,0 +1,15 @@
+test "short texts have different fingerprints, whichever byte differs" {
+  var seen = Set<TextWords>()
+  for size in 0..=longest_short_text {
+    for marked in 0..=size {
+      fingerprint = TextWords.of_short(List.filled_by(size, at => u8(Int(at == marked))))
+      expect fingerprint.is_exact() and not seen.has(fingerprint)
+      seen.add(fingerprint)
+    }
+  }
+}
+
+test "a hash is never taken for a whole key" (hash: u64) {
+  expect not Digest.from_word(hash).is_exact()
+  expect not TextWords.from_word(hash).is_exact()
+}
