@@ -2,15 +2,16 @@
 
 pub module
 
+import hint
 import random { Rng }
-import ./groups { Groups, Member, group_count, group_of }
+import ./groups { Groups, Member, group_count }
 import ./hashing
-import ./slots { Place, Slots }
+import ./slots { Place, Slots, group_of }
 
 const rebuild_batch = 32
 
 // Any Int that isn't negative. A key whose weight is zero stays in the map, but is never drawn.
-pub type Weight = groups.Weight
+pub type Weight = slots.Weight
 
 // What a key's type has to meet. Text and integers do, and so do the tuples, lists, variants,
 // `data` records and distinct types that are made of them.
@@ -28,24 +29,29 @@ pub fn DrawMap.total(self) -> i128 { @groups.total }
 
 pub fn DrawMap.has(self, key: K) -> Bool { @find(key) is not none }
 
-pub fn DrawMap.get(self, key: K) -> Weight? { @groups.member(@index.place(try @find(key))).weight }
+pub inline fn DrawMap.get(self, key: K) -> Weight? { @weight_at(try @find(key)) }
 
 // Adds a key or changes its weight, and returns the weight that it had.
-pub fn DrawMap.set(edit self, key: K, weight: Weight) -> ignorable Weight? {
+pub inline fn DrawMap.set(edit self, key: K, weight: Weight) -> ignorable Weight? {
   slot = @find(key) else {
     @add(key, weight)
     return none
   }
 
-  place = @index.place(slot)
-  previous = @groups.member(place).weight
+  (place, previous) = (@index.place(slot), @weight_at(slot))
   if group_of(weight) == place.group {
-    @groups.set_weight(place, weight)
+    @index.update(slot, weight, place.position)
+    @groups.set_weight(place, previous, weight)
   } else {
-    var member = @take_out(place)
-    member.weight = weight
-    @index.repoint(slot, @groups.next_place(weight))
-    @groups.push(member)
+    @index.update(slot, weight, @groups.next_position(weight))
+    stored = @take_out(place, previous)
+
+    // Where the caller's key will do, the old member is never read, which saves a cache miss.
+    @groups.push(Member {
+      weight,
+      key: if K.IndexedAs.has_plain_keys { key } else { stored },
+      slot,
+    })
   }
 
   previous
@@ -54,16 +60,17 @@ pub fn DrawMap.set(edit self, key: K, weight: Weight) -> ignorable Weight? {
 // Removes a key and returns its weight, or returns none if it isn't there.
 pub fn DrawMap.remove(edit self, key: K) -> ignorable Weight? {
   slot = try @find(key)
-  member = @take_out(@index.place(slot))
+  weight = @weight_at(slot)
+  _ = @take_out(@index.place(slot), weight)
   @index.remove(slot, (place, new_slot) => @groups.set_slot(place, new_slot))
-  member.weight
+  weight
 }
 
 // Draws a key, with a chance of exactly its weight over the total. It returns none if no key has a
 // weight above zero. The result borrows from the map, so copy it to keep it across a change.
 pub fn DrawMap.draw(self, edit rng: Rng) -> read K? {
-  claim (result is none) == (@total() == 0)
-  claim if result is some(key) {
+  tested claim (result is none) == (@total() == 0)
+  tested claim if result is some(key) {
     any group in @groups.by_number {
       any member in group.members { member.key == key and member.weight > 0 }
     }
@@ -96,8 +103,9 @@ pub fn DrawMap.reserve(edit self, more: Size) {
 }
 
 fn DrawMap.add(edit self, key: K, weight: Weight) {
+  hint.no_inline()
   @reserve(1)
-  slot = @index.insert(key.drawmap_fingerprint(), @groups.next_place(weight))
+  slot = @index.insert(key.drawmap_fingerprint(), weight, @groups.next_position(weight))
   @groups.push(Member { weight, key, slot })
 }
 
@@ -116,7 +124,10 @@ fn DrawMap.rebuild_index(edit self, key_count: Size) {
 
       for i in 0..count {
         place = Place { group, position: start + i }
-        @groups.set_slot(place, @index.insert(batch[i], place))
+        @groups.set_slot(
+          place,
+          @index.insert(batch[i], @groups.member(place).weight, place.position),
+        )
       }
     }
   }
@@ -127,10 +138,14 @@ inline fn DrawMap.find(self, key: K) -> Size? {
   @index.find(key.drawmap_fingerprint(), place => @groups.member(place).key == key)
 }
 
-// Takes a member out of its group. The caller has to repoint or remove that member's slot.
-fn DrawMap.take_out(edit self, place: Place) -> Member<K> {
-  member = @groups.swap_remove(place)
-  if @groups.slot_at(place) is some(moved) { @index.repoint(moved, place) }
+inline fn DrawMap.weight_at(self, slot: Size) -> Weight {
+  @index.weight(slot) else @groups.member(@index.place(slot)).weight
+}
+
+// Takes a member out of its group. The caller has to update or remove that member's slot.
+inline fn DrawMap.take_out(edit self, place: Place, weight: Weight) -> K {
+  key = @groups.swap_remove(place, weight)
+  if @groups.get(place) is some(moved) { @index.update(moved.slot, moved.weight, place.position) }
   @groups.release_spare_memory(place.group)
-  member
+  key
 }

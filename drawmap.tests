@@ -10,7 +10,7 @@ fn expect_sound<K: Key + Hashable + Copy + Owned>(map: DrawMap<K>) {
     limit = i128(1) << number
     for position, member in group.members {
       expect limit / 2 <= member.weight < limit
-      expect map.find(member.key) == member.slot
+      expect map.find(member.key) == member.slot and map.get(member.key) == member.weight
       expect map.index.place(member.slot) == Place { group: number, position }
     }
 

@@ -4,6 +4,9 @@
 import splitmix
 
 pub trait Fingerprint: Plain + Equal {
+  // Whether its keys are as cheap to copy as to move.
+  const has_plain_keys: Bool = false
+
   from_word(word: u64) -> Self uses nothing
 
   // Returns true if no other key can have this fingerprint.
@@ -29,6 +32,8 @@ pub Digest is Fingerprint {
 pub type Word { bits: u64 }
 
 pub Word is Fingerprint {
+  has_plain_keys = true
+
   fn from_word(word: u64) -> Word { Word { bits: word } }
   fn is_exact(self) -> Bool { true }
   fn spread(self) -> u64 {

@@ -2,14 +2,12 @@
 // Members are known only by their places here, and finding one by its key is the index's job.
 
 import random { Rng }
-import ./slots { GroupNumber, Place }
+import ./slots { GroupNumber, Place, Position, Weight, group_of }
 
 pub const group_count = 64
 
 // A group this small keeps its memory, so that a few keys coming and going don't allocate.
 const small_group = 64
-
-pub type Weight = Int where it >= 0
 
 // `slot` is the slot of the hash index that points at this member.
 pub data Member<K: Owned> { weight: Weight, key: K, slot: Size }
@@ -21,7 +19,7 @@ pub type Group<K: Owned> {
   // The most members that it has had since it last released its spare memory.
   peak: Size,
 }
-  claim @total == @members.sum(member => member.weight)
+  tested claim @total == @members.sum(member => member.weight)
 
 pub type Groups<K: Owned + Copy> {
   // Group 0 has the weights of zero, and group n has those from 2^(n - 1) to 2^n - 1.
@@ -32,13 +30,11 @@ pub type Groups<K: Owned + Copy> {
   // Bit n is set if group n has members.
   pub readonly nonempty: u64,
 } where by_number.size == group_count
-  claim @total == @by_number.sum(group => group.total)
-  claim @size == @by_number.sum(group => group.members.size)
-  claim every number, group in @by_number {
+  tested claim @total == @by_number.sum(group => group.total)
+  tested claim @size == @by_number.sum(group => group.members.size)
+  tested claim every number, group in @by_number {
     every member in group.members { member.weight.bit_width() == number }
   }
-
-pub fn group_of(weight: Weight) -> GroupNumber { weight.bit_width() }
 
 pub fn Groups.new() -> Groups<K> {
   by_number = List.filled(group_count, Group<K> { total: 0, members: [], peak: 0 })
@@ -49,13 +45,12 @@ pub fn Groups.member(self, place: Place) -> read Member<K> {
   @by_number[place.group].members[place.position]
 }
 
-// Returns where `push` will put a member of this weight.
-pub fn Groups.next_place(self, weight: Weight) -> Place {
-  number = group_of(weight)
-  Place { group: number, position: @by_number[number].members.size }
+// Returns where in its group `push` will put a member of this weight.
+pub fn Groups.next_position(self, weight: Weight) -> Position {
+  @by_number[group_of(weight)].members.size
 }
 
-pub fn Groups.push(edit self, take member: Member<K>) {
+pub inline fn Groups.push(edit self, take member: Member<K>) {
   @size += 1
   @total += member.weight
   number = group_of(member.weight)
@@ -66,15 +61,20 @@ pub fn Groups.push(edit self, take member: Member<K>) {
   group.peak = max(group.peak, group.members.size)
 }
 
-// Removes a member, and moves the last one of its group into its place.
-pub fn Groups.swap_remove(edit self, place: Place) -> Member<K> {
-  edit group = @by_number[place.group]
-  member = group.members.swap_remove(place.position)
-  group.total -= member.weight
-  if group.members.is_empty() { @nonempty &= ~(u64(1) << place.group) }
+// Removes a member, moves the last one of its group into its place, and returns its key. The
+// caller gives its weight, since reading that here would wait for a cache miss.
+pub inline fn Groups.swap_remove(edit self, place: Place, weight: Weight) -> K {
   @size -= 1
-  @total -= member.weight
-  member
+  @total -= weight
+  edit group = @by_number[place.group]
+  group.total -= weight
+  last = group.members.pop() else panic("the index points into an empty group")
+  if place.position != group.members.size {
+    return replace(edit group.members[place.position], last).key
+  }
+
+  if group.members.is_empty() { @nonempty &= ~(u64(1) << place.group) }
+  last.key
 }
 
 // Shrinks a group's array once three quarters of its members have left. Otherwise weights that
@@ -87,19 +87,20 @@ pub fn Groups.release_spare_memory(edit self, number: GroupNumber) {
   }
 }
 
-pub fn Groups.set_weight(edit self, place: Place, weight: Weight) {
+// As in `swap_remove`, the caller gives the weight that the member has.
+pub inline fn Groups.set_weight(edit self, place: Place, previous: Weight, weight: Weight) {
   require group_of(weight) == place.group
 
   edit group = @by_number[place.group]
-  change = weight - group.members[place.position].weight
+  change = weight - previous
   group.members[place.position].weight = weight
   group.total += change
   @total += change
 }
 
-// Returns the slot of the member at a place, or none if the group ends before it.
-pub fn Groups.slot_at(self, place: Place) -> Size? {
-  @by_number[place.group].members.get(place.position)?.slot
+// Returns the member at a place, or none if the group ends before it.
+pub fn Groups.get(self, place: Place) -> read Member<K>? {
+  @by_number[place.group].members.get(place.position)
 }
 
 pub fn Groups.set_slot(edit self, place: Place, slot: Size) {
@@ -108,8 +109,8 @@ pub fn Groups.set_slot(edit self, place: Place, slot: Size) {
 
 // Picks a member with a chance of exactly its weight over the total, or none if that total is zero.
 pub fn Groups.draw(self, edit rng: Rng) -> Place? {
-  claim (result is none) == (@total == 0)
-  claim if result is some(place) { @member(place).weight > 0 }
+  tested claim (result is none) == (@total == 0)
+  tested claim if result is some(place) { @member(place).weight > 0 }
 
   if @total == 0 { return none }
   number = @group_holding(ticket_below(edit rng, @total))
@@ -130,7 +131,8 @@ pub fn Groups.sample(edit self, edit rng: Rng, count: Size) -> List<K> {
   var removed = List<(Place, Member<K>)>()
   for _ in 0..count {
     place = @draw(edit rng) else break
-    removed.push((place, @swap_remove(place)))
+    (weight, slot) = (@member(place).weight, @member(place).slot)
+    removed.push((place, Member { weight, key: @swap_remove(place, weight), slot }))
   }
 
   keys = removed.map(((_, member)) => member.key)

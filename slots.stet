@@ -1,19 +1,25 @@
 // The flat hash index: one array of slots, each of which has a key's fingerprint and says where
 // that key is stored. It probes linearly, and a removal closes its gap, so searches stay short.
 
+import hint
 import ./fingerprints { Fingerprint }
+import ./packed { Packed }
 
 // The 2^42 members that would overflow a position need over 100 TB.
 const position_bits = 42
-const empty = -1
+const empty = Packed.of_single(Int.max_value())
 
 const min_slots = 8
 
+pub type Weight = Int where it >= 0
 pub type GroupNumber = Int where 0 <= it < 64
 pub type Position = Int where 0 <= it < 1 << position_bits
 pub data Place { group: GroupNumber, position: Position }
 
-data Slot<F: Fingerprint> { fingerprint: F, word: Int }
+pub fn group_of(weight: Weight) -> GroupNumber { weight.bit_width() }
+
+// `word` has a copy of the key's weight and its position, or just its place if those don't fit.
+data Slot<F: Fingerprint> { fingerprint: F, word: Packed }
 
 pub type Slots<F: Fingerprint> { items: List<Slot<F>>, occupied: Size }
   where items.size >= min_slots
@@ -42,21 +48,39 @@ pub inline fn Slots.find(self, fingerprint: F, holds_key: fn(Place) -> Bool) -> 
   none
 }
 
-pub fn Slots.place(self, slot: Size) -> Place { unpack(@items[slot].word) }
+pub inline fn Slots.place(self, slot: Size) -> Place {
+  word = @items[slot].word
+  if word.is_pair() {
+    return Place { group: group_of(word.first()), position: word.second() }
+  }
 
-// Records the place of a key that isn't in the index yet, and returns its slot.
-pub fn Slots.insert(edit self, fingerprint: F, place: Place) -> Size {
+  hint.cold_path()
+  Place { group: word.single() >> position_bits, position: word.single() % (1 << position_bits) }
+}
+
+// Returns the slot's copy of its key's weight, or none if it had no room for one.
+pub inline fn Slots.weight(self, slot: Size) -> Weight? {
+  word = @items[slot].word
+  if word.is_pair() { return word.first() }
+  hint.cold_path()
+  none
+}
+
+// Records a key that isn't in the index yet, and returns its slot.
+pub fn Slots.insert(edit self, fingerprint: F, weight: Weight, position: Position) -> Size {
   require @has_room(1)
 
   var slot = @home(fingerprint)
   while @items[slot].word != empty { slot = @after(slot) }
   @occupied += 1
-  @items[slot] = Slot { fingerprint, word: pack(place) }
+  @items[slot] = Slot { fingerprint, word: pack(weight, position) }
   slot
 }
 
-// Records that a slot's key has moved.
-pub fn Slots.repoint(edit self, slot: Size, place: Place) { @items[slot].word = pack(place) }
+// Records that a slot's key has moved, or has a new weight.
+pub inline fn Slots.update(edit self, slot: Size, weight: Weight, position: Position) {
+  @items[slot].word = pack(weight, position)
+}
 
 // Empties a slot, and moves back the keys whose searches had to pass it. It calls `moved` with
 // the place and the new slot of each.
@@ -91,8 +115,8 @@ fn Slots.distance(self, from: Size, to: Size) -> Size {
   (to + @items.size - from) & (@items.size - 1)
 }
 
-fn pack(place: Place) -> Int { (place.group << position_bits) | place.position }
-
-fn unpack(word: Int) -> Place {
-  Place { group: word >> position_bits, position: word & ((1 << position_bits) - 1) }
+inline fn pack(weight: Weight, position: Position) -> Packed {
+  if Packed.of_pair(weight, position) is some(pair) { return pair }
+  hint.cold_path()
+  Packed.of_single((group_of(weight) << position_bits) + position)
 }

@@ -1,23 +1,33 @@
 import ./fingerprints { Digest }
 import ./hashing { Hashable }
 
-test "any place is found under any hash" (hash: u64, first: Place, second: Place) {
+test "any place is found under any hash" (
+  hash: u64,
+  first: (Weight, Position),
+  second: (Weight, Position),
+) {
   digest = Digest.from_word(hash)
   var slots = Slots<Digest>.new(1)
-  slot = slots.insert(digest, first)
-  expect slots.find(digest, place => place == first) == slot
-  slots.repoint(slot, second)
-  expect slots.find(digest, place => place == second) == slot
+  slot = slots.insert(digest, first.0, first.1)
+  expect slots.find(digest, place => place == place_for(first.0, first.1)) == slot
+  slots.update(slot, second.0, second.1)
+  expect slots.find(digest, place => place == place_for(second.0, second.1)) == slot
   slots.remove(slot, (_, _) => {})
   expect slots.find(digest, _ => true) is none
 }
 
-test "the first and last places aren't mistaken for an empty slot" {
+fn place_for(weight: Weight, position: Position) -> Place {
+  Place { group: weight.bit_width(), position }
+}
+
+test "the first and last places aren't mistaken for an empty slot or a weight" {
   digest = Digest.from_word(each(0, u64.max_value()))
-  place = Place { group: each(0, 63), position: each(0, 1, (1 << 42) - 1) }
+  weight = each(0, (1 << 31) - 1, 1 << 31, Int.max_value())
+  position = each(0, 1, (1 << 31) - 1, 1 << 31, (1 << 42) - 1)
   var slots = Slots<Digest>.new(1)
-  slot = slots.insert(digest, place)
-  expect slots.find(digest, found => found == place) == slot
+  slot = slots.insert(digest, weight, position)
+  expect slots.find(digest, place => place == place_for(weight, position)) == slot
+  expect slots.weight(slot) == if max(weight, position) < 1 << 31 { some(weight) } else { none }
 }
 
 type SmallKey = Int where 0 <= it < 9
@@ -34,7 +44,7 @@ test "keys that collide are found until they're removed" (toggled: List<SmallKey
     if slot_of.swap_remove(key) is some(slot) {
       slots.remove(slot, (place, new_slot) => { slot_of[place.position] = new_slot })
     } else if slots.has_room(1) {
-      slot_of[key] = slots.insert(crowded_hash(key), place_of(key))
+      slot_of[key] = slots.insert(crowded_hash(key), 0, key)
     }
 
     for other in 0..9 {
@@ -51,7 +61,7 @@ test "keys that collide are found until they're removed" (toggled: List<SmallKey
 fn expect_short_searches<K: Hashable>(key_count: Size, key_of: fn(Int) -> K) {
   var slots = Slots<K.IndexedAs>.new(key_count), key = 0
   while slots.has_room(1) {
-    _ = slots.insert(key_of(key).drawmap_fingerprint(), place_of(key))
+    _ = slots.insert(key_of(key).drawmap_fingerprint(), 0, key)
     key += 1
   }
 
