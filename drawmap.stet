@@ -25,7 +25,7 @@ pub fn DrawMap.new() -> DrawMap<K> { DrawMap { groups: Groups.new(), index: Slot
 pub fn DrawMap.size(self) -> Size { @groups.size }
 
 // Returns the exact sum of all the weights.
-pub fn DrawMap.total(self) -> i128 { @groups.total }
+pub fn DrawMap.total(self) -> i128 { @groups.total.value() }
 
 pub fn DrawMap.has(self, key: K) -> Bool { @find(key) is not none }
 
@@ -68,7 +68,7 @@ pub fn DrawMap.remove(edit self, key: K) -> ignorable Weight? {
 
 // Draws a key, with a chance of exactly its weight over the total. It returns none if no key has a
 // weight above zero. The result borrows from the map, so copy it to keep it across a change.
-pub fn DrawMap.draw(self, edit rng: Rng) -> read K? {
+pub inline fn DrawMap.draw(self, edit rng: Rng) -> read K? {
   tested claim (result is none) == (@total() == 0)
   tested claim if result is some(key) {
     any group in @groups.by_number {

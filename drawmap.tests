@@ -14,10 +14,10 @@ fn expect_sound<K: Key + Hashable + Copy + Owned>(map: DrawMap<K>) {
       expect map.index.place(member.slot) == Place { group: number, position }
     }
 
-    expect group.total == group.members.sum(member => i128(member.weight))
+    expect group.total.value() == group.members.sum(member => i128(member.weight))
     expect (((map.groups.nonempty >> number) & 1) == 0) == group.members.is_empty()
     size += group.members.size
-    total += group.total
+    total += group.total.value()
   }
 
   expect map.size() == size and map.total() == total

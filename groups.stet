@@ -1,8 +1,10 @@
 // Keeps members in dense arrays, one for each power of two of weight, along with their totals.
 // Members are known only by their places here, and finding one by its key is the index's job.
 
+import hint
 import random { Rng }
 import ./slots { GroupNumber, Place, Position, Weight, group_of }
+import ./total { Total, zero_total }
 
 pub const group_count = 64
 
@@ -13,32 +15,32 @@ const small_group = 64
 pub data Member<K: Owned> { weight: Weight, key: K, slot: Size }
 
 pub type Group<K: Owned> {
-  pub readonly total: i128,
+  pub readonly total: Total,
   pub readonly members: List<Member<K>>,
 
   // The most members that it has had since it last released its spare memory.
   peak: Size,
 }
-  tested claim @total == @members.sum(member => member.weight)
+  tested claim @total.value() == @members.sum(member => member.weight)
 
 pub type Groups<K: Owned + Copy> {
   // Group 0 has the weights of zero, and group n has those from 2^(n - 1) to 2^n - 1.
   pub readonly by_number: List<Group<K>>,
   pub readonly size: Size,
-  pub readonly total: i128,
+  pub readonly total: Total,
 
   // Bit n is set if group n has members.
   pub readonly nonempty: u64,
 } where by_number.size == group_count
-  tested claim @total == @by_number.sum(group => group.total)
+  tested claim @total.value() == @by_number.sum(group => group.total.value())
   tested claim @size == @by_number.sum(group => group.members.size)
   tested claim every number, group in @by_number {
     every member in group.members { member.weight.bit_width() == number }
   }
 
 pub fn Groups.new() -> Groups<K> {
-  by_number = List.filled(group_count, Group<K> { total: 0, members: [], peak: 0 })
-  Groups { by_number, size: 0, total: 0, nonempty: 0 }
+  by_number = List.filled(group_count, Group<K> { total: zero_total, members: [], peak: 0 })
+  Groups { by_number, size: 0, total: zero_total, nonempty: 0 }
 }
 
 pub fn Groups.member(self, place: Place) -> read Member<K> {
@@ -52,11 +54,11 @@ pub fn Groups.next_position(self, weight: Weight) -> Position {
 
 pub inline fn Groups.push(edit self, take member: Member<K>) {
   @size += 1
-  @total += member.weight
+  @total.add(member.weight)
   number = group_of(member.weight)
   @nonempty |= u64(1) << number
   edit group = @by_number[number]
-  group.total += member.weight
+  group.total.add(member.weight)
   group.members.push(member)
   group.peak = max(group.peak, group.members.size)
 }
@@ -65,9 +67,9 @@ pub inline fn Groups.push(edit self, take member: Member<K>) {
 // caller gives its weight, since reading that here would wait for a cache miss.
 pub inline fn Groups.swap_remove(edit self, place: Place, weight: Weight) -> K {
   @size -= 1
-  @total -= weight
+  @total.add(-weight)
   edit group = @by_number[place.group]
-  group.total -= weight
+  group.total.add(-weight)
   last = group.members.pop() else panic("the index points into an empty group")
   if place.position != group.members.size {
     return replace(edit group.members[place.position], last).key
@@ -94,8 +96,8 @@ pub inline fn Groups.set_weight(edit self, place: Place, previous: Weight, weigh
   edit group = @by_number[place.group]
   change = weight - previous
   group.members[place.position].weight = weight
-  group.total += change
-  @total += change
+  group.total.add(change)
+  @total.add(change)
 }
 
 // Returns the member at a place, or none if the group ends before it.
@@ -108,20 +110,27 @@ pub fn Groups.set_slot(edit self, place: Place, slot: Size) {
 }
 
 // Picks a member with a chance of exactly its weight over the total, or none if that total is zero.
-pub fn Groups.draw(self, edit rng: Rng) -> Place? {
-  tested claim (result is none) == (@total == 0)
+pub inline fn Groups.draw(self, edit rng: Rng) -> Place? {
+  tested claim (result is none) == (@total.value() == 0)
   tested claim if result is some(place) { @member(place).weight > 0 }
 
-  if @total == 0 { return none }
-  number = @group_holding(ticket_below(edit rng, @total))
+  if @total == zero_total { return none }
+  number = if @total.is_narrow() {
+    @group_holding(rng.below(@total.low), total => total.low)
+  } else {
+    @draw_wide_group(edit rng)
+  }
+
   members = @by_number[number].members
 
   // Each try accepts its member with a chance of weight / 2^number, which is at least a half.
   loop {
     position = rng.below(members.size)
-    if rng.next() >> (64 - number) < u64(members[position].weight) {
-      return Place { group: number, position }
-    }
+    bar = rng.next() >> (64 - number)
+
+    // This loads the member for the next try now, so that its cache miss overlaps this one's.
+    members.prefetch(likely_next_below(rng, members.size))
+    if bar < u64(members[position].weight) { return Place { group: number, position } }
   }
 }
 
@@ -147,16 +156,31 @@ fn Groups.put_back(edit self, place: Place, take member: Member<K>) {
   members.swap(place.position, members.size - 1)
 }
 
+fn Groups.draw_wide_group(self, edit rng: Rng) -> GroupNumber {
+  hint.no_inline()
+  @group_holding(ticket_below(edit rng, @total.value()), total => total.value())
+}
+
 // Each group holds as many tickets as its total. The heaviest come first, as they usually hold
 // most.
-fn Groups.group_holding(self, ticket: i128) -> GroupNumber {
+inline fn Groups.group_holding<K, N: Number>(
+  self,
+  ticket: N,
+  tickets_of: fn(Total) -> N,
+) -> GroupNumber {
   var number = @nonempty.bit_width() - 1, rest = ticket
-  while rest >= @by_number[number].total {
-    rest -= @by_number[number].total
+  while rest >= tickets_of(@by_number[number].total) {
+    rest -= tickets_of(@by_number[number].total)
     number -= 1
   }
 
   number
+}
+
+// Guesses the next `rng.below(size)`. It's almost always right, and is only used for a prefetch.
+inline fn likely_next_below(rng: Rng, size: Size) -> Int {
+  var ahead = copy rng
+  Int(ahead.next().mul_high(u64(size)))
 }
 
 // Returns a number from 0 to `total - 1`, each equally likely.

@@ -1,7 +1,12 @@
 test "each group holds exactly as many tickets as its members weigh" (weights: List<u8>) {
   var groups = Groups<Int>.new(), held = [0; group_count]
   for key, weight in weights { groups.push(Member { weight, key, slot: 0 }) }
-  for ticket in 0..groups.total { held[groups.group_holding(ticket)] += 1 }
+  for ticket in 0..groups.total.value() {
+    number = groups.group_holding(ticket, total => total.value())
+    expect groups.group_holding(Int(ticket), total => total.low) == number
+    held[number] += 1
+  }
+
   for number, group in groups.by_number {
     expect held[number] == group.members.sum(member => member.weight)
   }

@@ -1,0 +1,24 @@
+// An exact sum of weights. It's kept in two parts, so that nearly every change is one 64-bit sum.
+
+import hint
+
+const carry: i128 = 1 << 63
+
+pub type Total { pub readonly low: Int where it >= 0, carries: Int }
+
+pub const zero_total = Total { low: 0, carries: 0 }
+
+pub fn Total.value(self) -> i128 { i128(@carries) * carry + @low }
+
+// Returns true if `low` is the whole value.
+pub fn Total.is_narrow(self) -> Bool { @carries == 0 }
+
+pub inline fn Total.add(edit self, change: Int) {
+  if @low.checked_add(change) is some(sum) and sum >= 0 {
+    @low = sum
+  } else {
+    hint.cold_path()
+    @carries += change.sign()
+    @low = Int(i128(@low) + change - carry * change.sign())
+  }
+}
