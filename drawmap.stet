@@ -43,14 +43,12 @@ pub inline fn DrawMap.set(edit self, key: K, weight: Weight) -> ignorable Weight
     @index.update(slot, weight, place.position)
     @groups.set_weight(place, previous, weight)
   } else {
+    @point_last_at(place)
     @index.update(slot, weight, @groups.next_position(weight))
-    stored = @take_out(place, previous)
 
     // Where the caller's key will do, the old member is never read, which saves a cache miss.
-    @groups.push(Member {
-      weight,
-      key: if K.IndexedAs.has_plain_keys { key } else { stored },
-      slot,
+    @groups.move(place, previous, (take stored) => {
+      Member { weight, key: if K.IndexedAs.has_plain_keys { key } else { stored }, slot }
     })
   }
 
@@ -60,9 +58,11 @@ pub inline fn DrawMap.set(edit self, key: K, weight: Weight) -> ignorable Weight
 // Removes a key and returns its weight, or returns none if it isn't there.
 pub fn DrawMap.remove(edit self, key: K) -> ignorable Weight? {
   slot = try @find(key)
-  weight = @weight_at(slot)
-  _ = @take_out(@index.place(slot), weight)
-  @index.remove(slot, (place, new_slot) => @groups.set_slot(place, new_slot))
+  (place, weight) = (@index.place(slot), @weight_at(slot))
+  @point_last_at(place)
+  _ = @groups.swap_remove(place, weight)
+  @groups.release_spare_memory(place.group)
+  @index.remove(slot, (moved, new_slot) => @groups.set_slot(moved, new_slot))
   weight
 }
 
@@ -142,10 +142,9 @@ inline fn DrawMap.weight_at(self, slot: Size) -> Weight {
   @index.weight(slot) else @groups.member(@index.place(slot)).weight
 }
 
-// Takes a member out of its group. The caller has to update or remove that member's slot.
-inline fn DrawMap.take_out(edit self, place: Place, weight: Weight) -> K {
-  key = @groups.swap_remove(place, weight)
-  if @groups.get(place) is some(moved) { @index.update(moved.slot, moved.weight, place.position) }
-  @groups.release_spare_memory(place.group)
-  key
+// Tells the index that the last member of a group is about to move to this place. It comes before
+// the move, since reading that member at its new place would wait for a cache miss.
+inline fn DrawMap.point_last_at(edit self, place: Place) {
+  last = @groups.last(place.group)
+  @index.update(last.slot, last.weight, place.position)
 }

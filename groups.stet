@@ -23,6 +23,27 @@ pub type Group<K: Owned> {
 }
   tested claim @total.value() == @members.sum(member => member.weight)
 
+inline fn Group.push(edit self, take member: Member<K>) {
+  @total.add(member.weight)
+  @members.push(member)
+  if @members.size > @peak { @peak = @members.size }
+}
+
+inline fn Group.swap_remove(edit self, position: Position, weight: Weight) -> K {
+  @total.add(-weight)
+  last = @members.pop() else panic("the index points into an empty group")
+  if position == @members.size { last.key } else { replace(edit @members[position], last).key }
+}
+
+// Shrinks the array once three quarters of its members have left. Otherwise weights that drift
+// would leave a full-sized array behind in every group that they passed through.
+fn Group.release_spare_memory(edit self) {
+  if @peak > small_group and @members.size < @peak / 4 {
+    @members.shrink_to_fit()
+    @peak = @members.size
+  }
+}
+
 pub type Groups<K: Owned + Copy> {
   // Group 0 has the weights of zero, and group n has those from 2^(n - 1) to 2^n - 1.
   pub readonly by_number: List<Group<K>>,
@@ -52,41 +73,55 @@ pub fn Groups.next_position(self, weight: Weight) -> Position {
   @by_number[group_of(weight)].members.size
 }
 
-pub inline fn Groups.push(edit self, take member: Member<K>) {
+// Returns the member that will fill the gap when one leaves this group.
+pub fn Groups.last(self, number: GroupNumber) -> read Member<K> {
+  members = @by_number[number].members
+  members[members.size - 1]
+}
+
+pub fn Groups.push(edit self, take member: Member<K>) {
   @size += 1
   @total.add(member.weight)
   number = group_of(member.weight)
   @nonempty |= u64(1) << number
-  edit group = @by_number[number]
-  group.total.add(member.weight)
-  group.members.push(member)
-  group.peak = max(group.peak, group.members.size)
+  @by_number[number].push(member)
 }
 
 // Removes a member, moves the last one of its group into its place, and returns its key. The
 // caller gives its weight, since reading that here would wait for a cache miss.
-pub inline fn Groups.swap_remove(edit self, place: Place, weight: Weight) -> K {
+pub fn Groups.swap_remove(edit self, place: Place, weight: Weight) -> K {
   @size -= 1
   @total.add(-weight)
   edit group = @by_number[place.group]
-  group.total.add(-weight)
-  last = group.members.pop() else panic("the index points into an empty group")
-  if place.position != group.members.size {
-    return replace(edit group.members[place.position], last).key
-  }
-
+  key = group.swap_remove(place.position, weight)
   if group.members.is_empty() { @nonempty &= ~(u64(1) << place.group) }
-  last.key
+  key
 }
 
-// Shrinks a group's array once three quarters of its members have left. Otherwise weights that
-// drift would leave a full-sized array behind in every group that they passed through.
-pub fn Groups.release_spare_memory(edit self, number: GroupNumber) {
-  edit group = @by_number[number]
-  if group.peak > small_group and group.members.size < group.peak / 4 {
-    group.members.shrink_to_fit()
-    group.peak = group.members.size
+// Moves a member to the group for its new weight. It's `swap_remove`, `release_spare_memory` and
+// `push` in fewer instructions, which lets the processor reach the caller's next lookup sooner.
+pub inline fn Groups.move(
+  edit self,
+  place: Place,
+  previous: Weight,
+  member_with: fn(take K) -> Member<K>,
+) {
+  edit group = @by_number[place.group]
+  member = member_with(group.swap_remove(place.position, previous))
+  if group.members.size <= group.peak / 4 {
+    hint.cold_path()
+    if group.members.is_empty() { @nonempty &= ~(u64(1) << place.group) }
+    group.release_spare_memory()
   }
+
+  @total.add(member.weight - previous)
+  number = group_of(member.weight)
+  @nonempty |= u64(1) << number
+  @by_number[number].push(member)
+}
+
+pub fn Groups.release_spare_memory(edit self, number: GroupNumber) {
+  @by_number[number].release_spare_memory()
 }
 
 // As in `swap_remove`, the caller gives the weight that the member has.
@@ -98,11 +133,6 @@ pub inline fn Groups.set_weight(edit self, place: Place, previous: Weight, weigh
   group.members[place.position].weight = weight
   group.total.add(change)
   @total.add(change)
-}
-
-// Returns the member at a place, or none if the group ends before it.
-pub fn Groups.get(self, place: Place) -> read Member<K>? {
-  @by_number[place.group].members.get(place.position)
 }
 
 pub fn Groups.set_slot(edit self, place: Place, slot: Size) {

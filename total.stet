@@ -1,10 +1,11 @@
 // An exact sum of weights. It's kept in two parts, so that nearly every change is one 64-bit sum.
 
 import hint
+import ./packed { Natural }
 
 const carry: i128 = 1 << 63
 
-pub type Total { pub readonly low: Int where it >= 0, carries: Int }
+pub type Total { pub readonly low: Natural, carries: Int }
 
 pub const zero_total = Total { low: 0, carries: 0 }
 
