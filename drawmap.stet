@@ -41,14 +41,14 @@ pub inline fn DrawMap.set(edit self, key: K, weight: Weight) -> ignorable Weight
   (place, previous) = (@index.place(slot), @weight_at(slot))
   if group_of(weight) == place.group {
     @index.update(slot, weight, place.position)
-    @groups.set_weight(place, previous, weight)
+    @groups.set_weight(place, previous, weight, slot)
   } else {
     @point_last_at(place)
     @index.update(slot, weight, @groups.next_position(weight))
 
     // Where the caller's key will do, the old member is never read, which saves a cache miss.
-    @groups.move(place, previous, (take stored) => {
-      Member { weight, key: if K.IndexedAs.has_plain_keys { key } else { stored }, slot }
+    @groups.move(place, previous, weight, slot, (take stored) => {
+      if K.IndexedAs.has_plain_keys { key } else { stored }
     })
   }
 
@@ -72,14 +72,14 @@ pub inline fn DrawMap.draw(self, edit rng: Rng) -> read K? {
   tested claim (result is none) == (@total() == 0)
   tested claim if result is some(key) {
     any group in @groups.by_number {
-      any member in group.members { member.key == key and member.weight > 0 }
+      any member in group.members { member.key == key and member.weight() > 0 }
     }
   }
 
   member = @groups.member(try @groups.draw(edit rng))
 
   // A simulation's next step is usually to change or remove this key.
-  @index.prefetch(member.slot)
+  if member.slot() is some(slot) { @index.prefetch(slot) }
   member.key
 }
 
@@ -93,7 +93,7 @@ pub fn DrawMap.sample(edit self, edit rng: Rng, count: Size) -> List<K> {
 // Calls `visit` with each key and its weight, in no particular order. It stops if a call fails.
 pub fn DrawMap.each<K, E>(self, visit: fn(K, Weight) fails E) fails E {
   for group in @groups.by_number {
-    for member in group.members { visit(member.key, member.weight) }
+    for member in group.members { visit(member.key, member.weight()) }
   }
 }
 
@@ -106,7 +106,7 @@ fn DrawMap.add(edit self, key: K, weight: Weight) {
   hint.no_inline()
   @reserve(1)
   slot = @index.insert(key.drawmap_fingerprint(), weight, @groups.next_position(weight))
-  @groups.push(Member { weight, key, slot })
+  @groups.push(key, weight, slot)
 }
 
 // This hashes a batch of keys before it inserts any, so that their cache misses overlap.
@@ -126,7 +126,7 @@ fn DrawMap.rebuild_index(edit self, key_count: Size) {
         place = Place { group, position: start + i }
         @groups.set_slot(
           place,
-          @index.insert(batch[i], @groups.member(place).weight, place.position),
+          @index.insert(batch[i], @groups.member(place).weight(), place.position),
         )
       }
     }
@@ -139,12 +139,23 @@ inline fn DrawMap.find(self, key: K) -> Size? {
 }
 
 inline fn DrawMap.weight_at(self, slot: Size) -> Weight {
-  @index.weight(slot) else @groups.member(@index.place(slot)).weight
+  @index.weight(slot) else @groups.member(@index.place(slot)).weight()
 }
 
 // Tells the index that the last member of a group is about to move to this place. It comes before
 // the move, since reading that member at its new place would wait for a cache miss.
 inline fn DrawMap.point_last_at(edit self, place: Place) {
   last = @groups.last(place.group)
-  @index.update(last.slot, last.weight, place.position)
+  if last.slot() is some(slot) {
+    @index.update(slot, last.weight(), place.position)
+  } else {
+    hint.cold_path()
+    @index.update(@search_for(last), last.weight(), place.position)
+  }
+}
+
+// Returns the slot of a member that had no room to keep it.
+fn DrawMap.search_for(self, member: Member<K>) -> Size {
+  hint.no_inline()
+  @find(member.key) else panic("a member is missing from the index")
 }

@@ -9,12 +9,14 @@ fn expect_sound<K: Key + Hashable + Copy + Owned>(map: DrawMap<K>) {
   for number, group in map.groups.by_number {
     limit = i128(1) << number
     for position, member in group.members {
-      expect limit / 2 <= member.weight < limit
-      expect map.find(member.key) == member.slot and map.get(member.key) == member.weight
-      expect map.index.place(member.slot) == Place { group: number, position }
+      expect limit / 2 <= member.weight() < limit
+      slot = map.find(member.key) else panic("a member can't be found")
+      expect member.slot() == if member.weight() < 1 << 31 { some(slot) } else { none }
+      expect map.get(member.key) == member.weight()
+      expect map.index.place(slot) == Place { group: number, position }
     }
 
-    expect group.total.value() == group.members.sum(member => i128(member.weight))
+    expect group.total.value() == group.members.sum(member => i128(member.weight()))
     expect (((map.groups.nonempty >> number) & 1) == 0) == group.members.is_empty()
     size += group.members.size
     total += group.total.value()

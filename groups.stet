@@ -3,6 +3,7 @@
 
 import hint
 import random { Rng }
+import ./packed { Packed }
 import ./slots { GroupNumber, Place, Position, Weight, group_of }
 import ./total { Total, zero_total }
 
@@ -11,8 +12,32 @@ pub const group_count = 64
 // A group this small keeps its memory, so that a few keys coming and going don't allocate.
 const small_group = 64
 
-// `slot` is the slot of the hash index that points at this member.
-pub data Member<K: Owned> { weight: Weight, key: K, slot: Size }
+// This is too large for a member to keep.
+const unknown_slot = 1 << 31
+
+// `word` has the weight and the slot of the hash index that points at this member, or just the
+// weight if those don't fit.
+pub type Member<K: Owned> { pub readonly key: K, word: Packed }
+
+pub inline fn Member.new(take key: K, weight: Weight, slot: Size) -> Member<K> {
+  Member { key, word: pack(weight, slot) }
+}
+
+pub inline fn Member.weight(self) -> Weight {
+  if @word.is_pair() { return @word.first() }
+  hint.cold_path()
+  @word.single()
+}
+
+pub fn Member.slot(self) -> Size? {
+  if @word.is_pair() { @word.second() } else { none }
+}
+
+inline fn pack(weight: Weight, slot: Size) -> Packed {
+  if Packed.of_pair(weight, slot) is some(pair) { return pair }
+  hint.cold_path()
+  Packed.of_single(weight)
+}
 
 pub type Group<K: Owned> {
   pub readonly total: Total,
@@ -21,11 +46,11 @@ pub type Group<K: Owned> {
   // The most members that it has had since it last released its spare memory.
   peak: Size,
 }
-  tested claim @total.value() == @members.sum(member => member.weight)
+  tested claim @total.value() == @members.sum(member => member.weight())
 
-inline fn Group.push(edit self, take member: Member<K>) {
-  @total.add(member.weight)
-  @members.push(member)
+inline fn Group.push(edit self, take key: K, weight: Weight, slot: Size) {
+  @total.add(weight)
+  @members.push(Member.new(key, weight, slot))
   if @members.size > @peak { @peak = @members.size }
 }
 
@@ -56,7 +81,7 @@ pub type Groups<K: Owned + Copy> {
   tested claim @total.value() == @by_number.sum(group => group.total.value())
   tested claim @size == @by_number.sum(group => group.members.size)
   tested claim every number, group in @by_number {
-    every member in group.members { member.weight.bit_width() == number }
+    every member in group.members { member.weight().bit_width() == number }
   }
 
 pub fn Groups.new() -> Groups<K> {
@@ -79,12 +104,11 @@ pub fn Groups.last(self, number: GroupNumber) -> read Member<K> {
   members[members.size - 1]
 }
 
-pub fn Groups.push(edit self, take member: Member<K>) {
+pub fn Groups.push(edit self, take key: K, weight: Weight, slot: Size) {
   @size += 1
-  @total.add(member.weight)
-  number = group_of(member.weight)
-  @nonempty |= u64(1) << number
-  @by_number[number].push(member)
+  @total.add(weight)
+  @nonempty |= u64(1) << group_of(weight)
+  @by_number[group_of(weight)].push(key, weight, slot)
 }
 
 // Removes a member, moves the last one of its group into its place, and returns its key. The
@@ -100,24 +124,26 @@ pub fn Groups.swap_remove(edit self, place: Place, weight: Weight) -> K {
 
 // Moves a member to the group for its new weight. It's `swap_remove`, `release_spare_memory` and
 // `push` in fewer instructions, which lets the processor reach the caller's next lookup sooner.
+// `equal_key` is given the stored key, and may return an equal one that's cheaper to get.
 pub inline fn Groups.move(
   edit self,
   place: Place,
   previous: Weight,
-  member_with: fn(take K) -> Member<K>,
+  weight: Weight,
+  slot: Size,
+  equal_key: fn(take K) -> K,
 ) {
   edit group = @by_number[place.group]
-  member = member_with(group.swap_remove(place.position, previous))
+  key = equal_key(group.swap_remove(place.position, previous))
   if group.members.size <= group.peak / 4 {
     hint.cold_path()
     if group.members.is_empty() { @nonempty &= ~(u64(1) << place.group) }
     group.release_spare_memory()
   }
 
-  @total.add(member.weight - previous)
-  number = group_of(member.weight)
-  @nonempty |= u64(1) << number
-  @by_number[number].push(member)
+  @total.add(weight - previous)
+  @nonempty |= u64(1) << group_of(weight)
+  @by_number[group_of(weight)].push(key, weight, slot)
 }
 
 pub fn Groups.release_spare_memory(edit self, number: GroupNumber) {
@@ -125,24 +151,31 @@ pub fn Groups.release_spare_memory(edit self, number: GroupNumber) {
 }
 
 // As in `swap_remove`, the caller gives the weight that the member has.
-pub inline fn Groups.set_weight(edit self, place: Place, previous: Weight, weight: Weight) {
+pub inline fn Groups.set_weight(
+  edit self,
+  place: Place,
+  previous: Weight,
+  weight: Weight,
+  slot: Size,
+) {
   require group_of(weight) == place.group
 
   edit group = @by_number[place.group]
   change = weight - previous
-  group.members[place.position].weight = weight
+  group.members[place.position].word = pack(weight, slot)
   group.total.add(change)
   @total.add(change)
 }
 
 pub fn Groups.set_slot(edit self, place: Place, slot: Size) {
-  @by_number[place.group].members[place.position].slot = slot
+  edit member = @by_number[place.group].members[place.position]
+  member.word = pack(member.weight(), slot)
 }
 
 // Picks a member with a chance of exactly its weight over the total, or none if that total is zero.
 pub inline fn Groups.draw(self, edit rng: Rng) -> Place? {
   tested claim (result is none) == (@total.value() == 0)
-  tested claim if result is some(place) { @member(place).weight > 0 }
+  tested claim if result is some(place) { @member(place).weight() > 0 }
 
   if @total == zero_total { return none }
   number = if @total.is_narrow() {
@@ -160,7 +193,7 @@ pub inline fn Groups.draw(self, edit rng: Rng) -> Place? {
 
     // This loads the member for the next try now, so that its cache miss overlaps this one's.
     members.prefetch(likely_next_below(rng, members.size))
-    if bar < u64(members[position].weight) { return Place { group: number, position } }
+    if bar < u64(members[position].weight()) { return Place { group: number, position } }
   }
 }
 
@@ -170,8 +203,8 @@ pub fn Groups.sample(edit self, edit rng: Rng, count: Size) -> List<K> {
   var removed = List<(Place, Member<K>)>()
   for _ in 0..count {
     place = @draw(edit rng) else break
-    (weight, slot) = (@member(place).weight, @member(place).slot)
-    removed.push((place, Member { weight, key: @swap_remove(place, weight), slot }))
+    (weight, word) = (@member(place).weight(), @member(place).word)
+    removed.push((place, Member { key: @swap_remove(place, weight), word }))
   }
 
   keys = removed.map(((_, member)) => member.key)
@@ -181,7 +214,8 @@ pub fn Groups.sample(edit self, edit rng: Rng, count: Size) -> List<K> {
 
 // Undoes the latest `swap_remove`.
 fn Groups.put_back(edit self, place: Place, take member: Member<K>) {
-  @push(member)
+  (weight, slot) = (member.weight(), member.slot() else unknown_slot)
+  @push(member.key, weight, slot)
   edit members = @by_number[place.group].members
   members.swap(place.position, members.size - 1)
 }

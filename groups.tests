@@ -1,6 +1,6 @@
 test "each group holds exactly as many tickets as its members weigh" (weights: List<u8>) {
   var groups = Groups<Int>.new(), held = [0; group_count]
-  for key, weight in weights { groups.push(Member { weight, key, slot: 0 }) }
+  for key, weight in weights { groups.push(key, weight, 0) }
   for ticket in 0..groups.total.value() {
     number = groups.group_holding(ticket, total => total.value())
     expect groups.group_holding(Int(ticket), total => total.low) == number
@@ -8,7 +8,7 @@ test "each group holds exactly as many tickets as its members weigh" (weights: L
   }
 
   for number, group in groups.by_number {
-    expect held[number] == group.members.sum(member => member.weight)
+    expect held[number] == group.members.sum(member => member.weight())
   }
 }
 
