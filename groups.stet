@@ -13,7 +13,7 @@ pub const group_count = 64
 const small_group = 64
 
 // This is too large for a member to keep.
-const unknown_slot = 1 << 31
+const unknown_slot = 1 << 32
 
 // `word` has the weight and the slot of the hash index that points at this member, or just the
 // weight if those don't fit.

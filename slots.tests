@@ -23,11 +23,12 @@ fn place_for(weight: Weight, position: Position) -> Place {
 test "the first and last places aren't mistaken for an empty slot or a weight" {
   digest = Digest.from_word(each(0, u64.max_value()))
   weight = each(0, (1 << 31) - 1, 1 << 31, Int.max_value())
-  position = each(0, 1, (1 << 31) - 1, 1 << 31, (1 << 42) - 1)
+  position = each(0, 1, (1 << 31) - 1, 1 << 31, (1 << 32) - 1, 1 << 32, (1 << 42) - 1)
   var slots = Slots<Digest>.new(1)
   slot = slots.insert(digest, weight, position)
   expect slots.find(digest, place => place == place_for(weight, position)) == slot
-  expect slots.weight(slot) == if max(weight, position) < 1 << 31 { some(weight) } else { none }
+  expect slots.weight(slot)
+    == if weight < 1 << 31 and position < 1 << 32 { some(weight) } else { none }
 }
 
 type SmallKey = Int where 0 <= it < 9

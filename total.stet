@@ -15,11 +15,13 @@ pub fn Total.value(self) -> i128 { i128(@carries) * carry + @low }
 pub fn Total.is_narrow(self) -> Bool { @carries == 0 }
 
 pub inline fn Total.add(edit self, change: Int) {
-  if @low.checked_add(change) is some(sum) and sum >= 0 {
-    @low = sum
-  } else {
+  // The sign bit is set exactly when the true sum is below zero, or has reached `carry`.
+  var sum = @low +% change
+  if sum < 0 {
     hint.cold_path()
     @carries += change.sign()
-    @low = Int(i128(@low) + change - carry * change.sign())
+    sum -= Int.min_value()
   }
+
+  @low = sum
 }
