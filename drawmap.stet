@@ -4,6 +4,7 @@ pub module
 
 import hint
 import random { Rng }
+import ./fingerprints { Probe }
 import ./groups { Groups, Member, group_count }
 import ./hashing
 import ./slots { Place, Slots, group_of }
@@ -105,20 +106,20 @@ pub fn DrawMap.reserve(edit self, more: Size) {
 fn DrawMap.add(edit self, key: K, weight: Weight) {
   hint.no_inline()
   @reserve(1)
-  slot = @index.insert(key.drawmap_fingerprint(), weight, @groups.next_position(weight))
+  slot = @index.insert(key.drawmap_probe(), weight, @groups.next_position(weight))
   @groups.push(key, weight, slot)
 }
 
 // This hashes a batch of keys before it inserts any, so that their cache misses overlap.
 fn DrawMap.rebuild_index(edit self, key_count: Size) {
   @index = Slots.new(key_count)
-  var batch = [K.IndexedAs.from_word(0); rebuild_batch]
+  var batch = [Probe<K.IndexedAs>.from_word(0); rebuild_batch]
   for group in 0..group_count {
     size = @groups.by_number[group].members.size
     for start in 0..size by rebuild_batch {
       count = min(rebuild_batch, size - start)
       for i in 0..count {
-        batch[i] = @groups.member(Place { group, position: start + i }).key.drawmap_fingerprint()
+        batch[i] = @groups.member(Place { group, position: start + i }).key.drawmap_probe()
         @index.prefetch(@index.home(batch[i]))
       }
 
@@ -135,7 +136,7 @@ fn DrawMap.rebuild_index(edit self, key_count: Size) {
 
 // Returns the key's slot.
 inline fn DrawMap.find(self, key: K) -> Size? {
-  @index.find(key.drawmap_fingerprint(), place => @groups.member(place).key == key)
+  @index.find(key.drawmap_probe(), place => @groups.member(place).key == key)
 }
 
 inline fn DrawMap.weight_at(self, slot: Size) -> Weight {

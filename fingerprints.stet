@@ -1,6 +1,7 @@
 // What the index keeps of each key. Numbers and short texts are kept whole, so that a search can
 // recognize one without the cache misses of visiting its group, and then its bytes.
 
+import hint
 import splitmix
 
 pub trait Fingerprint: Plain + Equal {
@@ -12,9 +13,18 @@ pub trait Fingerprint: Plain + Equal {
   // Returns true if no other key can have this fingerprint.
   is_exact(self) -> Bool uses nothing
 
-  // Returns a hash whose high bits depend on the whole key.
+  // Returns a hash whose bits all depend on the whole key.
   spread(self) -> u64 uses nothing
 }
+
+// What a search needs to know of a key.
+pub type Probe<F: Fingerprint> { pub readonly fingerprint: F, pub readonly hash: u64 }
+
+pub inline fn Probe.of(fingerprint: F) -> Probe<F> {
+  Probe { fingerprint, hash: fingerprint.spread() }
+}
+
+pub inline fn Probe.from_word(word: u64) -> Probe<F> { Probe.of(F.from_word(word)) }
 
 // Folds together the two halves of a 128-bit product.
 pub fn folded_product(a: u64, b: u64) -> u64 { (a *% b) ^ a.mul_high(b) }
@@ -45,7 +55,7 @@ pub Word is Fingerprint {
 // A longer text has its hash in `first`, and `long_text` in `tail`.
 pub type TextWords { first: u64, second: u64, third: u64, tail: u64 }
 
-pub const longest_short_text = 31
+const longest_short_text = 31
 const long_text: u64 = 0xff
 
 // Each has a byte that UTF-8 never uses, so no text can cancel one and make a product zero.
@@ -56,22 +66,36 @@ const salts: [u64; 4] = [
   0x9fb2_1cf9_1e98_df25,
 ]
 
-pub inline fn TextWords.of_short(bytes: [u8]) -> TextWords {
-  require bytes.size <= longest_short_text
+const blank_word: [u8; 8] = [0; 8]
 
-  size = u64(bytes.size)
-  if bytes.size < 8 {
-    return TextWords { first: bytes.load_le64_padded(), second: 0, third: 0, tail: size }
-  }
+// Returns a text's probe. It only calls `hash` if the text is too long to keep whole.
+//
+// The usual case is worked out before any branch, on stand-in bytes if need be. That lets the
+// compiler share the work between a `get` and a `set` of one key, which an `if` here would prevent.
+pub inline fn probe_of_text(bytes: [u8], hash: fn() -> u64) -> Probe<TextWords> {
+  is_usual = (bytes.size >= 8) & (bytes.size <= longest_short_text)
+  usual = Probe.of(overlapping_words([blank_word[..], bytes][Int(is_usual)]))
+  if is_usual { return usual }
 
-  // Words that overlap save a branch on the size. The byte that the size replaces is among the
-  // first 24, so another word has it.
+  hint.cold_path()
+  if bytes.size > longest_short_text { return Probe.from_word(hash()) }
+  Probe.of(TextWords {
+    first: bytes.load_le64_padded(),
+    second: 0,
+    third: 0,
+    tail: u64(bytes.size),
+  })
+}
+
+// Takes 8 to 31 bytes. The first three words cover its whole words, and `tail` its last 7 bytes.
+inline fn overlapping_words(bytes: [u8]) -> TextWords {
   last = bytes.size - 8
+  last_whole = last & ~7
   TextWords {
     first: bytes.load_le64(0),
-    second: bytes.load_le64(min(8, last)),
-    third: bytes.load_le64(min(16, last)),
-    tail: (bytes.load_le64(last) & ~0xff) | size,
+    second: bytes.load_le64(last_whole >> 1),
+    third: bytes.load_le64(last_whole),
+    tail: (bytes.load_le64(last) & ~0xff) | u64(bytes.size),
   }
 }
 
@@ -85,6 +109,6 @@ pub TextWords is Fingerprint {
   inline fn spread(self) -> u64 {
     front = folded_product(@first ^ salts[0], @second ^ salts[1])
     back = folded_product(@third ^ salts[2], @tail ^ salts[3])
-    (front ^ back) *% splitmix.increment
+    folded_product(front ^ back, splitmix.increment)
   }
 }

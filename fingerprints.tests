@@ -2,7 +2,8 @@ test "short texts have different fingerprints, whichever byte differs" {
   var seen = Set<TextWords>()
   for size in 0..=longest_short_text {
     for marked in 0..=size {
-      fingerprint = TextWords.of_short(List.filled_by(size, at => u8(Int(at == marked))))
+      bytes = List.filled_by(size, at => u8(Int(at == marked)))
+      fingerprint = probe_of_text(bytes, () => 0).fingerprint
       expect fingerprint.is_exact() and not seen.has(fingerprint)
       seen.add(fingerprint)
     }

@@ -3,7 +3,7 @@
 
 import splitmix
 import type_parts
-import ./fingerprints { Digest, Fingerprint, TextWords, Word, folded_product, longest_short_text }
+import ./fingerprints { Digest, Fingerprint, Probe, TextWords, Word, folded_product, probe_of_text }
 
 // What a key's type has to meet. `hash` returns `state` with the value mixed in, and values that
 // are equal must give the same result.
@@ -12,8 +12,8 @@ pub trait Hashable reads {
 
   // Only this package gives these. A caller's type couldn't have a method with the same name.
   type IndexedAs: Fingerprint = Digest
-  internal drawmap_fingerprint(self) -> Self.IndexedAs uses nothing {
-    Self.IndexedAs.from_word(hash_of(self))
+  internal drawmap_probe(self) -> Probe<Self.IndexedAs> uses nothing {
+    Probe.from_word(hash_of(self))
   }
 }
 
@@ -35,60 +35,59 @@ Text is Hashable {
     absorb(mixed, bytes.load_le64(last))
   }
 
-  inline fn drawmap_fingerprint(self) -> TextWords {
-    if @size > longest_short_text { return TextWords.from_word(@hash(splitmix.increment)) }
-    TextWords.of_short(@bytes)
+  inline fn drawmap_probe(self) -> Probe<TextWords> {
+    probe_of_text(@bytes, () => @hash(splitmix.increment))
   }
 }
 
 u8 is Hashable {
   fn hash(self, state: u64) -> u64 { absorb(state, self) }
-  fn drawmap_fingerprint(self) -> Word { Word.from_word(self) }
+  fn drawmap_probe(self) -> Probe<Word> { Probe.from_word(self) }
 }
 
 u16 is Hashable {
   fn hash(self, state: u64) -> u64 { absorb(state, self) }
-  fn drawmap_fingerprint(self) -> Word { Word.from_word(self) }
+  fn drawmap_probe(self) -> Probe<Word> { Probe.from_word(self) }
 }
 
 u32 is Hashable {
   fn hash(self, state: u64) -> u64 { absorb(state, self) }
-  fn drawmap_fingerprint(self) -> Word { Word.from_word(self) }
+  fn drawmap_probe(self) -> Probe<Word> { Probe.from_word(self) }
 }
 
 u64 is Hashable {
   fn hash(self, state: u64) -> u64 { absorb(state, self) }
-  fn drawmap_fingerprint(self) -> Word { Word.from_word(self) }
+  fn drawmap_probe(self) -> Probe<Word> { Probe.from_word(self) }
 }
 
 i8 is Hashable {
   fn hash(self, state: u64) -> u64 { absorb(state, u64.wrap(self)) }
-  fn drawmap_fingerprint(self) -> Word { Word.from_word(u64.wrap(self)) }
+  fn drawmap_probe(self) -> Probe<Word> { Probe.from_word(u64.wrap(self)) }
 }
 
 i16 is Hashable {
   fn hash(self, state: u64) -> u64 { absorb(state, u64.wrap(self)) }
-  fn drawmap_fingerprint(self) -> Word { Word.from_word(u64.wrap(self)) }
+  fn drawmap_probe(self) -> Probe<Word> { Probe.from_word(u64.wrap(self)) }
 }
 
 i32 is Hashable {
   fn hash(self, state: u64) -> u64 { absorb(state, u64.wrap(self)) }
-  fn drawmap_fingerprint(self) -> Word { Word.from_word(u64.wrap(self)) }
+  fn drawmap_probe(self) -> Probe<Word> { Probe.from_word(u64.wrap(self)) }
 }
 
 Int is Hashable {
   fn hash(self, state: u64) -> u64 { absorb(state, u64.wrap(self)) }
-  fn drawmap_fingerprint(self) -> Word { Word.from_word(u64.wrap(self)) }
+  fn drawmap_probe(self) -> Probe<Word> { Probe.from_word(u64.wrap(self)) }
 }
 
 Bool is Hashable {
   fn hash(self, state: u64) -> u64 { Int(self).hash(state) }
-  fn drawmap_fingerprint(self) -> Word { Word.from_word(u64(Int(self))) }
+  fn drawmap_probe(self) -> Probe<Word> { Probe.from_word(u64(Int(self))) }
 }
 
 Char is Hashable {
   fn hash(self, state: u64) -> u64 { Int(self).hash(state) }
-  fn drawmap_fingerprint(self) -> Word { Word.from_word(u64(Int(self))) }
+  fn drawmap_probe(self) -> Probe<Word> { Probe.from_word(u64(Int(self))) }
 }
 
 i128 is Hashable {
@@ -112,7 +111,7 @@ fn hash_items<T: Hashable>(items: [T], state: u64) -> u64 {
 every Index is Hashable {
   IndexedAs = Word
   fn hash(self, state: u64) -> u64 { Int(self).hash(state) }
-  fn drawmap_fingerprint(self) -> Word { Word.from_word(u64(Int(self))) }
+  fn drawmap_probe(self) -> Probe<Word> { Probe.from_word(u64(Int(self))) }
 }
 
 every record of Hashable is Hashable {

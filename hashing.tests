@@ -3,7 +3,7 @@ const key_count = 4096
 // Checks the hash that a key has as part of another, and the one that picks its own slot.
 fn is_well_spread<K: Hashable>(key_of: fn(Int) -> K) -> Bool {
   look_random(List.filled_by(key_count, n => hash_of(key_of(n))))
-    and look_random(List.filled_by(key_count, n => key_of(n).drawmap_fingerprint().spread()))
+    and look_random(List.filled_by(key_count, n => key_of(n).drawmap_probe().hash))
 }
 
 // Random hashes would hit 1 - 1/e of the values of twelve bits, which is 2,589, give or take 20.

@@ -2,7 +2,7 @@
 // that key is stored. It probes linearly, and a removal closes its gap, so searches stay short.
 
 import hint
-import ./fingerprints { Fingerprint }
+import ./fingerprints { Fingerprint, Probe }
 import ./packed { Packed }
 
 // The 2^42 members that would overflow a position need over 100 TB.
@@ -35,11 +35,11 @@ pub fn Slots.new(key_count: Size) -> Slots<F> {
 pub fn Slots.has_room(self, more: Size) -> Bool { @occupied + more <= @items.size / 4 * 3 }
 
 // Returns the slot of the wanted key. It only asks `holds_key` if the fingerprint isn't exact.
-pub inline fn Slots.find(self, fingerprint: F, holds_key: fn(Place) -> Bool) -> Size? {
-  var slot = @home(fingerprint)
+pub inline fn Slots.find(self, probe: Probe<F>, holds_key: fn(Place) -> Bool) -> Size? {
+  var slot = @home(probe)
   while @items[slot].word != empty {
-    if @items[slot].fingerprint == fingerprint {
-      if fingerprint.is_exact() or holds_key(@place(slot)) { return slot }
+    if @items[slot].fingerprint == probe.fingerprint {
+      if probe.fingerprint.is_exact() or holds_key(@place(slot)) { return slot }
     }
 
     slot = @after(slot)
@@ -67,13 +67,13 @@ pub inline fn Slots.weight(self, slot: Size) -> Weight? {
 }
 
 // Records a key that isn't in the index yet, and returns its slot.
-pub fn Slots.insert(edit self, fingerprint: F, weight: Weight, position: Position) -> Size {
+pub fn Slots.insert(edit self, probe: Probe<F>, weight: Weight, position: Position) -> Size {
   require @has_room(1)
 
-  var slot = @home(fingerprint)
+  var slot = @home(probe)
   while @items[slot].word != empty { slot = @after(slot) }
   @occupied += 1
-  @items[slot] = Slot { fingerprint, word: pack(weight, position) }
+  @items[slot] = Slot { fingerprint: probe.fingerprint, word: pack(weight, position) }
   slot
 }
 
@@ -87,7 +87,7 @@ pub inline fn Slots.update(edit self, slot: Size, weight: Weight, position: Posi
 pub fn Slots.remove(edit self, slot: Size, moved: fn(Place, Size)) {
   var gap = slot, next = @after(slot)
   while @items[next].word != empty {
-    if @distance(@home(@items[next].fingerprint), next) >= @distance(gap, next) {
+    if @distance(@home(Probe.of(@items[next].fingerprint)), next) >= @distance(gap, next) {
       @items[gap] = @items[next]
       moved(@place(gap), gap)
       gap = next
@@ -104,8 +104,8 @@ pub fn Slots.remove(edit self, slot: Size, moved: fn(Place, Size)) {
 pub fn Slots.prefetch(self, slot: Size) { @items.prefetch(slot) }
 
 // Returns the slot where a search begins.
-pub inline fn Slots.home(self, fingerprint: F) -> Size {
-  Int(fingerprint.spread().mul_high(u64(@items.size)))
+pub inline fn Slots.home(self, probe: Probe<F>) -> Size {
+  Int(probe.hash.mul_high(u64(@items.size)))
 }
 
 // The number of slots is a power of two, so a mask wraps around.

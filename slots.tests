@@ -6,14 +6,14 @@ test "any place is found under any hash" (
   first: (Weight, Position),
   second: (Weight, Position),
 ) {
-  digest = Digest.from_word(hash)
+  probe = Probe<Digest>.from_word(hash)
   var slots = Slots<Digest>.new(1)
-  slot = slots.insert(digest, first.0, first.1)
-  expect slots.find(digest, place => place == place_for(first.0, first.1)) == slot
+  slot = slots.insert(probe, first.0, first.1)
+  expect slots.find(probe, place => place == place_for(first.0, first.1)) == slot
   slots.update(slot, second.0, second.1)
-  expect slots.find(digest, place => place == place_for(second.0, second.1)) == slot
+  expect slots.find(probe, place => place == place_for(second.0, second.1)) == slot
   slots.remove(slot, (_, _) => {})
-  expect slots.find(digest, _ => true) is none
+  expect slots.find(probe, _ => true) is none
 }
 
 fn place_for(weight: Weight, position: Position) -> Place {
@@ -21,12 +21,12 @@ fn place_for(weight: Weight, position: Position) -> Place {
 }
 
 test "the first and last places aren't mistaken for an empty slot or a weight" {
-  digest = Digest.from_word(each(0, u64.max_value()))
+  probe = Probe<Digest>.from_word(each(0, u64.max_value()))
   weight = each(0, (1 << 31) - 1, 1 << 31, Int.max_value())
   position = each(0, 1, (1 << 31) - 1, 1 << 31, (1 << 32) - 1, 1 << 32, (1 << 42) - 1)
   var slots = Slots<Digest>.new(1)
-  slot = slots.insert(digest, weight, position)
-  expect slots.find(digest, place => place == place_for(weight, position)) == slot
+  slot = slots.insert(probe, weight, position)
+  expect slots.find(probe, place => place == place_for(weight, position)) == slot
   expect slots.weight(slot)
     == if weight < 1 << 31 and position < 1 << 32 { some(weight) } else { none }
 }
@@ -35,7 +35,9 @@ type SmallKey = Int where 0 <= it < 9
 
 // These keys share three hashes, whose homes are the last two of eight slots and the first. So
 // their runs merge and wrap around the end.
-fn crowded_hash(key: SmallKey) -> Digest { Digest.from_word(u64((6 + key % 3) % 8) << 61) }
+fn crowded_hash(key: SmallKey) -> Probe<Digest> {
+  Probe<Digest>.from_word(u64((6 + key % 3) % 8) << 61)
+}
 
 fn place_of(key: Position) -> Place { Place { group: 0, position: key } }
 
@@ -62,21 +64,21 @@ test "keys that collide are found until they're removed" (toggled: List<SmallKey
 fn expect_short_searches<K: Hashable>(key_count: Size, key_of: fn(Int) -> K) {
   var slots = Slots<K.IndexedAs>.new(key_count), key = 0
   while slots.has_room(1) {
-    _ = slots.insert(key_of(key).drawmap_fingerprint(), 0, key)
+    _ = slots.insert(key_of(key).drawmap_probe(), 0, key)
     key += 1
   }
 
   searches = 10_000
   var visited = searches, compared = 0
   for absent in key..key + searches {
-    fingerprint = key_of(absent).drawmap_fingerprint()
-    var slot = slots.home(fingerprint)
+    probe = key_of(absent).drawmap_probe()
+    var slot = slots.home(probe)
     while slots.items[slot].word != empty {
       visited += 1
       slot = slots.after(slot)
     }
 
-    _ = slots.find(fingerprint, _ => {
+    _ = slots.find(probe, _ => {
       compared += 1
       false
     })
