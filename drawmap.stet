@@ -7,6 +7,7 @@ import random { Rng }
 import ./fingerprints { Probe }
 import ./groups { Groups, Member, group_count }
 import ./hashing
+import ./packed { largest_small }
 import ./slots { Place, Slots, group_of }
 
 const rebuild_batch = 32
@@ -39,21 +40,12 @@ pub inline fn DrawMap.set(edit self, key: K, weight: Weight) -> ignorable Weight
     return none
   }
 
-  (place, previous) = (@index.place(slot), @weight_at(slot))
-  if group_of(weight) == place.group {
-    @index.update(slot, weight, place.position)
-    @groups.set_weight(place, previous, weight, slot)
-  } else {
-    @point_last_at(place)
-    @index.update(slot, weight, @groups.next_position(weight))
-
-    // Where the caller's key will do, the old member is never read, which saves a cache miss.
-    @groups.move(place, previous, weight, slot, (take stored) => {
-      if K.IndexedAs.has_plain_keys { key } else { stored }
-    })
+  if @index.weight(slot) is none or weight > largest_small {
+    hint.cold_path()
+    return @change_large_weight(key, slot, weight)
   }
 
-  previous
+  @change_weight(key, slot, weight)
 }
 
 // Removes a key and returns its weight, or returns none if it isn't there.
@@ -108,6 +100,31 @@ fn DrawMap.add(edit self, key: K, weight: Weight) {
   @reserve(1)
   slot = @index.insert(key.drawmap_probe(), weight, @groups.next_position(weight))
   @groups.push(key, weight, slot)
+}
+
+// Returns the weight that the key had.
+inline fn DrawMap.change_weight(edit self, key: K, slot: Size, weight: Weight) -> Weight {
+  (place, previous) = (@index.place(slot), @weight_at(slot))
+  if group_of(weight) == place.group {
+    @index.update(slot, weight, place.position)
+    @groups.set_weight(place, previous, weight, slot)
+  } else {
+    @point_last_at(place)
+    @index.update(slot, weight, @groups.next_position(weight))
+
+    // Where the caller's key will do, the old member is never read, which saves a cache miss.
+    @groups.move(place, previous, weight, slot, (take stored) => {
+      if K.IndexedAs.has_plain_keys { key } else { stored }
+    })
+  }
+
+  previous
+}
+
+// Having this second copy lets the one in `set` leave out most of the code for large weights.
+fn DrawMap.change_large_weight(edit self, key: K, slot: Size, weight: Weight) -> Weight {
+  hint.no_inline()
+  @change_weight(key, slot, weight)
 }
 
 // This hashes a batch of keys before it inserts any, so that their cache misses overlap.

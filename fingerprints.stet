@@ -8,6 +8,9 @@ pub trait Fingerprint: Plain + Equal {
   // Whether its keys are as cheap to copy as to move.
   const has_plain_keys: Bool = false
 
+  // Whether it fills so much of a cache line that a search soon needs the next line.
+  const is_wide: Bool = false
+
   from_word(word: u64) -> Self uses nothing
 
   // Returns true if no other key can have this fingerprint.
@@ -100,6 +103,8 @@ inline fn overlapping_words(bytes: [u8]) -> TextWords {
 }
 
 pub TextWords is Fingerprint {
+  is_wide = true
+
   fn from_word(word: u64) -> TextWords {
     TextWords { first: word, second: 0, third: 0, tail: long_text }
   }

@@ -37,6 +37,7 @@ pub fn Slots.has_room(self, more: Size) -> Bool { @occupied + more <= @items.siz
 // Returns the slot of the wanted key. It only asks `holds_key` if the fingerprint isn't exact.
 pub inline fn Slots.find(self, probe: Probe<F>, holds_key: fn(Place) -> Bool) -> Size? {
   var slot = @home(probe)
+  if F.is_wide { @items.prefetch(slot + 2) }
   while @items[slot].word != empty {
     if @items[slot].fingerprint == probe.fingerprint {
       if probe.fingerprint.is_exact() or holds_key(@place(slot)) { return slot }
