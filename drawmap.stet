@@ -129,6 +129,8 @@ fn DrawMap.change_large_weight(edit self, key: K, slot: Size, weight: Weight) ->
 
 // This hashes a batch of keys before it inserts any, so that their cache misses overlap.
 fn DrawMap.rebuild_index(edit self, key_count: Size) {
+  // Freeing the old index first keeps the two from taking memory at once.
+  @index = Slots.new(0)
   @index = Slots.new(key_count)
   var batch = [Probe<K.IndexedAs>.from_word(0); rebuild_batch]
   for group in 0..group_count {
