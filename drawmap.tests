@@ -150,6 +150,16 @@ test "keys that all have the same hash are kept apart" {
   expect_agreement_in_waves(List.filled_by(100, id => Colliding { id }), 1)
 }
 
+test "a long name isn't taken for another that has the same hash" {
+  (stored, other) = ("a".repeat(32), "b".repeat(32))
+  var map = DrawMap<Text>.new()
+  map.set(stored, 5)
+
+  // This is the slot that `stored` would have if the two collided.
+  _ = map.index.insert(other.drawmap_probe(), 5, 0)
+  expect map.get(other) is none
+}
+
 // Makes the same calls on a map and on the plain version, with weights of up to `width` bits.
 fn expect_same_as_plain<K: Key + Hashable + Copy + Owned>(keys: [K], width: Int, seed: Int) {
   var map = DrawMap<K>.new(), plain = PlainMap<K>.new(), rng = random.new(seed)

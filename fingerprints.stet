@@ -71,23 +71,33 @@ const salts: [u64; 4] = [
 
 const blank_word: [u8; 8] = [0; 8]
 
-// Returns a text's probe. It only calls `hash` if the text is too long to keep whole.
-//
 // The usual case is worked out before any branch, on stand-in bytes if need be. That lets the
 // compiler share the work between a `get` and a `set` of one key, which an `if` here would prevent.
-pub inline fn probe_of_text(bytes: [u8], hash: fn() -> u64) -> Probe<TextWords> {
+pub inline fn probe_of_text(bytes: [u8]) -> Probe<TextWords> {
   is_usual = (bytes.size >= 8) & (bytes.size <= longest_short_text)
   usual = Probe.of(overlapping_words([blank_word[..], bytes][Int(is_usual)]))
   if is_usual { return usual }
 
   hint.cold_path()
-  if bytes.size > longest_short_text { return Probe.from_word(hash()) }
+  if bytes.size > longest_short_text { return Probe.from_word(hash_long_text(bytes)) }
   Probe.of(TextWords {
     first: bytes.load_le64_padded(),
     second: 0,
     third: 0,
     tail: u64(bytes.size),
   })
+}
+
+// Hashes 16 bytes at a time. The last block may overlap the one before it.
+inline fn hash_long_text(bytes: [u8]) -> u64 {
+  var state = u64(bytes.size) *% splitmix.increment
+  last = bytes.size - 16
+  for at in 0..last by 16 { state = absorb_block(state, bytes, at) }
+  absorb_block(state, bytes, last)
+}
+
+inline fn absorb_block(state: u64, bytes: [u8], at: Size) -> u64 {
+  folded_product(bytes.load_le64(at) ^ state, bytes.load_le64(at + 8) ^ salts[1])
 }
 
 // Takes 8 to 31 bytes. The first three words cover its whole words, and `tail` its last 7 bytes.

@@ -3,7 +3,7 @@ test "short texts have different fingerprints, whichever byte differs" {
   for size in 0..=longest_short_text {
     for marked in 0..=size {
       bytes = List.filled_by(size, at => u8(Int(at == marked)))
-      fingerprint = probe_of_text(bytes, () => 0).fingerprint
+      fingerprint = probe_of_text(bytes).fingerprint
       expect fingerprint.is_exact() and not seen.has(fingerprint)
       seen.add(fingerprint)
     }

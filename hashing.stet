@@ -35,9 +35,7 @@ Text is Hashable {
     absorb(mixed, bytes.load_le64(last))
   }
 
-  inline fn drawmap_probe(self) -> Probe<TextWords> {
-    probe_of_text(@bytes, () => @hash(splitmix.increment))
-  }
+  inline fn drawmap_probe(self) -> Probe<TextWords> { probe_of_text(@bytes) }
 }
 
 u8 is Hashable {

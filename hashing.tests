@@ -21,8 +21,8 @@ test "numbers are spread out, whichever of their bits differ" {
 }
 
 test "names are spread out, wherever they differ" {
-  before = "x".repeat(each(0, 3, 6, 15))
-  after = "y".repeat(each(0, 1, 9))
+  before = "x".repeat(each(0, 3, 6, 15, 28, 45))
+  after = "y".repeat(each(0, 1, 9, 40))
   expect is_well_spread(n => "{before}{n}{after}")
 }
 
