@@ -62,8 +62,8 @@ pub fn DrawMap.remove(edit self, key: K) -> ignorable Weight? {
 // Draws a key, with a chance of exactly its weight over the total. It returns none if no key has a
 // weight above zero. The result borrows from the map, so copy it to keep it across a change.
 pub inline fn DrawMap.draw(self, edit rng: Rng) -> read K? {
-  tested claim (result is none) == (@total() == 0)
-  tested claim if result is some(key) {
+  claim (result is none) == (@total() == 0)
+  claim if result is some(key) {
     any group in @groups.by_number {
       any member in group.members { member.key == key and member.weight() > 0 }
     }
@@ -111,11 +111,8 @@ inline fn DrawMap.change_weight(edit self, key: K, slot: Size, weight: Weight) -
   } else {
     @point_last_at(place)
     @index.update(slot, weight, @groups.next_position(weight))
-
-    // Where the caller's key will do, the old member is never read, which saves a cache miss.
-    @groups.move(place, previous, weight, slot, (take stored) => {
-      if K.IndexedAs.has_plain_keys { key } else { stored }
-    })
+    copy_of_key = if K.IndexedAs.has_plain_keys { some(key) } else { none }
+    @groups.move(place, previous, weight, slot, copy_of_key)
   }
 
   previous
@@ -144,10 +141,8 @@ fn DrawMap.rebuild_index(edit self, key_count: Size) {
 
       for i in 0..count {
         place = Place { group, position: start + i }
-        @groups.set_slot(
-          place,
-          @index.insert(batch[i], @groups.member(place).weight(), place.position),
-        )
+        slot = @index.insert(batch[i], @groups.member(place).weight(), place.position)
+        @groups.set_slot(place, slot)
       }
     }
   }

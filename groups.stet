@@ -23,20 +23,24 @@ pub inline fn Member.new(take key: K, weight: Weight, slot: Size) -> Member<K> {
   Member { key, word: pack(weight, slot) }
 }
 
-pub inline fn Member.weight(self) -> Weight {
-  if @word.is_pair() { return @word.first() }
-  hint.cold_path()
-  @word.single()
-}
+pub inline fn Member.weight(self) -> Weight { weight_in(@word) }
 
 pub fn Member.slot(self) -> Size? {
   if @word.is_pair() { @word.second() } else { none }
 }
 
 inline fn pack(weight: Weight, slot: Size) -> Packed {
+  claim weight_in(result) == weight
+
   if Packed.of_pair(weight, slot) is some(pair) { return pair }
   hint.cold_path()
   Packed.of_single(weight)
+}
+
+inline fn weight_in(word: Packed) -> Weight {
+  if word.is_pair() { return word.first() }
+  hint.cold_path()
+  word.single()
 }
 
 pub type Group<K: Owned> {
@@ -46,6 +50,7 @@ pub type Group<K: Owned> {
   // The most members that it has had since it last released its spare memory.
   peak: Size,
 }
+  // Proving this takes a proof that the index's copy of each weight is right.
   tested claim @total.value() == @members.sum(member => member.weight())
 
 inline fn Group.push(edit self, take key: K, weight: Weight, slot: Size) {
@@ -78,9 +83,9 @@ pub type Groups<K: Owned + Copy> {
   // Bit n is set if group n has members.
   pub readonly nonempty: u64,
 } where by_number.size == group_count
-  tested claim @total.value() == @by_number.sum(group => group.total.value())
-  tested claim @size == @by_number.sum(group => group.members.size)
-  tested claim every number, group in @by_number {
+  claim @total.value() == @by_number.sum(group => group.total.value())
+  claim @size == @by_number.sum(group => group.members.size)
+  claim every number, group in @by_number {
     every member in group.members { member.weight().bit_width() == number }
   }
 
@@ -124,17 +129,18 @@ pub fn Groups.swap_remove(edit self, place: Place, weight: Weight) -> K {
 
 // Moves a member to the group for its new weight. It's `swap_remove`, `release_spare_memory` and
 // `push` in fewer instructions, which lets the processor reach the caller's next lookup sooner.
-// `equal_key` is given the stored key, and may return an equal one that's cheaper to get.
+// Given a `copy_of_key`, it never reads the old member, which saves a cache miss.
 pub inline fn Groups.move(
   edit self,
   place: Place,
   previous: Weight,
   weight: Weight,
   slot: Size,
-  equal_key: fn(take K) -> K,
+  take copy_of_key: K?,
 ) {
   edit group = @by_number[place.group]
-  key = equal_key(group.swap_remove(place.position, previous))
+  stored = group.swap_remove(place.position, previous)
+  key = (take copy_of_key) else stored
   if group.members.size <= group.peak / 4 {
     hint.cold_path()
     if group.members.is_empty() { @nonempty &= ~(u64(1) << place.group) }
@@ -174,8 +180,8 @@ pub fn Groups.set_slot(edit self, place: Place, slot: Size) {
 
 // Picks a member with a chance of exactly its weight over the total, or none if that total is zero.
 pub inline fn Groups.draw(self, edit rng: Rng) -> Place? {
-  tested claim (result is none) == (@total.value() == 0)
-  tested claim if result is some(place) { @member(place).weight() > 0 }
+  claim (result is none) == (@total.value() == 0)
+  claim if result is some(place) { @member(place).weight() > 0 }
 
   if @total == zero_total { return none }
   number = if @total.is_narrow() {

@@ -15,6 +15,8 @@ pub fn Total.value(self) -> i128 { i128(@carries) * carry + @low }
 pub fn Total.is_narrow(self) -> Bool { @carries == 0 }
 
 pub inline fn Total.add(edit self, change: Int) {
+  claim @value() == old @value() + change
+
   // The sign bit is set exactly when the true sum is below zero, or has reached `carry`.
   var sum = @low +% change
   if sum < 0 {
