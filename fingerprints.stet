@@ -35,6 +35,8 @@ pub fn folded_product(a: u64, b: u64) -> u64 { (a *% b) ^ a.mul_high(b) }
 // The hash of a key of any type.
 pub type Digest { hash: u64 }
 
+pub Digest is Equal
+
 pub Digest is Fingerprint {
   fn from_word(word: u64) -> Digest { Digest { hash: word } }
   fn is_exact(self) -> Bool { false }
@@ -43,6 +45,8 @@ pub Digest is Fingerprint {
 
 // A whole key that fits in one word.
 pub type Word { bits: u64 }
+
+pub Word is Equal
 
 pub Word is Fingerprint {
   has_plain_keys = true
@@ -111,6 +115,8 @@ inline fn overlapping_words(bytes: [u8]) -> TextWords {
     tail: (bytes.load_le64(last) & ~0xff) | u64(bytes.size),
   }
 }
+
+pub TextWords is Equal
 
 pub TextWords is Fingerprint {
   is_wide = true

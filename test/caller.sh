@@ -1,0 +1,45 @@
+#!/bin/sh
+# Uses the package from another project, where stricter rules on private types apply than in this
+# project's own folders. The expected draws come from the package's first version.
+set -eu
+
+package=$PWD
+project=$(mktemp -d)
+trap 'rm -rf "$project"' EXIT
+cd "$project"
+stet new caller tool empty
+cd caller
+rm -f src/main.tests
+stet add "$package" local/drawmap
+
+cat > src/main.stet <<'END'
+import local/drawmap { DrawMap, Hashable }
+import random
+
+type Seat { row: Int, letter: Char }
+type UserId = distinct u32
+
+Seat is Hashable {
+  fn hash(self, state: u64) -> u64 { @letter.hash(@row.hash(state)) }
+}
+
+fn print_draws<K: Key + Hashable + Copy + Owned>(key_of: fn(Int) -> K) {
+  var rng = random.new(1), map = DrawMap<K>.new()
+  for n in 0..100 { map.set(key_of(n % 60), n) }
+  first: K = map.draw(edit rng) else panic("nothing was drawn")
+  map.remove(first)
+  Console.print("{map.sample(edit rng, 5).filter_map(key => map.get(key))}")
+}
+
+fn main() {
+  print_draws(n => n)
+  print_draws(n => "x".repeat(n))
+  print_draws(n => UserId(u32(n)))
+  print_draws(n => Seat { row: n, letter: 'a' })
+  print_draws(n => (n, true))
+}
+END
+
+stet run > draws.txt
+cat draws.txt
+test "$(grep -cxF '[88, 86, 62, 66, 83]' draws.txt)" = 5
