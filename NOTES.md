@@ -13,4 +13,5 @@
 6. A lookup, a change, a removal or a draw takes no more steps, on average, with a million keys than with a thousand.
 
 ## Other rules
+- A seed draws the same keys as it did in earlier versions of the package, so a saved simulation can be repeated.
 - A group releases its spare memory once three quarters of its members have left. Removing keys doesn't shrink the index, which is only resized when new keys need room.

@@ -56,26 +56,38 @@ The built-in hashes have no secret, so someone who chooses your keys could make 
 ## How it works, and how fast
 Weights from 2^(n - 1) to 2^n - 1 share a dense array, and a flat hash index holds each key's group and position. A draw picks one of at most 63 groups by their totals, and then tries random members, each of which is accepted at least half the time. So `get`, `set`, `remove` and `draw` take expected constant time, and `sample` takes that for each key. For `set` and `remove` that's amortized, as a call occasionally resizes an array or rebuilds the index.
 
-These are nanoseconds per call, with a million keys in random order. They're medians of six runs on a shared Xeon, where the best runs were up to 40% faster. Most of the time is cache misses. To repeat them, run `stet build bench/main.stet -o tmp/bench && tmp/bench`.
+Most of the time goes on cache misses, so the index also keeps a copy of each weight below 2^31, and of each key that's an integer of up to 64 bits or a Text of up to 31 bytes. A lookup of those reads only the index. That costs memory: a slot takes 16 bytes, or 40 for Text, and a million keys have about two million slots. With longer texts, other types of key or larger weights, a lookup visits the group too, and a simulation can take up to about twice as long.
+
+bench/simulation.stet fills a map with a million events, and then takes five million steps. Each draws an event and changes four weights, and some remove, add or sample events. To repeat it, run `stet build bench/simulation.stet && tmp/simulation names`, or `numbers`. All of these times are from a shared AMD EPYC, and vary by a third with its load.
+
+| Keys | Time | Peak memory, with the caller's list of keys |
+|-|-:|-:|
+| Numbers | 4.7 s | 71 MB |
+| Names of 10 to 30 bytes | 10.7 s | 220 MB |
+
+These are nanoseconds per call, with a million keys in random order, as medians of five runs. To repeat them, run `stet build bench/main.stet -o tmp/bench && tmp/bench`.
 
 | | Int keys | Text keys |
 |-|-:|-:|
-| `set` of a new key | 150 | 320 |
-| `get` | 80 | 190 |
-| `set` that changes a weight | 290 | 440 |
-| `remove` | 200 | 360 |
-| `draw` | 90 | 90 |
-| `sample`, for each key | 120 | 220 |
-| `get` on Stet's own Map, to compare | 60 | 180 |
+| `set` of a new key | 110 | 360 |
+| `get` | 22 | 55 |
+| `set` that changes a weight | 110 | 200 |
+| `remove` | 120 | 220 |
+| `draw` | 33 | 51 |
+| `sample`, for each key | 50 | 100 |
+| `get` on Stet's own Map, to compare | 56 | 120 |
 
 ## What's proved, and what's tested
 Proved, for maps of Int and of Text:
-- Each group's total is the exact sum of its members' weights. `total()` is the sum of those totals, and `size()` is the number of members.
-- Every member is in the group for its weight.
+- `total()` is the sum of the totals that the groups keep, and `size()` is the number of members.
+- Adding to a total is exact, and a member stores exactly the weight that it's given.
+- Every member is in the group for the weight that it stores.
 - When `draw` returns a key, that key is stored in a group with a weight above zero. It returns none exactly when the total is zero.
 
 Only tested:
+- That each group's total is the exact sum of its members' weights, and so that `total()` is the sum of all the weights. That depends on the index's copies of the weights being right.
 - The hash index, and so that `get`, `set` and `remove` find the right member, and that a removed key is gone for good. These are compared with a plain Map, and with a plain array at a million keys.
+- That a seed draws the same keys as it does in the slow, plain version in plain.tests.
 - That `sample` gives no repeats and no key without weight, and leaves the map exactly as it was.
 - That draws and samples come up in the right proportions, which is tested statistically.
 - That draws and searches take as few steps among a million keys as among a thousand, and that drifting weights leave no memory behind.

@@ -10,7 +10,8 @@ import ./fingerprints { Digest, Fingerprint, Probe, TextWords, Word, folded_prod
 pub trait Hashable reads {
   hash(self, state: u64) -> u64 uses nothing
 
-  // Only this package gives these. A caller's type couldn't have a method with the same name.
+  // These say what the index keeps of a key, and callers leave them out. The function has a prefix
+  // because a caller's type can't have a method of the same name.
   type IndexedAs: Fingerprint = Digest
   internal drawmap_probe(self) -> Probe<Self.IndexedAs> uses nothing {
     Probe.from_word(hash_of(self))
