@@ -2,7 +2,6 @@
 
 pub module
 
-import hint
 import random { Rng }
 import ./fingerprints { Probe }
 import ./groups { Groups, Member, group_count }
@@ -41,7 +40,6 @@ pub inline fn DrawMap.set(edit self, key: K, weight: Weight) -> ignorable Weight
   }
 
   if @index.weight(slot) is none or weight > largest_small {
-    hint.cold_path()
     return @change_large_weight(key, slot, weight)
   }
 
@@ -96,7 +94,6 @@ pub fn DrawMap.reserve(edit self, more: Size) {
 }
 
 fn DrawMap.add(edit self, key: K, weight: Weight) {
-  hint.no_inline()
   @reserve(1)
   slot = @index.insert(key.drawmap_probe(), weight, @groups.next_position(weight))
   @groups.push(key, weight, slot)
@@ -120,7 +117,6 @@ inline fn DrawMap.change_weight(edit self, key: K, slot: Size, weight: Weight) -
 
 // Having this second copy lets the one in `set` leave out most of the code for large weights.
 fn DrawMap.change_large_weight(edit self, key: K, slot: Size, weight: Weight) -> Weight {
-  hint.no_inline()
   @change_weight(key, slot, weight)
 }
 
@@ -164,13 +160,11 @@ inline fn DrawMap.point_last_at(edit self, place: Place) {
   if last.slot() is some(slot) {
     @index.update(slot, last.weight(), place.position)
   } else {
-    hint.cold_path()
     @index.update(@search_for(last), last.weight(), place.position)
   }
 }
 
 // Returns the slot of a member that had no room to keep it.
 fn DrawMap.search_for(self, member: Member<K>) -> Size {
-  hint.no_inline()
   @find(member.key) else panic("a member is missing from the index")
 }

@@ -1,7 +1,6 @@
 // What the index keeps of each key. Numbers and short texts are kept whole, so that a search can
 // recognize one without the cache misses of visiting its group, and then its bytes.
 
-import hint
 import splitmix
 
 pub trait Fingerprint: Plain + Equal {
@@ -82,7 +81,6 @@ pub inline fn probe_of_text(bytes: [u8]) -> Probe<TextWords> {
   usual = Probe.of(overlapping_words([blank_word[..], bytes][Int(is_usual)]))
   if is_usual { return usual }
 
-  hint.cold_path()
   if bytes.size > longest_short_text { return Probe.from_word(hash_long_text(bytes)) }
   Probe.of(TextWords {
     first: bytes.load_le64_padded(),

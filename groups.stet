@@ -1,7 +1,6 @@
 // Keeps members in dense arrays, one for each power of two of weight, along with their totals.
 // Members are known only by their places here, and finding one by its key is the index's job.
 
-import hint
 import random { Rng }
 import ./packed { Packed }
 import ./slots { GroupNumber, Place, Position, Weight, group_of }
@@ -32,15 +31,12 @@ pub fn Member.slot(self) -> Size? {
 inline fn pack(weight: Weight, slot: Size) -> Packed {
   claim weight_in(result) == weight
 
-  if Packed.of_pair(weight, slot) is some(pair) { return pair }
-  hint.cold_path()
-  Packed.of_single(weight)
+  Packed.of_pair(weight, slot) else Packed.of_single(weight)
 }
 
 inline fn weight_in(word: Packed) -> Weight {
-  if word.is_pair() { return word.first() }
-  hint.cold_path()
-  word.single()
+  if not word.is_pair() { return word.single() }
+  word.first()
 }
 
 pub type Group<K: Owned> {
@@ -142,7 +138,6 @@ pub inline fn Groups.move(
   stored = group.swap_remove(place.position, previous)
   key = (take copy_of_key) else stored
   if group.members.size <= group.peak / 4 {
-    hint.cold_path()
     if group.members.is_empty() { @nonempty &= ~(u64(1) << place.group) }
     group.release_spare_memory()
   }
@@ -227,7 +222,6 @@ fn Groups.put_back(edit self, place: Place, take member: Member<K>) {
 }
 
 fn Groups.draw_wide_group(self, edit rng: Rng) -> GroupNumber {
-  hint.no_inline()
   @group_holding(ticket_below(edit rng, @total.value()), total => total.value())
 }
 

@@ -1,7 +1,6 @@
 // The flat hash index: one array of slots, each of which has a key's fingerprint and says where
 // that key is stored. It probes linearly, and a removal closes its gap, so searches stay short.
 
-import hint
 import ./fingerprints { Fingerprint, Probe }
 import ./packed { Packed }
 
@@ -55,16 +54,14 @@ pub inline fn Slots.place(self, slot: Size) -> Place {
     return Place { group: group_of(word.first()), position: word.second() }
   }
 
-  hint.cold_path()
   Place { group: word.single() >> position_bits, position: word.single() % (1 << position_bits) }
 }
 
 // Returns the slot's copy of its key's weight, or none if it had no room for one.
 pub inline fn Slots.weight(self, slot: Size) -> Weight? {
   word = @items[slot].word
-  if word.is_pair() { return word.first() }
-  hint.cold_path()
-  none
+  if not word.is_pair() { return none }
+  word.first()
 }
 
 // Records a key that isn't in the index yet, and returns its slot.
@@ -117,7 +114,6 @@ fn Slots.distance(self, from: Size, to: Size) -> Size {
 }
 
 inline fn pack(weight: Weight, position: Position) -> Packed {
-  if Packed.of_pair(weight, position) is some(pair) { return pair }
-  hint.cold_path()
-  Packed.of_single((group_of(weight) << position_bits) + position)
+  Packed.of_pair(weight, position)
+    else Packed.of_single((group_of(weight) << position_bits) + position)
 }

@@ -1,6 +1,5 @@
 // An exact sum of weights. It's kept in two parts, so that nearly every change is one 64-bit sum.
 
-import hint
 import ./packed { Natural }
 
 const carry: i128 = 1 << 63
@@ -20,7 +19,6 @@ pub inline fn Total.add(edit self, change: Int) {
   // The sign bit is set exactly when the true sum is below zero, or has reached `carry`.
   var sum = @low +% change
   if sum < 0 {
-    hint.cold_path()
     @carries += change.sign()
     sum -= Int.min_value()
   }
