@@ -62,20 +62,20 @@ bench/simulation.stet fills a map with a million events, and then takes five mil
 
 | Keys | Time | Peak memory, with the caller's list of keys |
 |-|-:|-:|
-| Numbers | 4.7 s | 71 MB |
-| Names of 10 to 30 bytes | 10.7 s | 220 MB |
+| Numbers | 4.1 s | 71 MB |
+| Names of 10 to 30 bytes | 9.8 s | 220 MB |
 
 These are nanoseconds per call, with a million keys in random order, as medians of five runs. To repeat them, run `stet build bench/main.stet -o tmp/bench && tmp/bench`.
 
 | | Int keys | Text keys |
 |-|-:|-:|
-| `set` of a new key | 110 | 360 |
-| `get` | 22 | 55 |
-| `set` that changes a weight | 110 | 200 |
-| `remove` | 120 | 220 |
-| `draw` | 33 | 51 |
-| `sample`, for each key | 50 | 100 |
-| `get` on Stet's own Map, to compare | 56 | 120 |
+| `set` of a new key | 100 | 330 |
+| `get` | 21 | 48 |
+| `set` that changes a weight | 110 | 190 |
+| `remove` | 110 | 210 |
+| `draw` | 38 | 52 |
+| `sample`, for each key | 53 | 110 |
+| `get` on Stet's own Map, to compare | 50 | 120 |
 
 ## What's proved, and what's tested
 Proved, for maps of Int and of Text:
