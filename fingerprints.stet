@@ -21,6 +21,7 @@ pub trait Fingerprint: Plain + Equal {
 
 // What a search needs to know of a key.
 pub type Probe<F: Fingerprint> { pub readonly fingerprint: F, pub readonly hash: u64 }
+  claim @hash == @fingerprint.spread()
 
 pub inline fn Probe.of(fingerprint: F) -> Probe<F> {
   Probe { fingerprint, hash: fingerprint.spread() }
@@ -43,7 +44,7 @@ pub Digest is Fingerprint {
 }
 
 // A whole key that fits in one word.
-pub type Word { bits: u64 }
+pub type Word { pub readonly bits: u64 }
 
 pub Word is Equal
 
@@ -74,20 +75,41 @@ const salts: [u64; 4] = [
 
 const blank_word: [u8; 8] = [0; 8]
 
+// Reads a short text back from its fingerprint.
+pub spec fn TextWords.bytes(self) -> [u8] {
+  opaque
+
+  range_list(0, @size()).map(at => @byte(at))
+}
+
+spec fn TextWords.size(self) -> Int { Int(@tail % 256) }
+
+spec fn TextWords.byte(self, at: Int) -> u8 {
+  require 0 <= at < @size()
+
+  if at < 8 { return byte_of(@first, at) }
+  if at > @size() - 8 { return byte_of(@tail, at + 8 - @size()) }
+  byte_of(if at < 16 and @size() >= 24 { @second } else { @third }, at % 8)
+}
+
 // The usual case is worked out before any branch, on stand-in bytes if need be. That lets the
 // compiler share the work between a `get` and a `set` of one key, which an `if` here would prevent.
 pub inline fn probe_of_text(bytes: [u8]) -> Probe<TextWords> {
+  claim result.fingerprint.is_exact() == (bytes.size <= 31)
+  claim if result.fingerprint.is_exact() { result.fingerprint.bytes() == bytes }
+
   is_usual = (bytes.size >= 8) & (bytes.size <= longest_short_text)
   usual = Probe.of(overlapping_words([blank_word[..], bytes][Int(is_usual)]))
   if is_usual { return usual }
 
   if bytes.size > longest_short_text { return Probe.from_word(hash_long_text(bytes)) }
-  Probe.of(TextWords {
-    first: bytes.load_le64_padded(),
-    second: 0,
-    third: 0,
-    tail: u64(bytes.size),
-  })
+  Probe.of(padded_word(bytes))
+}
+
+inline fn padded_word(bytes: [u8]) -> TextWords {
+  claim if bytes.size < 8 { result.is_exact() and result.bytes() == bytes }
+
+  TextWords { first: bytes.load_le64_padded(), second: 0, third: 0, tail: u64(bytes.size) }
 }
 
 // Hashes 16 bytes at a time. The last block may overlap the one before it.
@@ -104,14 +126,29 @@ inline fn absorb_block(state: u64, bytes: [u8], at: Size) -> u64 {
 
 // Takes 8 to 31 bytes. The first three words cover its whole words, and `tail` its last 7 bytes.
 inline fn overlapping_words(bytes: [u8]) -> TextWords {
+  claim if bytes.size <= longest_short_text { result.is_exact() and result.bytes() == bytes }
+
   last = bytes.size - 8
   last_whole = last & ~7
-  TextWords {
+  words = TextWords {
     first: bytes.load_le64(0),
     second: bytes.load_le64(last_whole >> 1),
     third: bytes.load_le64(last_whole),
     tail: (bytes.load_le64(last) & ~0xff) | u64(bytes.size),
   }
+
+  proof if bytes.size <= longest_short_text {
+    prove words.size() == bytes.size
+    prove every k in 1..8 { byte_of(words.tail, k) == byte_of(bytes.load_le64(last), k) } by bits
+    prove last_whole == last - last % 8
+    loaded_word_has_bytes(bytes, 0)
+    loaded_word_has_bytes(bytes, last_whole >> 1)
+    loaded_word_has_bytes(bytes, last_whole)
+    loaded_word_has_bytes(bytes, last)
+    prove every at in 0..bytes.size { words.byte(at) == bytes[at] }
+  }
+
+  words
 }
 
 pub TextWords is Equal
