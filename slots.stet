@@ -80,15 +80,15 @@ pub inline fn Slots.update(edit self, slot: Size, weight: Weight, position: Posi
   @items[slot].word = pack(weight, position)
 }
 
-// Empties a slot, and moves back the keys whose searches had to pass it. It calls `moved` with
-// the place and the new slot of each.
-pub fn Slots.remove(edit self, slot: Size, moved: fn(Place, Size)) {
-  var gap = slot, next = @after(slot)
+// Overwrites a slot that's no longer wanted with the next key whose search has to pass it, and
+// returns the slot that this key came from, which has to be filled in turn. If there's no such key,
+// it empties the slot and returns none.
+pub inline fn Slots.fill_gap(edit self, gap: Size) -> Size? {
+  var next = @after(gap)
   while @items[next].word != empty {
     if @distance(@home(Probe.of(@items[next].fingerprint)), next) >= @distance(gap, next) {
       @items[gap] = @items[next]
-      moved(@place(gap), gap)
-      gap = next
+      return next
     }
 
     next = @after(next)
@@ -96,6 +96,7 @@ pub fn Slots.remove(edit self, slot: Size, moved: fn(Place, Size)) {
 
   @items[gap].word = empty
   @occupied -= 1
+  none
 }
 
 // Starts to load a slot into the cache.

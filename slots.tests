@@ -12,7 +12,7 @@ test "any place is found under any hash" (
   expect slots.find(probe, place => place == place_for(first.0, first.1)) == slot
   slots.update(slot, second.0, second.1)
   expect slots.find(probe, place => place == place_for(second.0, second.1)) == slot
-  slots.remove(slot, (_, _) => {})
+  expect slots.fill_gap(slot) is none
   expect slots.find(probe, _ => true) is none
 }
 
@@ -45,7 +45,11 @@ test "keys that collide are found until they're removed" (toggled: List<SmallKey
   var slots = Slots<Digest>.new(0), slot_of = Map<Int, Size>()
   for key in toggled {
     if slot_of.swap_remove(key) is some(slot) {
-      slots.remove(slot, (place, new_slot) => { slot_of[place.position] = new_slot })
+      var gap = slot
+      while slots.fill_gap(gap) is some(next) {
+        slot_of[slots.place(gap).position] = gap
+        gap = next
+      }
     } else if slots.has_room(1) {
       slot_of[key] = slots.insert(crowded_hash(key), 0, key)
     }
