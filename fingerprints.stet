@@ -1,9 +1,11 @@
 // What the index keeps of each key. Numbers and short texts are kept whole, so that a search can
 // recognize one without the cache misses of visiting its group, and then its bytes.
 
+part proofs/fingerprints
+
 import splitmix
 
-pub trait Fingerprint: Plain + Equal {
+pub trait Fingerprint: Plain + Key {
   // Whether its keys are as cheap to copy as to move.
   const has_plain_keys: Bool = false
 
@@ -138,14 +140,9 @@ inline fn overlapping_words(bytes: [u8]) -> TextWords {
   }
 
   proof if bytes.size <= longest_short_text {
-    prove words.size() == bytes.size
-    prove every k in 1..8 { byte_of(words.tail, k) == byte_of(bytes.load_le64(last), k) } by bits
     prove last_whole == last - last % 8
-    loaded_word_has_bytes(bytes, 0)
-    loaded_word_has_bytes(bytes, last_whole >> 1)
-    loaded_word_has_bytes(bytes, last_whole)
-    loaded_word_has_bytes(bytes, last)
-    prove every at in 0..bytes.size { words.byte(at) == bytes[at] }
+    only_low_byte_changes(bytes.load_le64(last), u64(bytes.size))
+    reads_back(words, bytes)
   }
 
   words

@@ -43,3 +43,6 @@ END
 stet run > draws.txt
 cat draws.txt
 test "$(grep -cxF '[88, 86, 62, 66, 83]' draws.txt)" = 5
+
+# A caller's release proves Hashable's claim again for its own keys, without our saved proofs.
+stet prove
