@@ -3,7 +3,7 @@
 
 import random { Rng }
 import ./packed { Packed }
-import ./slots { GroupNumber, Place, Position, Weight, group_of }
+import ./slots { GroupNumber, Place, Position, Weight, group_of, position_count }
 import ./total { Total, zero_total }
 
 pub const group_count = 64
@@ -28,8 +28,13 @@ pub fn Member.slot(self) -> Size? {
   if @word.is_pair() { @word.second() } else { none }
 }
 
+pub spec fn Member.has(self, key: K, weight: Int, slot: Int) -> Bool {
+  identical(@key, key) and @weight() == weight and (@slot() is none or @slot() == slot)
+}
+
 inline fn pack(weight: Weight, slot: Size) -> Packed {
   claim weight_in(result) == weight
+  claim if result.is_pair() { result.second() == slot }
 
   Packed.of_pair(weight, slot) else Packed.of_single(weight)
 }
@@ -85,12 +90,49 @@ pub type Groups<K: Owned + Copy> {
     every member in group.members { member.weight().bit_width() == number }
   }
 
+// This isn't a claim on the type, as it depends on the weights that callers say members have.
+pub spec fn Groups.is_valid(self) -> Bool {
+  opaque
+
+  every group in @by_number {
+    group.total.value() == group.members.sum(member => member.weight())
+      and group.members.size <= position_count
+  }
+}
+
+pub spec fn Groups.at(self, place: Place) -> Member<K>? {
+  opaque
+
+  @by_number[place.group].members.get(place.position)
+}
+
+pub spec fn Groups.last_place(self, group: GroupNumber) -> Place {
+  opaque
+
+  Place { group, position: Position.of(@by_number[group].members.size - 1) else 0 }
+}
+
+pub spec fn Groups.weighs(self, place: Place, weight: Int) -> Bool {
+  @at(place) is some(member) and member.weight() == weight
+}
+
+// Returns what a place will hold once the member at `removed` has left.
+pub spec fn Groups.at_after_removal(self, removed: Place, place: Place) -> Member<K>? {
+  last = @last_place(removed.group)
+  if place == last { return none }
+  if place == removed { @at(last) } else { @at(place) }
+}
+
 pub fn Groups.new() -> Groups<K> {
+  claim result.is_valid() and every place: Place { result.at(place) is none }
+
   by_number = List.filled(group_count, Group<K> { total: zero_total, members: [], peak: 0 })
   Groups { by_number, size: 0, total: zero_total, nonempty: 0 }
 }
 
 pub fn Groups.member(self, place: Place) -> read Member<K> {
+  claim identical(@at(place), some(result))
+
   @by_number[place.group].members[place.position]
 }
 
@@ -101,11 +143,28 @@ pub fn Groups.next_position(self, weight: Weight) -> Position {
 
 // Returns the member that will fill the gap when one leaves this group.
 pub fn Groups.last(self, number: GroupNumber) -> read Member<K> {
+  claim if @is_valid() { identical(@at(@last_place(number)), some(result)) }
+
   members = @by_number[number].members
   members[members.size - 1]
 }
 
 pub fn Groups.push(edit self, take key: K, weight: Weight, slot: Size) {
+  spec position = (old @by_number)[group_of(weight)].members.size
+
+  claim @size == old @size + 1
+  claim if (old self).is_valid() and position < position_count {
+    added = @last_place(group_of(weight))
+    @is_valid()
+      and added.position == position
+      and (old self).at(added) is none
+      and @at(added) is some(member)
+      and member.has(key, weight, slot)
+      and every other: Place {
+        other == added or identical(@at(other), (old self).at(other))
+      }
+  }
+
   @size += 1
   @total.add(weight)
   @nonempty |= u64(1) << group_of(weight)
@@ -115,6 +174,14 @@ pub fn Groups.push(edit self, take key: K, weight: Weight, slot: Size) {
 // Removes a member, moves the last one of its group into its place, and returns its key. The
 // caller gives its weight, since reading that here would wait for a cache miss.
 pub fn Groups.swap_remove(edit self, place: Place, weight: Weight) -> K {
+  claim @size == old @size - 1
+  claim (old self).at(place) is some(member) and identical(result, member.key)
+  claim if (old self).is_valid() and (old self).weighs(place, weight) {
+    @is_valid() and every other: Place {
+      identical(@at(other), (old self).at_after_removal(place, other))
+    }
+  }
+
   @size -= 1
   @total.add(-weight)
   edit group = @by_number[place.group]
@@ -134,6 +201,25 @@ pub inline fn Groups.move(
   slot: Size,
   take copy_of_key: K?,
 ) {
+  spec position = (old @by_number)[group_of(weight)].members.size
+  spec is_sound = (old self).is_valid()
+    and (old self).weighs(place, previous)
+    and group_of(weight) != place.group
+    and position < position_count
+
+  claim @size == old @size
+  claim if is_sound { @is_valid() }
+  claim if is_sound and (old self).at(place) is some(moved) {
+    added = @last_place(group_of(weight))
+    added.position == position
+      and (old self).at(added) is none
+      and @at(added) is some(member)
+      and member.has(copy_of_key else moved.key, weight, slot)
+      and every other: Place {
+        other == added or identical(@at(other), (old self).at_after_removal(place, other))
+      }
+  }
+
   edit group = @by_number[place.group]
   stored = group.swap_remove(place.position, previous)
   key = (take copy_of_key) else stored
@@ -148,6 +234,10 @@ pub inline fn Groups.move(
 }
 
 pub fn Groups.release_spare_memory(edit self, number: GroupNumber) {
+  claim @size == old @size
+  claim if (old self).is_valid() { @is_valid() }
+  claim every place: Place { identical(@at(place), (old self).at(place)) }
+
   @by_number[number].release_spare_memory()
 }
 
@@ -160,6 +250,13 @@ pub inline fn Groups.set_weight(
   slot: Size,
 ) {
   require group_of(weight) == place.group
+  claim if (old self).is_valid() and (old self).weighs(place, previous) { @is_valid() }
+  claim (old self).at(place) is some(was)
+    and @at(place) is some(now)
+    and now.has(was.key, weight, slot)
+  claim every other: Place {
+    other == place or identical(@at(other), (old self).at(other))
+  }
 
   edit group = @by_number[place.group]
   change = weight - previous
@@ -169,6 +266,14 @@ pub inline fn Groups.set_weight(
 }
 
 pub fn Groups.set_slot(edit self, place: Place, slot: Size) {
+  claim if (old self).is_valid() { @is_valid() }
+  claim (old self).at(place) is some(was)
+    and @at(place) is some(now)
+    and now.has(was.key, was.weight(), slot)
+  claim every other: Place {
+    other == place or identical(@at(other), (old self).at(other))
+  }
+
   edit member = @by_number[place.group].members[place.position]
   member.word = pack(member.weight(), slot)
 }

@@ -6,13 +6,14 @@ import ./packed { Packed }
 
 // The 2^42 members that would overflow a position need over 100 TB.
 const position_bits = 42
+pub const position_count = 1 << position_bits
 const empty = Packed.of_single(Int.max_value())
 
 const min_slots = 8
 
 pub type Weight = Int where it >= 0
 pub type GroupNumber = Int where 0 <= it < 64
-pub type Position = Int where 0 <= it < 1 << position_bits
+pub type Position = Int where 0 <= it < position_count
 pub data Place { group: GroupNumber, position: Position }
 
 pub fn group_of(weight: Weight) -> GroupNumber { weight.bit_width() }
@@ -53,10 +54,7 @@ spec fn place_in(word: Packed) -> Place {
     return Place { group: group_of(word.first()), position: word.second() }
   }
 
-  Place {
-    group: word.single() / (1 << position_bits) % 64,
-    position: word.single() % (1 << position_bits),
-  }
+  Place { group: word.single() / position_count % 64, position: word.single() % position_count }
 }
 
 spec fn weight_in(word: Packed) -> Int? {
@@ -161,7 +159,7 @@ pub inline fn Slots.place(self, slot: Size) -> Place {
     return Place { group: group_of(word.first()), position: word.second() }
   }
 
-  Place { group: word.single() >> position_bits, position: word.single() % (1 << position_bits) }
+  Place { group: word.single() >> position_bits, position: word.single() % position_count }
 }
 
 // Returns the slot's copy of its key's weight, or none if it had no room for one.
