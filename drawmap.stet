@@ -15,6 +15,12 @@ pub type Weight = slots.Weight
 pub trait Hashable = hashing.Hashable
 
 pub type DrawMap<K: Key + Hashable + Copy + Owned> { storage: Storage<K> }
+  // Each key is stored once, and the index has exactly its place and its weight.
+  claim @storage.is_valid()
+  // Each group's total is the exact sum of its members' weights.
+  claim every group in @storage.groups.by_number {
+    group.total.value() == group.members.sum(member => member.weight())
+  }
 
 pub fn DrawMap.new() -> DrawMap<K> { DrawMap { storage: Storage.new() } }
 

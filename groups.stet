@@ -1,6 +1,8 @@
 // Keeps members in dense arrays, one for each power of two of weight, along with their totals.
 // Members are known only by their places here, and finding one by its key is the index's job.
 
+part proofs/groups
+
 import random { Rng }
 import ./packed { Packed }
 import ./slots { GroupNumber, Place, Position, Weight, group_of, position_count }
@@ -51,8 +53,6 @@ pub type Group<K: Owned> {
   // The most members that it has had since it last released its spare memory.
   peak: Size,
 }
-  // Proving this takes a proof that the index's copy of each weight is right.
-  tested claim @total.value() == @members.sum(member => member.weight())
 
 inline fn Group.push(edit self, take key: K, weight: Weight, slot: Size) {
   @total.add(weight)
@@ -89,39 +89,6 @@ pub type Groups<K: Owned + Copy> {
   claim every number, group in @by_number {
     every member in group.members { member.weight().bit_width() == number }
   }
-
-// This isn't a claim on the type, as it depends on the weights that callers say members have.
-pub spec fn Groups.is_valid(self) -> Bool {
-  opaque
-
-  every group in @by_number {
-    group.total.value() == group.members.sum(member => member.weight())
-      and group.members.size <= position_count
-  }
-}
-
-pub spec fn Groups.at(self, place: Place) -> Member<K>? {
-  opaque
-
-  @by_number[place.group].members.get(place.position)
-}
-
-pub spec fn Groups.last_place(self, group: GroupNumber) -> Place {
-  opaque
-
-  Place { group, position: Position.of(@by_number[group].members.size - 1) else 0 }
-}
-
-pub spec fn Groups.weighs(self, place: Place, weight: Int) -> Bool {
-  @at(place) is some(member) and member.weight() == weight
-}
-
-// Returns what a place will hold once the member at `removed` has left.
-pub spec fn Groups.at_after_removal(self, removed: Place, place: Place) -> Member<K>? {
-  last = @last_place(removed.group)
-  if place == last { return none }
-  if place == removed { @at(last) } else { @at(place) }
-}
 
 pub fn Groups.new() -> Groups<K> {
   claim result.is_valid() and every place: Place { result.at(place) is none }
@@ -306,21 +273,50 @@ pub inline fn Groups.draw(self, edit rng: Rng) -> Place? {
 // Draws up to `count` keys without replacement. It removes each member that it draws, and then
 // undoes the removals in reverse. Every member ends up where it was, so the index needn't be told.
 pub fn Groups.sample(edit self, edit rng: Rng, count: Size) -> List<K> {
+  claim if (old self).is_valid() { @is_valid() }
+  claim every place: Place { identical(@at(place), (old self).at(place)) }
+
   var removed = List<(Place, Member<K>)>()
   for _ in 0..count {
+    invariant @can_restore(old self, removed)
+
     place = @draw(edit rng) else break
-    (weight, word) = (@member(place).weight(), @member(place).word)
-    removed.push((place, Member { key: @swap_remove(place, weight), word }))
+    removed.push((place, @take_out(place)))
   }
 
   keys = removed.map(((_, member)) => member.key)
-  while removed.pop() is some((place, member)) { @put_back(place, member) }
+  while removed.pop() is some((place, member)) {
+    invariant @can_restore(old self, removed)
+
+    @put_back(place, member)
+  }
+
+  prove identical(@layout(), (old self).layout())
+  prove every number in 0..group_count {
+    identical(@by_number[number].members, (old @by_number)[number].members)
+  }
+
   keys
 }
 
-// Undoes the latest `swap_remove`.
+inline fn Groups.take_out(edit self, place: Place) -> Member<K> {
+  claim group_of(result.weight()) == place.group
+  claim if (old self).has_exact_totals() { @has_exact_totals() }
+  claim identical(with_member(@layout(), place, result), (old self).layout())
+
+  (weight, word) = (@member(place).weight(), @member(place).word)
+  Member { key: @swap_remove(place, weight), word }
+}
+
+// Undoes the latest `take_out`.
 fn Groups.put_back(edit self, place: Place, take member: Member<K>) {
+  claim if (old self).has_exact_totals() { @has_exact_totals() }
+  claim if group_of(member.weight()) == place.group {
+    identical(@layout(), with_member((old self).layout(), place, member))
+  }
+
   (weight, slot) = (member.weight(), member.slot() else unknown_slot)
+  prove pack(weight, slot) == member.word
   @push(member.key, weight, slot)
   edit members = @by_number[place.group].members
   members.swap(place.position, members.size - 1)

@@ -42,6 +42,8 @@ pub spec fn Entry.describes(self, weight: Weight, position: Int) -> Bool {
 }
 
 pub spec fn Slots.entry(self, slot: Int) -> Entry<F>? {
+  opaque
+
   if slot < 0 or slot >= @items.size or @items[slot].word == empty { return none }
   item = @items[slot]
   Entry { fingerprint: item.fingerprint, place: place_in(item.word), weight: weight_in(item.word) }
@@ -65,6 +67,20 @@ spec fn weight_in(word: Packed) -> Int? {
 
 pub spec fn Slots.differs_only_at(self, was: Slots<F>, slot: Int) -> Bool {
   every other: Size { other == slot or identical(@entry(other), was.entry(other)) }
+}
+
+pub spec fn Slots.is_update_of(
+  self,
+  was: Slots<F>,
+  slot: Int,
+  weight: Weight,
+  position: Int,
+) -> Bool {
+  @differs_only_at(was, slot)
+    and was.entry(slot) is some(previous)
+    and @entry(slot) is some(entry)
+    and entry.fingerprint == previous.fingerprint
+    and entry.describes(weight, position)
 }
 
 // No search meets an empty slot on the way to its key.
@@ -197,12 +213,8 @@ pub fn Slots.insert(edit self, probe: Probe<F>, weight: Weight, position: Positi
 
 // Records that a slot's key has moved, or has a new weight.
 pub inline fn Slots.update(edit self, slot: Size, weight: Weight, position: Position) {
-  claim if (old self).is_valid() and (old self).entry(slot) is not none { @is_valid() }
-  claim @differs_only_at(old self, slot)
-  claim if (old self).entry(slot) is some(was) {
-    @entry(slot) is some(entry)
-      and entry.fingerprint == was.fingerprint
-      and entry.describes(weight, position)
+  claim if (old self).is_valid() and (old self).entry(slot) is not none {
+    @is_valid() and @is_update_of(old self, slot, weight, position)
   }
 
   @items[slot].word = pack(weight, position)

@@ -1,10 +1,12 @@
 // Keeps the groups and the index in step with each other.
 
+part proofs/storage
+
 import ./fingerprints { Probe }
 import ./groups { Groups, Member, group_count }
 import ./hashing { Hashable }
 import ./packed { largest_small }
-import ./slots { Place, Slots, Weight, group_of }
+import ./slots { GroupNumber, Place, Slots, Weight, group_of, position_count }
 
 const rebuild_batch = 32
 
@@ -12,11 +14,19 @@ const rebuild_batch = 32
 // change, while the two parts disagree.
 pub data Storage<K: Key + Hashable + Copy + Owned> { groups: Groups<K>, index: Slots<K.IndexedAs> }
 
-pub fn Storage.new() -> Storage<K> { Storage { groups: Groups.new(), index: Slots.new(0) } }
+pub spec fn Storage.is_valid(self) -> Bool { @is_valid_but_for(no_gap) }
+
+pub fn Storage.new() -> Storage<K> {
+  claim result.is_valid()
+
+  Storage { groups: Groups.new(), index: Slots.new(0) }
+}
 
 pub inline fn Storage.get(self, key: K) -> Weight? { @weight_at(try @find(key)) }
 
 pub inline fn Storage.set(edit self, key: K, weight: Weight) -> Weight? {
+  claim if (old self).is_valid() { @is_valid() }
+
   slot = @find(key) else {
     @add(key, weight)
     return none
@@ -30,42 +40,89 @@ pub inline fn Storage.set(edit self, key: K, weight: Weight) -> Weight? {
 }
 
 pub fn Storage.remove(edit self, key: K) -> Weight? {
-  slot = try @find(key)
-  (place, weight) = (@index.place(slot), @weight_at(slot))
-  @point_last_at(place)
-  _ = @groups.swap_remove(place, weight)
-  @groups.release_spare_memory(place.group)
+  claim if (old self).is_valid() { @is_valid() }
 
+  slot = try @find(key)
+  weight = @remove_member(slot)
   var gap = slot
-  while @index.fill_gap(gap) is some(next) {
-    @groups.set_slot(@index.place(gap), gap)
+  while @fill_gap(gap) is some(next) {
+    invariant if (old self).is_valid() { @is_valid_but_for(gap) and @index.entry(gap) is not none }
+
     gap = next
   }
 
   weight
 }
 
+// Removes a slot's member and returns its weight. That leaves the slot as a gap.
+inline fn Storage.remove_member(edit self, slot: Size) -> Weight {
+  claim if (old self).is_valid() and (old @index).entry(slot) is not none {
+    @is_valid_but_for(slot) and @index.entry(slot) is not none
+  }
+
+  (place, weight) = (@index.place(slot), @weight_at(slot))
+  @point_last_at(place)
+  _ = @groups.swap_remove(place, weight)
+  @groups.release_spare_memory(place.group)
+  proof if (old self).is_valid() and (old @index).entry(slot) is not none {
+    @follows_removal(old self, slot, place)
+  }
+
+  weight
+}
+
+// Returns the next gap, if filling this one left another.
+inline fn Storage.fill_gap(edit self, gap: Size) -> Size? {
+  claim if (old self).is_valid_but_for(gap) and (old @index).entry(gap) is not none {
+    if result is some(next) {
+      @is_valid_but_for(next) and @index.entry(next) is not none
+    } else {
+      @is_valid()
+    }
+  }
+
+  next = try @index.fill_gap(gap)
+  @groups.set_slot(@index.place(gap), gap)
+  next
+}
+
 pub fn Storage.reserve(edit self, more: Size) {
+  claim if (old self).is_valid() { @is_valid() }
+  claim @groups.has_same_members(old @groups)
+
   if not @index.has_room(more) { @rebuild_index(@groups.size + more) }
 }
 
 fn Storage.add(edit self, key: K, weight: Weight) {
+  claim if (old self).is_valid() and (old @groups).lacks(key) { @is_valid() }
+
   @reserve(1)
+  spec was = self
   slot = @index.insert(key.drawmap_probe(), weight, @groups.next_position(weight))
   @groups.push(key, weight, slot)
+  proof if (old self).is_valid() and (old @groups).lacks(key) {
+    @follows_addition(was, slot, key, weight)
+  }
 }
 
 // Returns the weight that the key had.
 inline fn Storage.change_weight(edit self, key: K, slot: Size, weight: Weight) -> Weight {
+  spec is_sound = (old self).is_valid() and (old self).is_slot_of(slot, key)
+
+  claim if is_sound { @is_valid() }
+
   (place, previous) = (@index.place(slot), @weight_at(slot))
   if group_of(weight) == place.group {
     @index.update(slot, weight, place.position)
     @groups.set_weight(place, previous, weight, slot)
+    proof if is_sound { @follows_change(old self, slot, place, weight) }
   } else {
     @point_last_at(place)
+    spec between = @index
     @index.update(slot, weight, @groups.next_position(weight))
     copy_of_key = if K.IndexedAs.has_plain_keys { some(key) } else { none }
     @groups.move(place, previous, weight, slot, copy_of_key)
+    proof if is_sound { @follows_move(old self, between, slot, place, weight) }
   }
 
   previous
@@ -78,40 +135,82 @@ fn Storage.change_large_weight(edit self, key: K, slot: Size, weight: Weight) ->
 
 // This hashes a batch of keys before it inserts any, so that their cache misses overlap.
 fn Storage.rebuild_index(edit self, key_count: Size) {
+  claim if (old self).is_valid() { @is_valid() }
+  claim @groups.has_same_members(old @groups)
+
   // Freeing the old index first keeps the two from taking memory at once.
   @index = Slots.new(0)
   @index = Slots.new(key_count)
   var batch = [Probe<K.IndexedAs>.from_word(0); rebuild_batch]
   for group in 0..group_count {
+    invariant @groups.has_same_members(old @groups)
+    invariant if (old self).is_valid() { @is_indexed_up_to(group, 0) }
+
     size = @groups.by_number[group].members.size
     for start in 0..size by rebuild_batch {
+      invariant @groups.has_same_members(old @groups)
+      invariant if (old self).is_valid() { @is_indexed_up_to(group, start) }
+
       count = min(rebuild_batch, size - start)
       for i in 0..count {
+        invariant every j in 0..i { @is_probe_of(group, start + j, batch[j]) }
+
         batch[i] = @groups.member(Place { group, position: start + i }).key.drawmap_probe()
         @index.prefetch(@index.home(batch[i]))
       }
 
       for i in 0..count {
-        place = Place { group, position: start + i }
-        slot = @index.insert(batch[i], @groups.member(place).weight(), place.position)
-        @groups.set_slot(place, slot)
+        invariant every j in i..count { @is_probe_of(group, start + j, batch[j]) }
+        invariant @groups.has_same_members(old @groups)
+        invariant if (old self).is_valid() { @is_indexed_up_to(group, start + i) }
+
+        @index_member(Place { group, position: start + i }, batch[i])
       }
     }
+
+    proof if (old self).is_valid() { @ends_group(group, size) }
   }
+}
+
+inline fn Storage.index_member(edit self, place: Place, probe: Probe<K.IndexedAs>) {
+  claim @groups.has_same_members(old @groups)
+  claim if (old self).is_indexed_up_to(place.group, place.position)
+      and (old self).is_probe_of(place.group, place.position, probe) {
+    @is_indexed_up_to(place.group, place.position + 1)
+  }
+
+  slot = @index.insert(probe, @groups.member(place).weight(), place.position)
+  @groups.set_slot(place, slot)
 }
 
 // Returns the key's slot.
 pub inline fn Storage.find(self, key: K) -> Size? {
+  claim if @is_valid() and result is some(slot) { @is_slot_of(slot, key) }
+  claim if @is_valid() and result is none { @groups.lacks(key) }
+
   @index.find(key.drawmap_probe(), place => @groups.member(place).key == key)
 }
 
 inline fn Storage.weight_at(self, slot: Size) -> Weight {
+  claim if @is_valid() and @index.entry(slot) is some(entry) { @groups.weighs(entry.place, result) }
+
   @index.weight(slot) else @groups.member(@index.place(slot)).weight()
 }
 
 // Tells the index that the last member of a group is about to move to this place. It comes before
 // the move, since reading that member at its new place would wait for a cache miss.
 inline fn Storage.point_last_at(edit self, place: Place) {
+  claim if (old self).is_valid() {
+    @index.is_valid()
+      and @groups.at(@groups.last_place(place.group)) is some(member)
+      and @index.is_update_of(
+        old @index,
+        (old self).slot_of(@groups.last_place(place.group)),
+        member.weight(),
+        place.position,
+      )
+  }
+
   last = @groups.last(place.group)
   if last.slot() is some(slot) {
     @index.update(slot, last.weight(), place.position)
