@@ -22,7 +22,19 @@ pub type DrawMap<K: Key + Hashable + Copy + Owned> { storage: Storage<K> }
     group.total.value() == group.members.sum(member => member.weight())
   }
 
-pub fn DrawMap.new() -> DrawMap<K> { DrawMap { storage: Storage.new() } }
+// What `get` returns, for claims to use. It's found among the members, without the index.
+pub spec fn DrawMap.weight_of(self, key: K) -> Int? { @storage.groups.weight_of(key) }
+
+pub spec fn DrawMap.has_weight(self, key: K) -> Bool {
+  @weight_of(key) is some(weight) and weight > 0
+}
+
+pub fn DrawMap.new() -> DrawMap<K> {
+  claim every key: K { result.weight_of(key) is none }
+  claim result.size() == 0 and result.total() == 0
+
+  DrawMap { storage: Storage.new() }
+}
 
 // Returns the number of keys, including those whose weight is zero.
 pub fn DrawMap.size(self) -> Size { @storage.groups.size }
@@ -30,28 +42,54 @@ pub fn DrawMap.size(self) -> Size { @storage.groups.size }
 // Returns the exact sum of all the weights.
 pub fn DrawMap.total(self) -> i128 { @storage.groups.total.value() }
 
-pub fn DrawMap.has(self, key: K) -> Bool { @storage.find(key) is not none }
+pub fn DrawMap.has(self, key: K) -> Bool {
+  claim result == (@weight_of(key) is not none)
 
-pub inline fn DrawMap.get(self, key: K) -> Weight? { @storage.get(key) }
+  @storage.find(key) is not none
+}
+
+pub inline fn DrawMap.get(self, key: K) -> Weight? {
+  claim result == @weight_of(key)
+
+  @storage.get(key)
+}
 
 // Adds a key or changes its weight, and returns the weight that it had.
 pub inline fn DrawMap.set(edit self, key: K, weight: Weight) -> ignorable Weight? {
+  claim result == (old self).weight_of(key) and @weight_of(key) == weight
+  claim every other: K {
+    other == key or @weight_of(other) == (old self).weight_of(other)
+  }
+
+  claim @size() == (old self).size() + Int(result is none)
+  claim @total() == (old self).total() + weight - (result else 0)
+
   @storage.set(key, weight)
 }
 
 // Removes a key and returns its weight, or returns none if it isn't there.
-pub fn DrawMap.remove(edit self, key: K) -> ignorable Weight? { @storage.remove(key) }
+pub fn DrawMap.remove(edit self, key: K) -> ignorable Weight? {
+  claim result == (old self).weight_of(key) and @weight_of(key) is none
+  claim every other: K {
+    other == key or @weight_of(other) == (old self).weight_of(other)
+  }
+
+  claim @size() == (old self).size() - Int(result is not none)
+  claim @total() == (old self).total() - (result else 0)
+
+  @storage.remove(key)
+}
 
 // Draws a key, with a chance of exactly its weight over the total. It returns none if no key has a
 // weight above zero. The result borrows from the map, so copy it to keep it across a change.
 pub inline fn DrawMap.draw(self, edit rng: Rng) -> read K? {
   claim (result is none) == (@total() == 0)
-  claim if result is some(key) {
-    any group in @storage.groups.by_number {
-      any member in group.members { member.key == key and member.weight() > 0 }
-    }
+  claim if result is some(key) { @has_weight(key) }
+  claim if result is none {
+    every key: K { not @has_weight(key) }
   }
 
+  proof @storage.groups.zero_total_has_no_weights()
   member = @storage.groups.member(try @storage.groups.draw(edit rng))
 
   // A simulation's next step is usually to change or remove this key.
@@ -74,4 +112,9 @@ pub fn DrawMap.each<K, E>(self, visit: fn(K, Weight) fails E) fails E {
 }
 
 // Makes room in the index for this many more keys, so that adding them won't rebuild it.
-pub fn DrawMap.reserve(edit self, more: Size) { @storage.reserve(more) }
+pub fn DrawMap.reserve(edit self, more: Size) {
+  claim every key: K { @weight_of(key) == (old self).weight_of(key) }
+  claim @size() == (old self).size() and @total() == (old self).total()
+
+  @storage.reserve(more)
+}

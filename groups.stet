@@ -119,7 +119,7 @@ pub fn Groups.last(self, number: GroupNumber) -> read Member<K> {
 pub fn Groups.push(edit self, take key: K, weight: Weight, slot: Size) {
   spec position = (old @by_number)[group_of(weight)].members.size
 
-  claim @size == old @size + 1
+  claim @size == old @size + 1 and @total.value() == old @total.value() + weight
   claim if (old self).is_valid() and position < position_count {
     added = @last_place(group_of(weight))
     @is_valid()
@@ -141,7 +141,7 @@ pub fn Groups.push(edit self, take key: K, weight: Weight, slot: Size) {
 // Removes a member, moves the last one of its group into its place, and returns its key. The
 // caller gives its weight, since reading that here would wait for a cache miss.
 pub fn Groups.swap_remove(edit self, place: Place, weight: Weight) -> K {
-  claim @size == old @size - 1
+  claim @size == old @size - 1 and @total.value() == old @total.value() - weight
   claim (old self).at(place) is some(member) and identical(result, member.key)
   claim if (old self).is_valid() and (old self).weighs(place, weight) {
     @is_valid() and every other: Place {
@@ -174,7 +174,7 @@ pub inline fn Groups.move(
     and group_of(weight) != place.group
     and position < position_count
 
-  claim @size == old @size
+  claim @size == old @size and @total.value() == old @total.value() + weight - previous
   claim if is_sound { @is_valid() }
   claim if is_sound and (old self).at(place) is some(moved) {
     added = @last_place(group_of(weight))
@@ -201,7 +201,7 @@ pub inline fn Groups.move(
 }
 
 pub fn Groups.release_spare_memory(edit self, number: GroupNumber) {
-  claim @size == old @size
+  claim @size == old @size and @total == old @total
   claim if (old self).is_valid() { @is_valid() }
   claim every place: Place { identical(@at(place), (old self).at(place)) }
 
@@ -217,6 +217,7 @@ pub inline fn Groups.set_weight(
   slot: Size,
 ) {
   require group_of(weight) == place.group
+  claim @total.value() == old @total.value() + weight - previous
   claim if (old self).is_valid() and (old self).weighs(place, previous) { @is_valid() }
   claim (old self).at(place) is some(was)
     and @at(place) is some(now)
@@ -273,7 +274,7 @@ pub inline fn Groups.draw(self, edit rng: Rng) -> Place? {
 // Draws up to `count` keys without replacement. It removes each member that it draws, and then
 // undoes the removals in reverse. Every member ends up where it was, so the index needn't be told.
 pub fn Groups.sample(edit self, edit rng: Rng, count: Size) -> List<K> {
-  claim if (old self).is_valid() { @is_valid() }
+  claim if (old self).is_valid() { @is_valid() and @has_same_members(old self) }
   claim every place: Place { identical(@at(place), (old self).at(place)) }
 
   var removed = List<(Place, Member<K>)>()
@@ -291,11 +292,7 @@ pub fn Groups.sample(edit self, edit rng: Rng, count: Size) -> List<K> {
     @put_back(place, member)
   }
 
-  prove identical(@layout(), (old self).layout())
-  prove every number in 0..group_count {
-    identical(@by_number[number].members, (old @by_number)[number].members)
-  }
-
+  proof @layout_decides_the_rest(old self)
   keys
 }
 

@@ -16,16 +16,31 @@ pub data Storage<K: Key + Hashable + Copy + Owned> { groups: Groups<K>, index: S
 
 pub spec fn Storage.is_valid(self) -> Bool { @is_valid_but_for(no_gap) }
 
+// The key now has this weight, or is gone if that's none, and nothing else has changed.
+spec fn Storage.is_change_of(self, was: Storage<K>, key: K, weight: Int?) -> Bool {
+  previous = was.groups.weight_of(key)
+  @is_valid()
+    and @groups.is_change_of(was.groups, key, weight)
+    and @groups.size == was.groups.size + Int(weight is not none) - Int(previous is not none)
+    and @groups.total.value() == was.groups.total.value() + (weight else 0) - (previous else 0)
+}
+
 pub fn Storage.new() -> Storage<K> {
-  claim result.is_valid()
+  claim result.is_valid() and every key: K { result.groups.weight_of(key) is none }
 
   Storage { groups: Groups.new(), index: Slots.new(0) }
 }
 
-pub inline fn Storage.get(self, key: K) -> Weight? { @weight_at(try @find(key)) }
+pub inline fn Storage.get(self, key: K) -> Weight? {
+  claim if @is_valid() { result == @groups.weight_of(key) }
+
+  @weight_at(try @find(key))
+}
 
 pub inline fn Storage.set(edit self, key: K, weight: Weight) -> Weight? {
-  claim if (old self).is_valid() { @is_valid() }
+  claim if (old self).is_valid() {
+    @is_change_of(old self, key, weight) and result == (old @groups).weight_of(key)
+  }
 
   slot = @find(key) else {
     @add(key, weight)
@@ -40,39 +55,40 @@ pub inline fn Storage.set(edit self, key: K, weight: Weight) -> Weight? {
 }
 
 pub fn Storage.remove(edit self, key: K) -> Weight? {
-  claim if (old self).is_valid() { @is_valid() }
+  claim if (old self).is_valid() {
+    @is_change_of(old self, key, none) and result == (old @groups).weight_of(key)
+  }
 
   slot = try @find(key)
-  weight = @remove_member(slot)
-  var gap = slot
-  while @fill_gap(gap) is some(next) {
-    invariant if (old self).is_valid() { @is_valid_but_for(gap) and @index.entry(gap) is not none }
-
-    gap = next
-  }
-
-  weight
-}
-
-// Removes a slot's member and returns its weight. That leaves the slot as a gap.
-inline fn Storage.remove_member(edit self, slot: Size) -> Weight {
-  claim if (old self).is_valid() and (old @index).entry(slot) is not none {
-    @is_valid_but_for(slot) and @index.entry(slot) is not none
-  }
-
   (place, weight) = (@index.place(slot), @weight_at(slot))
   @point_last_at(place)
   _ = @groups.swap_remove(place, weight)
   @groups.release_spare_memory(place.group)
-  proof if (old self).is_valid() and (old @index).entry(slot) is not none {
-    @follows_removal(old self, slot, place)
+  proof if (old self).is_valid() { @follows_removal(old self, key, slot, place) }
+  @close_gap(slot)
+  weight
+}
+
+// Drops the slot of a member that has been removed.
+inline fn Storage.close_gap(edit self, slot: Size) {
+  spec is_sound = (old self).is_valid_but_for(slot) and (old @index).entry(slot) is not none
+
+  claim if is_sound { @is_valid() and @groups.has_same_weights(old @groups) }
+
+  var gap = slot
+  while @fill_gap(gap) is some(next) {
+    invariant @groups.has_same_members(old @groups)
+    invariant if is_sound { @is_valid_but_for(gap) and @index.entry(gap) is not none }
+
+    gap = next
   }
 
-  weight
+  proof if is_sound { @groups.same_members_weigh_the_same(old @groups) }
 }
 
 // Returns the next gap, if filling this one left another.
 inline fn Storage.fill_gap(edit self, gap: Size) -> Size? {
+  claim @groups.has_same_members(old @groups)
   claim if (old self).is_valid_but_for(gap) and (old @index).entry(gap) is not none {
     if result is some(next) {
       @is_valid_but_for(next) and @index.entry(next) is not none
@@ -87,42 +103,44 @@ inline fn Storage.fill_gap(edit self, gap: Size) -> Size? {
 }
 
 pub fn Storage.reserve(edit self, more: Size) {
-  claim if (old self).is_valid() { @is_valid() }
-  claim @groups.has_same_members(old @groups)
+  claim if (old self).is_valid() { @is_valid() and @groups.has_same_weights(old @groups) }
 
   if not @index.has_room(more) { @rebuild_index(@groups.size + more) }
+  proof if (old self).is_valid() { @groups.same_members_weigh_the_same(old @groups) }
 }
 
 fn Storage.add(edit self, key: K, weight: Weight) {
-  claim if (old self).is_valid() and (old @groups).lacks(key) { @is_valid() }
+  spec is_sound = (old self).is_valid() and (old @groups).weight_of(key) is none
+
+  claim if is_sound { @is_change_of(old self, key, weight) }
 
   @reserve(1)
   spec was = self
   slot = @index.insert(key.drawmap_probe(), weight, @groups.next_position(weight))
   @groups.push(key, weight, slot)
-  proof if (old self).is_valid() and (old @groups).lacks(key) {
-    @follows_addition(was, slot, key, weight)
-  }
+  proof if is_sound { @follows_addition(was, slot, key, weight) }
 }
 
 // Returns the weight that the key had.
 inline fn Storage.change_weight(edit self, key: K, slot: Size, weight: Weight) -> Weight {
   spec is_sound = (old self).is_valid() and (old self).is_slot_of(slot, key)
 
-  claim if is_sound { @is_valid() }
+  claim if is_sound {
+    @is_change_of(old self, key, weight) and result == (old @groups).weight_of(key)
+  }
 
   (place, previous) = (@index.place(slot), @weight_at(slot))
   if group_of(weight) == place.group {
     @index.update(slot, weight, place.position)
     @groups.set_weight(place, previous, weight, slot)
-    proof if is_sound { @follows_change(old self, slot, place, weight) }
+    proof if is_sound { @follows_change(old self, key, slot, place, weight) }
   } else {
     @point_last_at(place)
     spec between = @index
     @index.update(slot, weight, @groups.next_position(weight))
     copy_of_key = if K.IndexedAs.has_plain_keys { some(key) } else { none }
     @groups.move(place, previous, weight, slot, copy_of_key)
-    proof if is_sound { @follows_move(old self, between, slot, place, weight) }
+    proof if is_sound { @follows_move(old self, key, between, slot, place, weight) }
   }
 
   previous

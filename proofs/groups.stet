@@ -41,6 +41,72 @@ pub spec fn Groups.lacks(self, key: K) -> Bool {
   every place: Place { not @has_key_at(place, key) }
 }
 
+pub spec fn Groups.place_of(self, key: K) -> Place? {
+  opaque
+
+  claim if result is some(place) { @has_key_at(place, key) }
+  claim if result is none and @is_valid() { @lacks(key) }
+
+  group = try @by_number.find_where(each => each.members.any(member => identical(member.key, key)))
+  position = try @by_number[group].members.find_where(member => identical(member.key, key))
+  Place { group, position: try Position.of(position) }
+}
+
+// Searches all of the members, without the index.
+pub spec fn Groups.weight_of(self, key: K) -> Int? {
+  opaque
+
+  claim result
+    == if @place_of(key) is some(place) and @at(place) is some(member) {
+      some(member.weight())
+    } else {
+      none
+    }
+
+  claim if @is_valid() and @has_distinct_keys() {
+    every place: Place {
+      if @has_key_at(place, key) { result is some(weight) and @weighs(place, weight) }
+    }
+  }
+
+  (try @at(try @place_of(key))).weight()
+}
+
+pub spec fn Groups.has_same_weights(self, was: Groups<K>) -> Bool {
+  @size == was.size
+    and @total.value() == was.total.value()
+    and every key: K { @weight_of(key) == was.weight_of(key) }
+}
+
+// This key now has this weight, or is gone if that's none, and every other key is as it was.
+pub spec fn Groups.is_change_of(self, was: Groups<K>, key: K, weight: Int?) -> Bool {
+  every other: K {
+    @weight_of(other) == if identical(other, key) { weight } else { was.weight_of(other) }
+  }
+}
+
+pub proof fn Groups.same_members_weigh_the_same(self, was: Groups<K>) {
+  require @is_valid(),
+    @has_distinct_keys(),
+    was.is_valid(),
+    was.has_distinct_keys(),
+    @has_same_members(was)
+  claim @has_same_weights(was)
+}
+
+pub proof fn Groups.zero_total_has_no_weights(self) {
+  require @is_valid()
+  claim if @total.value() == 0 {
+    every place: Place { @at(place) is none or @weighs(place, 0) }
+  }
+
+  prove every group in @by_number { group.total.value() >= 0 }
+  prove every group in @by_number { group.total.value() <= @total.value() }
+  prove every group in @by_number {
+    every member in group.members { member.weight() <= group.total.value() }
+  }
+}
+
 pub spec fn Groups.has_distinct_keys(self) -> Bool {
   opaque
 
@@ -54,6 +120,7 @@ pub spec fn Groups.has_distinct_keys(self) -> Bool {
 // Each place has the same key and weight in both, though perhaps not the same slot.
 pub spec fn Groups.has_same_members(self, was: Groups<K>) -> Bool {
   @size == was.size
+    and @total.value() == was.total.value()
     and (every n in 0..group_count { @by_number[n].members.size == was.by_number[n].members.size })
     and every place: Place {
       if was.at(place) is some(member) {
@@ -80,6 +147,20 @@ pub spec fn Groups.at_after_removal(self, removed: Place, place: Place) -> Membe
 }
 
 spec fn Groups.layout(self) -> [List<Member<K>>] { @by_number.map(group => group.members) }
+
+proof fn Groups.layout_decides_the_rest(self, was: Groups<K>) {
+  require identical(@layout(), was.layout())
+  claim every place: Place { identical(@at(place), was.at(place)) }
+  claim if was.is_valid() and @has_exact_totals() { @is_valid() and @has_same_members(was) }
+
+  prove every n in 0..group_count { identical(@by_number[n].members, was.by_number[n].members) }
+
+  if was.is_valid() and @has_exact_totals() {
+    prove every n in 0..group_count {
+      @by_number[n].total.value() == was.by_number[n].total.value()
+    }
+  }
+}
 
 // Putting back the members that a sample has taken out would give the groups that it began with.
 spec fn Groups.can_restore(self, was: Groups<K>, removed: [(Place, Member<K>)]) -> Bool {

@@ -126,6 +126,7 @@ proof fn Storage.follows_addition(self, was: Storage<K>, slot: Size, key: K, wei
   require @groups.at(added) is some(member) and member.has(key, weight, slot)
 
   claim @is_valid()
+  claim @groups.is_change_of(was.groups, key, weight)
 
   prove @points_at(slot, added)
   prove @groups.has_distinct_keys()
@@ -137,7 +138,14 @@ proof fn Storage.follows_addition(self, was: Storage<K>, slot: Size, key: K, wei
   }
 }
 
-proof fn Storage.follows_change(self, was: Storage<K>, slot: Size, changed: Place, weight: Weight) {
+proof fn Storage.follows_change(
+  self,
+  was: Storage<K>,
+  key: K,
+  slot: Size,
+  changed: Place,
+  weight: Weight,
+) {
   require was.is_valid(), was.points_at(slot, changed), @groups.is_valid(), @index.is_valid()
   require group_of(weight) == changed.group
   require @index.is_update_of(was.index, slot, weight, changed.position)
@@ -145,7 +153,9 @@ proof fn Storage.follows_change(self, was: Storage<K>, slot: Size, changed: Plac
   require was.groups.at(changed) is some(previous)
     and @groups.at(changed) is some(member)
     and member.has(previous.key, weight, slot)
+  require was.groups.has_key_at(changed, key)
   claim @is_valid()
+  claim @groups.is_change_of(was.groups, key, weight)
 
   prove @points_at(slot, changed)
   prove @groups.has_distinct_keys()
@@ -156,7 +166,7 @@ proof fn Storage.follows_change(self, was: Storage<K>, slot: Size, changed: Plac
   }
 }
 
-proof fn Storage.follows_removal(self, was: Storage<K>, gap: Size, removed: Place) {
+proof fn Storage.follows_removal(self, was: Storage<K>, key: K, gap: Size, removed: Place) {
   spec last = was.groups.last_place(removed.group)
 
   require was.is_valid(), was.points_at(gap, removed), @groups.is_valid(), @index.is_valid()
@@ -166,7 +176,10 @@ proof fn Storage.follows_removal(self, was: Storage<K>, gap: Size, removed: Plac
     identical(@groups.at(place), was.groups.at_after_removal(removed, place))
   }
 
+  require was.groups.has_key_at(removed, key)
+
   claim @is_valid_but_for(gap), @index.entry(gap) is not none
+  claim @groups.is_change_of(was.groups, key, none)
 
   was.groups.is_in_its_group(last)
   prove was.points_at(was.slot_of(last), last)
@@ -184,6 +197,7 @@ proof fn Storage.follows_removal(self, was: Storage<K>, gap: Size, removed: Plac
 proof fn Storage.follows_move(
   self,
   was: Storage<K>,
+  key: K,
   between: Slots<K.IndexedAs>,
   slot: Size,
   removed: Place,
@@ -204,7 +218,10 @@ proof fn Storage.follows_move(
     place == added or identical(@groups.at(place), was.groups.at_after_removal(removed, place))
   }
 
+  require was.groups.has_key_at(removed, key)
+
   claim @is_valid()
+  claim @groups.is_change_of(was.groups, key, weight)
 
   was.groups.is_in_its_group(last)
   prove was.points_at(was.slot_of(last), last)
