@@ -89,7 +89,6 @@ pub inline fn DrawMap.draw(self, edit rng: Rng) -> read K? {
     every key: K { not @has_weight(key) }
   }
 
-  proof @storage.groups.zero_total_has_no_weights()
   member = @storage.groups.member(try @storage.groups.draw(edit rng))
 
   // A simulation's next step is usually to change or remove this key.
@@ -101,7 +100,21 @@ pub inline fn DrawMap.draw(self, edit rng: Rng) -> read K? {
 // the weights of the keys that are left. If fewer keys have a weight above zero, it returns all of
 // those. It needs `edit` only while it works, and leaves the map exactly as it was.
 pub fn DrawMap.sample(edit self, edit rng: Rng, count: Size) -> List<K> {
-  @storage.groups.sample(edit rng, count)
+  claim result.all_distinct(key => key)
+  claim every key in result { @has_weight(key) }
+  claim result.size <= count
+  claim if result.size < count {
+    every key: K {
+      if @has_weight(key) { result.has(key) }
+    }
+  }
+
+  claim every key: K { @weight_of(key) == (old self).weight_of(key) }
+  claim @size() == (old self).size() and @total() == (old self).total()
+
+  keys = @storage.groups.sample(edit rng, count)
+  proof @storage.groups.same_members_weigh_the_same(old @storage.groups)
+  keys
 }
 
 // Calls `visit` with each key and its weight, in no particular order. It stops if a call fails.

@@ -249,8 +249,12 @@ pub fn Groups.set_slot(edit self, place: Place, slot: Size) {
 // Picks a member with a chance of exactly its weight over the total, or none if that total is zero.
 pub inline fn Groups.draw(self, edit rng: Rng) -> Place? {
   claim (result is none) == (@total.value() == 0)
-  claim if result is some(place) { @member(place).weight() > 0 }
+  claim if result is some(place) { @at(place) is some(member) and member.weight() > 0 }
+  claim if result is none and @is_valid() {
+    every key: K { not @has_weight(key) }
+  }
 
+  proof if @is_valid() { @zero_total_has_no_weights() }
   if @total == zero_total { return none }
   number = if @total.is_narrow() {
     @group_holding(rng.below(@total.low), total => total.low)
@@ -274,15 +278,34 @@ pub inline fn Groups.draw(self, edit rng: Rng) -> Place? {
 // Draws up to `count` keys without replacement. It removes each member that it draws, and then
 // undoes the removals in reverse. Every member ends up where it was, so the index needn't be told.
 pub fn Groups.sample(edit self, edit rng: Rng, count: Size) -> List<K> {
+  spec is_sound = (old self).is_valid() and (old self).has_distinct_keys()
+
   claim if (old self).is_valid() { @is_valid() and @has_same_members(old self) }
   claim every place: Place { identical(@at(place), (old self).at(place)) }
+  claim result.size <= count
+  claim if is_sound {
+    (old self).are_drawable(result)
+      and (result.size == count or every key: K {
+        if (old self).has_weight(key) {
+          any drawn in result { identical(drawn, key) }
+        }
+      })
+  }
 
   var removed = List<(Place, Member<K>)>()
-  for _ in 0..count {
+  for done in 0..count {
     invariant @can_restore(old self, removed)
+    invariant removed.size == done
+    invariant if is_sound {
+      @is_left_after(old self, removed.map(((_, member)) => member.key))
+    }
 
     place = @draw(edit rng) else break
+    spec (was, drawn) = (self, removed.map(((_, member)) => member.key))
     removed.push((place, @take_out(place)))
+    proof if is_sound {
+      @is_left_after_one_more(old self, was, drawn, removed[done].1.key)
+    }
   }
 
   keys = removed.map(((_, member)) => member.key)
@@ -297,12 +320,20 @@ pub fn Groups.sample(edit self, edit rng: Rng, count: Size) -> List<K> {
 }
 
 inline fn Groups.take_out(edit self, place: Place) -> Member<K> {
-  claim group_of(result.weight()) == place.group
+  spec is_sound = (old self).is_valid() and (old self).has_distinct_keys()
+
+  claim group_of(result.weight()) == place.group and identical((old self).at(place), some(result))
+  claim if is_sound {
+    @is_valid() and @has_distinct_keys() and @is_change_of(old self, result.key, none)
+  }
+
   claim if (old self).has_exact_totals() { @has_exact_totals() }
   claim identical(with_member(@layout(), place, result), (old self).layout())
 
   (weight, word) = (@member(place).weight(), @member(place).word)
-  Member { key: @swap_remove(place, weight), word }
+  key = @swap_remove(place, weight)
+  proof if is_sound { @removal_loses_one_key(old self, place, key) }
+  Member { key, word }
 }
 
 // Undoes the latest `take_out`.

@@ -72,6 +72,10 @@ pub spec fn Groups.weight_of(self, key: K) -> Int? {
   (try @at(try @place_of(key))).weight()
 }
 
+pub spec fn Groups.has_weight(self, key: K) -> Bool {
+  @weight_of(key) is some(weight) and weight > 0
+}
+
 pub spec fn Groups.has_same_weights(self, was: Groups<K>) -> Bool {
   @size == was.size
     and @total.value() == was.total.value()
@@ -94,7 +98,7 @@ pub proof fn Groups.same_members_weigh_the_same(self, was: Groups<K>) {
   claim @has_same_weights(was)
 }
 
-pub proof fn Groups.zero_total_has_no_weights(self) {
+proof fn Groups.zero_total_has_no_weights(self) {
   require @is_valid()
   claim if @total.value() == 0 {
     every place: Place { @at(place) is none or @weighs(place, 0) }
@@ -144,6 +148,42 @@ pub spec fn Groups.at_after_removal(self, removed: Place, place: Place) -> Membe
   last = @last_place(removed.group)
   if place == last { return none }
   if place == removed { @at(last) } else { @at(place) }
+}
+
+pub proof fn Groups.removal_loses_one_key(self, was: Groups<K>, removed: Place, key: K) {
+  require @is_valid(), was.is_valid(), was.has_distinct_keys(), was.has_key_at(removed, key)
+  require every place: Place { identical(@at(place), was.at_after_removal(removed, place)) }
+  claim @has_distinct_keys(), @is_change_of(was, key, none)
+
+  prove was.at(was.last_place(removed.group)) is not none
+  prove identical(@at(removed), was.at_after_removal(removed, removed))
+  prove @has_distinct_keys()
+}
+
+// These keys all differ, and each has a weight above zero.
+pub spec fn Groups.are_drawable(self, keys: [K]) -> Bool {
+  every i in 0..keys.size {
+    @has_weight(keys[i]) and every j in 0..i { not identical(keys[i], keys[j]) }
+  }
+}
+
+// Partway through a sample, the groups have lost just the keys that it has drawn.
+spec fn Groups.is_left_after(self, start: Groups<K>, drawn: [K]) -> Bool {
+  opaque
+
+  @is_valid()
+    and @has_distinct_keys()
+    and start.are_drawable(drawn)
+    and (every key in drawn { @weight_of(key) is none })
+    and every key: K {
+      @weight_of(key) == start.weight_of(key) or any other in drawn { identical(other, key) }
+    }
+}
+
+proof fn Groups.is_left_after_one_more(self, start: Groups<K>, was: Groups<K>, drawn: [K], key: K) {
+  require was.is_left_after(start, drawn), was.has_weight(key)
+  require @is_valid(), @has_distinct_keys(), @is_change_of(was, key, none)
+  claim @is_left_after(start, drawn + [key])
 }
 
 spec fn Groups.layout(self) -> [List<Member<K>>] { @by_number.map(group => group.members) }

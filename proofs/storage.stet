@@ -185,7 +185,7 @@ proof fn Storage.follows_removal(self, was: Storage<K>, key: K, gap: Size, remov
   prove was.points_at(was.slot_of(last), last)
   prove @points_at(was.slot_of(last), removed)
   prove (was.slot_of(last) == gap) == (last == removed)
-  prove @groups.has_distinct_keys()
+  @groups.removal_loses_one_key(was.groups, removed, key)
   prove @entries_match_members(gap)
   prove @entries_are_distinct(gap)
   prove every place: Place {
