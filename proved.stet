@@ -1,6 +1,38 @@
 // This file is only here for its proofs, and the package's users can't import it.
 
+import random { Rng }
+import ./drawmap { DrawMap, Weight }
 import ./hashing { Hashable }
+
+pub type Call<K: Owned> = set(K, Weight) | remove(K) | reserve(Size) | draw | sample(Size)
+
+// A key that's removed, or given a weight of zero, is never drawn or sampled, whatever calls
+// follow, until one of them gives it a weight again.
+pub fn stays_out<K: Key + Hashable + Copy + Owned>(
+  edit map: DrawMap<K>,
+  edit rng: Rng,
+  key: K,
+  is_removed: Bool,
+  calls: [Call<K>],
+) -> Bool {
+  claim result
+
+  if is_removed { map.remove(key) } else { map.set(key, 0) }
+  for call in calls {
+    invariant not map.has_weight(key)
+
+    match call {
+      :set(other, weight) if other == key and weight > 0 => break
+      :set(other, weight) => _ = map.set(other, weight)
+      :remove(other) => _ = map.remove(other)
+      :reserve(more) => map.reserve(more)
+      :draw => if map.draw(edit rng) == key { return false }
+      :sample(count) => if map.sample(edit rng, count).has(key) { return false }
+    }
+  }
+
+  true
+}
 
 type Table { rows: List<Int> }
 type RowId = index of Table.rows
