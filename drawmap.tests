@@ -111,8 +111,8 @@ test "it agrees with a plain Map" (steps: List<Step>, seed: Int) {
 // Every group is about as likely as any other, including the zeros'.
 fn any_weight(edit rng: Rng) -> Weight { Int(rng.next() >> 1) >> rng.below(64) }
 
-// Generated steps are too few to fill the index with tombstones, so this makes thousands, in waves
-// that fill the map and then drain it.
+// Generated steps are too few to crowd a large index, so this makes thousands, in waves that fill
+// the map and then drain it.
 fn expect_agreement_in_waves<K: Key + Hashable + Copy + Owned>(keys: [K], seed: Int) {
   var rng = random.new(seed), map = DrawMap<K>.new(), model = Map<K, Weight>()
   for removal_chance in [0.1, 0.5, 0.95, 0.0, 0.6, 1.0, 0.3] {
@@ -277,6 +277,25 @@ test "weights that drift through every group leave no memory behind" {
 
     expect_sound(map)
   })
+}
+
+test "removed keys leave no memory behind in their groups" {
+  tasks.isolated(limits: tasks.Limits { memory: 1_000_000 }, () => {
+    var map = DrawMap<Int>.new()
+    for bit in 0..63 {
+      for key in 0..4_000 { map.set(key, 1 << bit) }
+      for key in 0..4_000 { expect map.remove(key) == 1 << bit }
+    }
+  })
+}
+
+test "reserve makes room beside the keys that are there, and removals don't take it away" {
+  (present, more) = (each(0, 6, 700), each(1, 7, 100, 5_000))
+  var map = map_of(List.filled(present, 1))
+  map.reserve(more)
+  expect map.storage.index.has_room(more)
+  for key in 0..present { map.remove(key) }
+  expect map.storage.index.has_room(present + more)
 }
 
 test "a steady turnover of keys doesn't grow the index" {

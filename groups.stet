@@ -69,6 +69,9 @@ inline fn Group.swap_remove(edit self, position: Position, weight: Weight) -> K 
 // Shrinks the array once three quarters of its members have left. Otherwise weights that drift
 // would leave a full-sized array behind in every group that they passed through.
 fn Group.release_spare_memory(edit self) {
+  // A second call would do nothing, so a run of removals doesn't copy the array each time.
+  claim @peak <= small_group or @members.size >= @peak / 4
+
   if @peak > small_group and @members.size < @peak / 4 {
     @members.shrink_to_fit()
     @peak = @members.size
@@ -378,6 +381,8 @@ inline fn likely_next_below(rng: Rng, size: Size) -> Int {
 
 // Returns a number from 0 to `total - 1`, each equally likely.
 fn ticket_below(edit rng: Rng, total: i128) -> i128 {
+  claim 0 <= result < total
+
   if Int.of(total) is some(narrow) { return rng.below(narrow) }
 
   // At least half of these tries are in range.
