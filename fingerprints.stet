@@ -108,6 +108,7 @@ pub inline fn probe_of_text(bytes: [u8]) -> Probe<TextWords> {
   Probe.of(padded_word(bytes))
 }
 
+// Takes up to 7 bytes.
 inline fn padded_word(bytes: [u8]) -> TextWords {
   claim if bytes.size < 8 { result.is_exact() and result.bytes() == bytes }
 
@@ -139,6 +140,7 @@ inline fn overlapping_words(bytes: [u8]) -> TextWords {
     tail: (bytes.load_le64(last) & ~0xff) | u64(bytes.size),
   }
 
+  // Importers prove this again, with no saved search, so these steps keep it quick.
   proof if bytes.size <= longest_short_text {
     prove last_whole == last - last % 8
     only_low_byte_changes(bytes.load_le64(last), u64(bytes.size))

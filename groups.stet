@@ -257,7 +257,6 @@ pub inline fn Groups.draw(self, edit rng: Rng) -> Place? {
     every key: K { not @has_weight(key) }
   }
 
-  proof if @is_valid() { @zero_total_has_no_weights() }
   if @total == zero_total { return none }
   number = if @total.is_narrow() {
     @group_holding(rng.below(@total.low), total => total.low)
@@ -297,6 +296,7 @@ pub fn Groups.sample(edit self, edit rng: Rng, count: Size) -> List<K> {
 
   var removed = List<(Place, Member<K>)>()
   for done in 0..count {
+    // The second loop keeps this true too, until there's nothing left to put back.
     invariant @can_restore(old self, removed)
     invariant removed.size == done
     invariant if is_sound {

@@ -117,11 +117,7 @@ pub fn Slots.new(key_count: Size) -> Slots<F> {
   claim result.is_valid() and every slot: Size { result.entry(slot) is none }
 
   var size = min_slots
-  while size < 2 * key_count {
-    invariant is_power_of_two(size)
-
-    size *= 2
-  }
+  while size < 2 * key_count { size *= 2 }
 
   Slots { items: List.filled(size, Slot { fingerprint: F.from_word(0), word: empty }), occupied: 0 }
 }
@@ -236,11 +232,9 @@ pub inline fn Slots.fill_gap(edit self, gap: Size) -> Size? {
 
   // Some slot is empty, so this can't come back round to the gap.
   spec free = @items.find_where(item => item.word == empty) else 0
-  prove if was_valid { @items[free].word == empty }
 
   var next = @after(gap)
   while @items[next].word != empty {
-    invariant next < @items.size
     invariant if was_valid { next != gap and not is_on_the_way(free, gap, next) }
     invariant every passed in 0..@items.size {
       if was_valid and passed != gap and is_on_the_way(passed, gap, next) {

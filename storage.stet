@@ -77,7 +77,6 @@ inline fn Storage.close_gap(edit self, slot: Size) {
 
   var gap = slot
   while @fill_gap(gap) is some(next) {
-    invariant @groups.has_same_members(old @groups)
     invariant if is_sound { @is_valid_but_for(gap) and @index.entry(gap) is not none }
 
     gap = next
@@ -106,7 +105,6 @@ pub fn Storage.reserve(edit self, more: Size) {
   claim if (old self).is_valid() { @is_valid() and @groups.has_same_weights(old @groups) }
 
   if not @index.has_room(more) { @rebuild_index(@groups.size + more) }
-  proof if (old self).is_valid() { @groups.same_members_weigh_the_same(old @groups) }
 }
 
 fn Storage.add(edit self, key: K, weight: Weight) {
@@ -166,7 +164,6 @@ fn Storage.rebuild_index(edit self, key_count: Size) {
 
     size = @groups.by_number[group].members.size
     for start in 0..size by rebuild_batch {
-      invariant @groups.has_same_members(old @groups)
       invariant if (old self).is_valid() { @is_indexed_up_to(group, start) }
 
       count = min(rebuild_batch, size - start)
@@ -179,7 +176,6 @@ fn Storage.rebuild_index(edit self, key_count: Size) {
 
       for i in 0..count {
         invariant every j in i..count { @is_probe_of(group, start + j, batch[j]) }
-        invariant @groups.has_same_members(old @groups)
         invariant if (old self).is_valid() { @is_indexed_up_to(group, start + i) }
 
         @index_member(Place { group, position: start + i }, batch[i])

@@ -1,3 +1,5 @@
+// Shows that a text of 8 to 31 bytes can be read back from its overlapping words.
+
 part of fingerprints
 
 proof fn reads_back(words: TextWords, bytes: [u8]) {
@@ -15,6 +17,7 @@ proof fn reads_back(words: TextWords, bytes: [u8]) {
 
   claim words.bytes() == bytes
 
+  // Each byte is in the first word, in the tail, or in one of the whole words between them.
   prove every at in 0..bytes.size { words.byte(at) == bytes[at] } by {
     if at < 8 {
       is_loaded(bytes, 0, at)
@@ -31,8 +34,6 @@ proof fn reads_back(words: TextWords, bytes: [u8]) {
 proof fn is_loaded(bytes: [u8], start: Int, k: Int) {
   require 0 <= start <= bytes.size - 8, 0 <= k < 8
   claim byte_of(bytes.load_le64(start), k) == bytes[start + k]
-
-  loaded_word_has_bytes(bytes, start)
 }
 
 proof fn only_low_byte_changes(word: u64, low: u64) {

@@ -1,4 +1,4 @@
-// The words that claims use to say what the groups hold.
+// Defines the words that claims use for what the groups hold, and has the lemmas about them.
 
 part of groups
 
@@ -98,19 +98,6 @@ pub proof fn Groups.same_members_weigh_the_same(self, was: Groups<K>) {
   claim @has_same_weights(was)
 }
 
-proof fn Groups.zero_total_has_no_weights(self) {
-  require @is_valid()
-  claim if @total.value() == 0 {
-    every place: Place { @at(place) is none or @weighs(place, 0) }
-  }
-
-  prove every group in @by_number { group.total.value() >= 0 }
-  prove every group in @by_number { group.total.value() <= @total.value() }
-  prove every group in @by_number {
-    every member in group.members { member.weight() <= group.total.value() }
-  }
-}
-
 pub spec fn Groups.has_distinct_keys(self) -> Bool {
   opaque
 
@@ -156,7 +143,6 @@ pub proof fn Groups.removal_loses_one_key(self, was: Groups<K>, removed: Place, 
   claim @has_distinct_keys(), @is_change_of(was, key, none)
 
   prove was.at(was.last_place(removed.group)) is not none
-  prove identical(@at(removed), was.at_after_removal(removed, removed))
   prove @has_distinct_keys()
 }
 
@@ -192,14 +178,6 @@ proof fn Groups.layout_decides_the_rest(self, was: Groups<K>) {
   require identical(@layout(), was.layout())
   claim every place: Place { identical(@at(place), was.at(place)) }
   claim if was.is_valid() and @has_exact_totals() { @is_valid() and @has_same_members(was) }
-
-  prove every n in 0..group_count { identical(@by_number[n].members, was.by_number[n].members) }
-
-  if was.is_valid() and @has_exact_totals() {
-    prove every n in 0..group_count {
-      @by_number[n].total.value() == was.by_number[n].total.value()
-    }
-  }
 }
 
 // Putting back the members that a sample has taken out would give the groups that it began with.

@@ -131,7 +131,6 @@ proof fn Storage.follows_addition(self, was: Storage<K>, slot: Size, key: K, wei
   prove @points_at(slot, added)
   prove @groups.has_distinct_keys()
   prove @entries_match_members(no_gap)
-  prove @entries_are_distinct(no_gap)
   prove every place: Place {
     @groups.at(place) is none
       or @points_at(if place == added { slot } else { was.slot_of(place) }, place)
@@ -157,7 +156,6 @@ proof fn Storage.follows_change(
   claim @is_valid()
   claim @groups.is_change_of(was.groups, key, weight)
 
-  prove @points_at(slot, changed)
   prove @groups.has_distinct_keys()
   prove @entries_match_members(no_gap)
   prove @entries_are_distinct(no_gap)
