@@ -46,7 +46,7 @@ pub Digest is Fingerprint {
 }
 
 // A whole key that fits in one word.
-pub type Word { pub readonly bits: u64 }
+pub type Word { bits: u64 }
 
 pub Word is Equal
 
@@ -140,7 +140,6 @@ inline fn overlapping_words(bytes: [u8]) -> TextWords {
     tail: (bytes.load_le64(last) & ~0xff) | u64(bytes.size),
   }
 
-  // Importers prove this again, with no saved search, so these steps keep it quick.
   proof if bytes.size <= longest_short_text {
     prove last_whole == last - last % 8
     only_low_byte_changes(bytes.load_le64(last), u64(bytes.size))

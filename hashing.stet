@@ -10,24 +10,27 @@ import ./fingerprints { Digest, Fingerprint, Probe, TextWords, Word, folded_prod
 pub trait Hashable reads {
   hash(self, state: u64) -> u64 uses nothing
 
-  // These say what the index keeps of a key, and callers leave them out. The functions have a
-  // prefix because a caller's type can't have a method of the same name.
+  // These say what the index keeps of a key, and callers leave them out. The function has a prefix
+  // because a caller's type can't have a method of the same name.
   type IndexedAs: Fingerprint = Digest
-
   internal drawmap_probe(self) -> Probe<Self.IndexedAs> uses nothing {
-    // A key can be read back from an exact fingerprint, so no other key has that one.
-    claim if result.fingerprint.is_exact() {
-      identical(Self.drawmap_key_in(result.fingerprint), some(self))
-    }
-
     Probe.from_word(hash_of(self))
   }
-
-  internal spec drawmap_key_in(_fingerprint: Self.IndexedAs) -> Self? { none }
 }
 
 // Returns a hash whose low bits and high bits both depend on the whole key.
 pub fn hash_of<K: Hashable>(key: K) -> u64 { splitmix.mix(key.hash(splitmix.increment)) }
+
+// Two different keys never share an exact fingerprint. This isn't a claim on Hashable, since every
+// importer would then have to repeat most of the package's proofs. Add a new type to proved.stet.
+pub spec fn is_never_mistaken<K: Key + Hashable>() -> Bool {
+  every a: K {
+    every b: K {
+      fingerprint = a.drawmap_probe().fingerprint
+      if fingerprint.is_exact() and fingerprint == b.drawmap_probe().fingerprint { a == b }
+    }
+  }
+}
 
 // Mixes in one word.
 fn absorb(state: u64, word: u64) -> u64 { folded_product(state ^ word, splitmix.increment) }
@@ -45,67 +48,56 @@ Text is Hashable {
   }
 
   inline fn drawmap_probe(self) -> Probe<TextWords> { probe_of_text(@bytes) }
-  spec fn drawmap_key_in(words: TextWords) -> Text? { words.bytes().utf8() }
 }
 
 u8 is Hashable {
   fn hash(self, state: u64) -> u64 { absorb(state, self) }
   fn drawmap_probe(self) -> Probe<Word> { Probe.from_word(self) }
-  spec fn drawmap_key_in(word: Word) -> u8? { u8.wrap(word.bits) }
 }
 
 u16 is Hashable {
   fn hash(self, state: u64) -> u64 { absorb(state, self) }
   fn drawmap_probe(self) -> Probe<Word> { Probe.from_word(self) }
-  spec fn drawmap_key_in(word: Word) -> u16? { u16.wrap(word.bits) }
 }
 
 u32 is Hashable {
   fn hash(self, state: u64) -> u64 { absorb(state, self) }
   fn drawmap_probe(self) -> Probe<Word> { Probe.from_word(self) }
-  spec fn drawmap_key_in(word: Word) -> u32? { u32.wrap(word.bits) }
 }
 
 u64 is Hashable {
   fn hash(self, state: u64) -> u64 { absorb(state, self) }
   fn drawmap_probe(self) -> Probe<Word> { Probe.from_word(self) }
-  spec fn drawmap_key_in(word: Word) -> u64? { word.bits }
 }
 
 i8 is Hashable {
   fn hash(self, state: u64) -> u64 { absorb(state, u64.wrap(self)) }
   fn drawmap_probe(self) -> Probe<Word> { Probe.from_word(u64.wrap(self)) }
-  spec fn drawmap_key_in(word: Word) -> i8? { i8.wrap(word.bits) }
 }
 
 i16 is Hashable {
   fn hash(self, state: u64) -> u64 { absorb(state, u64.wrap(self)) }
   fn drawmap_probe(self) -> Probe<Word> { Probe.from_word(u64.wrap(self)) }
-  spec fn drawmap_key_in(word: Word) -> i16? { i16.wrap(word.bits) }
 }
 
 i32 is Hashable {
   fn hash(self, state: u64) -> u64 { absorb(state, u64.wrap(self)) }
   fn drawmap_probe(self) -> Probe<Word> { Probe.from_word(u64.wrap(self)) }
-  spec fn drawmap_key_in(word: Word) -> i32? { i32.wrap(word.bits) }
 }
 
 Int is Hashable {
   fn hash(self, state: u64) -> u64 { absorb(state, u64.wrap(self)) }
   fn drawmap_probe(self) -> Probe<Word> { Probe.from_word(u64.wrap(self)) }
-  spec fn drawmap_key_in(word: Word) -> Int? { Int.wrap(word.bits) }
 }
 
 Bool is Hashable {
   fn hash(self, state: u64) -> u64 { Int(self).hash(state) }
   fn drawmap_probe(self) -> Probe<Word> { Probe.from_word(u64(Int(self))) }
-  spec fn drawmap_key_in(word: Word) -> Bool? { word.bits == 1 }
 }
 
 Char is Hashable {
   fn hash(self, state: u64) -> u64 { Int(self).hash(state) }
   fn drawmap_probe(self) -> Probe<Word> { Probe.from_word(u64(Int(self))) }
-  spec fn drawmap_key_in(word: Word) -> Char? { Char.of(u32.wrap(word.bits)) }
 }
 
 i128 is Hashable {
@@ -130,7 +122,6 @@ every Index is Hashable {
   IndexedAs = Word
   fn hash(self, state: u64) -> u64 { Int(self).hash(state) }
   fn drawmap_probe(self) -> Probe<Word> { Probe.from_word(u64(Int(self))) }
-  spec fn drawmap_key_in(word: Word) -> Self? { Self(u32.wrap(word.bits)) }
 }
 
 every record of Hashable is Hashable {

@@ -2,13 +2,13 @@
 
 import random { Rng }
 import ./drawmap { DrawMap, Weight }
-import ./hashing { Hashable }
+import ./hashing { Hashable, is_never_mistaken }
 
 pub type Call<K: Owned> = set(K, Weight) | remove(K) | reserve(Size) | draw | sample(Size)
 
 // A key that's removed, or given a weight of zero, is never drawn or sampled, whatever calls
 // follow, until one of them gives it a weight again.
-pub fn stays_out<K: Key + Hashable + Copy + Owned>(
+fn stays_out<K: Key + Hashable + Copy + Owned>(
   edit map: DrawMap<K>,
   edit rng: Rng,
   key: K,
@@ -34,6 +34,26 @@ pub fn stays_out<K: Key + Hashable + Copy + Owned>(
   true
 }
 
+// The map's claims are proved for the types of key that it's used with. These three have each kind
+// of fingerprint.
+pub fn use_each_kind_of_key(edit rng: Rng, number: Int, name: Text) -> Bool {
+  claim result
+
+  use_map(edit rng, number) and use_map(edit rng, name) and use_map(edit rng, (number, true))
+}
+
+// A key that has just been added is found, and is drawn if it's the only one.
+fn use_map<K: Key + Hashable + Copy + Owned>(edit rng: Rng, key: K) -> Bool {
+  claim result
+
+  var map = DrawMap<K>.new()
+  map.set(key, 1)
+  map.has(key)
+    and map.get(key) == 1
+    and map.draw(edit rng) == key
+    and stays_out(edit map, edit rng, key, true, [])
+}
+
 type Table { rows: List<Int> }
 type RowId = index of Table.rows
 
@@ -51,13 +71,4 @@ pub proof fn exact_fingerprints_are_never_shared() {
   claim is_never_mistaken<Char>()
   claim is_never_mistaken<RowId>()
   claim is_never_mistaken<Text>()
-}
-
-spec fn is_never_mistaken<K: Key + Hashable>() -> Bool {
-  every a: K {
-    every b: K {
-      fingerprint = a.drawmap_probe().fingerprint
-      if fingerprint.is_exact() and fingerprint == b.drawmap_probe().fingerprint { a == b }
-    }
-  }
 }

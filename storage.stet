@@ -4,7 +4,7 @@ part proofs/storage
 
 import ./fingerprints { Probe }
 import ./groups { Groups, Member, group_count }
-import ./hashing { Hashable }
+import ./hashing { Hashable, is_never_mistaken }
 import ./packed { largest_small }
 import ./slots { GroupNumber, Place, Slots, Weight, group_of, position_count }
 
@@ -202,6 +202,7 @@ pub inline fn Storage.find(self, key: K) -> Size? {
   claim if @is_valid() and result is some(slot) { @is_slot_of(slot, key) }
   claim if @is_valid() and result is none { @groups.lacks(key) }
 
+  prove is_never_mistaken<K>()
   @index.find(key.drawmap_probe(), place => @groups.member(place).key == key)
 }
 

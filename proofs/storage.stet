@@ -76,7 +76,6 @@ spec fn is_fingerprint_of<K: Key + Hashable + Copy + Owned>(
   opaque
 
   fingerprint == key.drawmap_probe().fingerprint
-    and if fingerprint.is_exact() { identical(K.drawmap_key_in(fingerprint), some(key)) }
 }
 
 spec fn Storage.is_probe_of(

@@ -44,5 +44,7 @@ stet run > draws.txt
 cat draws.txt
 test "$(grep -cxF '[88, 86, 62, 66, 83]' draws.txt)" = 5
 
-# A caller's release proves Hashable's claim again for its own keys, without our saved proofs.
-stet prove
+# A caller with no claims shouldn't have to repeat our proofs, as it would if the package had a
+# `proved require` or a claim on a trait.
+stet prove --fresh
+test ! -e proofs/found
