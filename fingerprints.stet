@@ -140,11 +140,7 @@ inline fn overlapping_words(bytes: [u8]) -> TextWords {
     tail: (bytes.load_le64(last) & ~0xff) | u64(bytes.size),
   }
 
-  proof if bytes.size <= longest_short_text {
-    prove last_whole == last - last % 8
-    only_low_byte_changes(bytes.load_le64(last), u64(bytes.size))
-    reads_back(words, bytes)
-  }
+  proof if bytes.size <= longest_short_text { reads_back(words, bytes) }
 
   words
 }

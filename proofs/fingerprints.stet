@@ -19,28 +19,12 @@ proof fn reads_back(words: TextWords, bytes: [u8]) {
 
   // Each byte is in the first word, in the tail, or in one of the whole words between them.
   prove every at in 0..bytes.size { words.byte(at) == bytes[at] } by {
-    if at < 8 {
-      is_loaded(bytes, 0, at)
-    } else {
-      if at > bytes.size - 8 {
-        is_loaded(bytes, bytes.size - 8, at + 8 - bytes.size)
-      } else {
-        is_loaded(bytes, at - at % 8, at % 8)
-      }
-    }
+    if at < 8 { is_loaded(bytes, 0, at) }
+    if 8 <= at <= bytes.size - 8 { is_loaded(bytes, at - at % 8, at % 8) }
   }
 }
 
 proof fn is_loaded(bytes: [u8], start: Int, k: Int) {
   require 0 <= start <= bytes.size - 8, 0 <= k < 8
   claim byte_of(bytes.load_le64(start), k) == bytes[start + k]
-}
-
-proof fn only_low_byte_changes(word: u64, low: u64) {
-  spec changed = (word & ~0xff) | low
-
-  require low < 256
-
-  claim changed % 256 == low
-  claim every k in 1..8 { byte_of(changed, k) == byte_of(word, k) } by bits
 }

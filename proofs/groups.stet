@@ -143,7 +143,6 @@ pub proof fn Groups.removal_loses_one_key(self, was: Groups<K>, removed: Place, 
   claim @has_distinct_keys(), @is_change_of(was, key, none)
 
   prove was.at(was.last_place(removed.group)) is not none
-  prove @has_distinct_keys()
 }
 
 // These keys all differ, and each has a weight above zero.
