@@ -78,18 +78,27 @@ These are nanoseconds per call, with a million keys in random order, as medians 
 | `get` on Stet's own Map, to compare | 50 | 120 |
 
 ## What's proved, and what's tested
-Proved, for maps of Int and of Text:
-- `total()` is the sum of the totals that the groups keep, and `size()` is the number of members.
-- Adding to a total is exact, and a member stores exactly the weight that it's given.
-- Every member is in the group for the weight that it stores.
-- When `draw` returns a key, that key is stored in a group with a weight above zero. It returns none exactly when the total is zero.
+Proved, by the claims in drawmap.stet and proved.stet and those that they rest on:
+- A new map is empty. `get` and `has` report the weight that a key was last given, until it's removed. `set` and `remove` return the old weight, and they and `reserve` leave every other key alone.
+- Each key is stored once, in the group for its weight, and the index's copy of its place and weight is right.
+- Each group's total is the exact sum of its members' weights, `total()` is the sum of those, and `size()` is the number of keys.
+- `draw` only returns a key that `get` gives a weight above zero. It returns none exactly when there's no such key.
+- A key that's removed or given a weight of zero is never drawn or sampled, whatever calls follow, until it's given a weight again.
+- A sample has no repeats and no key without weight, and leaves every weight, the size and the total as they were. It has `count` keys, or else all of those that have weight.
+- Two different keys never share a fingerprint that the index trusts without comparing them. That covers integers of up to 64 bits, Bools, Chars, index types, and texts of up to 31 bytes.
+
+Where the proofs stop:
+- They cover the calls that return. That a call ends, and doesn't panic, is only tested.
+- The map is proved for keys of Int, Text and `(Int, Bool)`, which are the three ways that the index recognizes a key. If a claim of your own relies on the map, your build proves it again for your type. Such a claim can write `map.weight_of(key)` for what `get` returns, and `map.has_weight(key)` if that's above zero.
+- Nothing checks that your own `hash` gives equal keys the same result.
 
 Only tested:
-- That each group's total is the exact sum of its members' weights, and so that `total()` is the sum of all the weights. That depends on the index's copies of the weights being right.
-- The hash index, and so that `get`, `set` and `remove` find the right member, and that a removed key is gone for good. These are compared with a plain Map, and with a plain array at a million keys.
-- That a seed draws the same keys as it does in the slow, plain version in plain.tests.
-- That `sample` gives no repeats and no key without weight, and leaves the map exactly as it was.
 - That draws and samples come up in the right proportions, which is tested statistically.
-- That draws and searches take as few steps among a million keys as among a thousand, and that drifting weights leave no memory behind.
+- That a seed draws the same keys as it does in the slow, plain version in plain.tests, even after a sample.
+- That `each` visits every key once.
+- That draws and searches take as few steps among a million keys as among a thousand, and that `reserve` makes the room that it's asked for.
+- That drifting weights and removed keys leave no memory behind in the groups.
+
+The tests also compare the map with a plain Map, and with a plain array at a million keys.
 
 That a weight isn't negative is checked at run time, as are the indexes and sums that the compiler can't prove safe.
