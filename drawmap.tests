@@ -151,6 +151,23 @@ test "keys that all have the same hash are kept apart" {
   expect_agreement_in_waves(List.filled_by(100, id => Colliding { id }), 1)
 }
 
+type Seat { row: Int, letter: Char }
+
+// The compiler lets a caller give this type member, though it's only meant for the package.
+Seat is Hashable {
+  IndexedAs = Int.IndexedAs
+  fn hash(self, state: u64) -> u64 { @row.hash(state) }
+}
+
+test "keys with the same hash are kept apart if their type is indexed as a number" {
+  (window, aisle) = (Seat { row: 1, letter: 'a' }, Seat { row: 1, letter: 'c' })
+  var map = DrawMap<Seat>.new()
+  map.set(window, 5)
+  expect map.set(aisle, 7) is none
+  expect map.get(window) == 5 and map.get(aisle) == 7
+  expect_agreement_in_waves(List.filled_by(90, n => Seat { row: n / 9, letter: Char(u8(n)) }), 1)
+}
+
 // Makes the same calls on a map and on the plain version, with weights of up to `width` bits.
 fn expect_same_as_plain<K: Key + Hashable + Copy + Owned>(keys: [K], width: Int, seed: Int) {
   var map = DrawMap<K>.new(), plain = PlainMap<K>.new(), rng = random.new(seed)
