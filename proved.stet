@@ -2,6 +2,7 @@
 
 import random { Rng }
 import ./drawmap { DrawMap, Weight }
+import ./fingerprints { Digest, Fingerprint, TextWords, Word }
 import ./hashing { Hashable, is_never_mistaken }
 
 pub type Call<K: Owned> = set(K, Weight) | remove(K) | reserve(Size) | draw | sample(Size)
@@ -71,4 +72,19 @@ pub proof fn exact_fingerprints_are_never_shared() {
   claim is_never_mistaken<Char>()
   claim is_never_mistaken<RowId>()
   claim is_never_mistaken<Text>()
+}
+
+// This stands for a caller's type. Any two of its keys may have the same hash.
+type OwnKey<F: Fingerprint> { id: Int, code: u64 }
+
+OwnKey<F: Fingerprint> is Hashable {
+  IndexedAs = F
+  fn hash(self, _state: u64) -> u64 { @code }
+}
+
+// A caller's keys are kept apart, whatever their hashes, and whichever fingerprint they ask for.
+pub proof fn own_keys_are_never_mistaken() {
+  claim is_never_mistaken<OwnKey<Digest>>()
+  claim is_never_mistaken<OwnKey<Word>>()
+  claim is_never_mistaken<OwnKey<TextWords>>()
 }
