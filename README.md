@@ -85,7 +85,7 @@ Proved, by the claims in drawmap.stet and proved.stet and those that they rest o
 - `draw` only returns a key that `get` gives a weight above zero. It returns none exactly when there's no such key.
 - A key that's removed or given a weight of zero is never drawn or sampled, whatever calls follow, until it's given a weight again.
 - A sample has no repeats and no key without weight, and leaves every weight, the size and the total as they were. It has `count` keys, or else all of those that have weight.
-- Two different keys never share a fingerprint that the index trusts without comparing them. That covers integers of up to 64 bits, Bools, Chars, index types, and texts of up to 31 bytes.
+- Two different keys never share a fingerprint that the index trusts without comparing them. That covers integers of up to 64 bits, Bools, Chars, index types, and texts of up to 31 bytes. Keys of a type with your own `hash` are always compared.
 
 Where the proofs stop:
 - They cover the calls that return. That a call ends, and doesn't panic, is only tested.

@@ -14,19 +14,26 @@ pub trait Fingerprint: Plain + Key {
 
   from_word(word: u64) -> Self uses nothing
 
-  // Returns true if no other key can have this fingerprint.
-  is_exact(self) -> Bool uses nothing
-
   // Returns a hash whose bits all depend on the whole key.
   spread(self) -> u64 uses nothing
 }
 
 // What a search needs to know of a key.
-pub type Probe<F: Fingerprint> { pub readonly fingerprint: F, pub readonly hash: u64 }
+pub type Probe<F: Fingerprint> {
+  pub readonly fingerprint: F,
+  pub readonly hash: u64,
+
+  // Whether the fingerprint was made from the whole key, so that no other key can have it.
+  pub readonly is_exact: Bool,
+}
   claim @hash == @fingerprint.spread()
 
 pub inline fn Probe.of(fingerprint: F) -> Probe<F> {
-  Probe { fingerprint, hash: fingerprint.spread() }
+  Probe { fingerprint, hash: fingerprint.spread(), is_exact: false }
+}
+
+inline fn Probe.exact(fingerprint: F) -> Probe<F> {
+  Probe { fingerprint, hash: fingerprint.spread(), is_exact: true }
 }
 
 pub inline fn Probe.from_word(word: u64) -> Probe<F> { Probe.of(F.from_word(word)) }
@@ -41,12 +48,13 @@ pub Digest is Equal
 
 pub Digest is Fingerprint {
   fn from_word(word: u64) -> Digest { Digest { hash: word } }
-  fn is_exact(self) -> Bool { false }
   fn spread(self) -> u64 { @hash }
 }
 
 // A whole key that fits in one word.
 pub type Word { bits: u64 }
+
+pub inline fn probe_of_number(bits: u64) -> Probe<Word> { Probe.exact(Word { bits }) }
 
 pub Word is Equal
 
@@ -54,7 +62,6 @@ pub Word is Fingerprint {
   has_plain_keys = true
 
   fn from_word(word: u64) -> Word { Word { bits: word } }
-  fn is_exact(self) -> Bool { true }
   fn spread(self) -> u64 {
     folded_product(folded_product(@bits, splitmix.increment), salts[0])
   }
@@ -77,6 +84,8 @@ const salts: [u64; 4] = [
 
 const blank_word: [u8; 8] = [0; 8]
 
+pub spec fn TextWords.is_short(self) -> Bool { @tail != long_text }
+
 // Reads a short text back from its fingerprint.
 pub spec fn TextWords.bytes(self) -> [u8] {
   opaque
@@ -97,20 +106,21 @@ spec fn TextWords.byte(self, at: Int) -> u8 {
 // The usual case is worked out before any branch, on stand-in bytes if need be. That lets the
 // compiler share the work between a `get` and a `set` of one key, which an `if` here would prevent.
 pub inline fn probe_of_text(bytes: [u8]) -> Probe<TextWords> {
-  claim result.fingerprint.is_exact() == (bytes.size <= 31)
-  claim if result.fingerprint.is_exact() { result.fingerprint.bytes() == bytes }
+  claim result.is_exact == (bytes.size <= 31)
+  claim result.is_exact == result.fingerprint.is_short()
+  claim if result.is_exact { result.fingerprint.bytes() == bytes }
 
   is_usual = (bytes.size >= 8) & (bytes.size <= longest_short_text)
-  usual = Probe.of(overlapping_words([blank_word[..], bytes][Int(is_usual)]))
+  usual = Probe.exact(overlapping_words([blank_word[..], bytes][Int(is_usual)]))
   if is_usual { return usual }
 
   if bytes.size > longest_short_text { return Probe.from_word(hash_long_text(bytes)) }
-  Probe.of(padded_word(bytes))
+  Probe.exact(padded_word(bytes))
 }
 
 // Takes up to 7 bytes.
 inline fn padded_word(bytes: [u8]) -> TextWords {
-  claim if bytes.size < 8 { result.is_exact() and result.bytes() == bytes }
+  claim if bytes.size < 8 { result.is_short() and result.bytes() == bytes }
 
   TextWords { first: bytes.load_le64_padded(), second: 0, third: 0, tail: u64(bytes.size) }
 }
@@ -129,7 +139,7 @@ inline fn absorb_block(state: u64, bytes: [u8], at: Size) -> u64 {
 
 // Takes 8 to 31 bytes. The first three words cover its whole words, and `tail` its last 7 bytes.
 inline fn overlapping_words(bytes: [u8]) -> TextWords {
-  claim if bytes.size <= longest_short_text { result.is_exact() and result.bytes() == bytes }
+  claim if bytes.size <= longest_short_text { result.is_short() and result.bytes() == bytes }
 
   last = bytes.size - 8
   last_whole = last & ~7
@@ -153,8 +163,6 @@ pub TextWords is Fingerprint {
   fn from_word(word: u64) -> TextWords {
     TextWords { first: word, second: 0, third: 0, tail: long_text }
   }
-
-  fn is_exact(self) -> Bool { @tail != long_text }
 
   inline fn spread(self) -> u64 {
     front = folded_product(@first ^ salts[0], @second ^ salts[1])

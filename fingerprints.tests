@@ -3,14 +3,15 @@ test "short texts have different fingerprints, whichever byte differs" {
   for size in 0..=longest_short_text {
     for marked in 0..=size {
       bytes = List.filled_by(size, at => u8(Int(at == marked)))
-      fingerprint = probe_of_text(bytes).fingerprint
-      expect fingerprint.is_exact() and not seen.has(fingerprint)
-      seen.add(fingerprint)
+      probe = probe_of_text(bytes)
+      expect probe.is_exact and not seen.has(probe.fingerprint)
+      seen.add(probe.fingerprint)
     }
   }
 }
 
 test "a hash is never taken for a whole key" (hash: u64) {
-  expect not Digest.from_word(hash).is_exact()
-  expect not TextWords.from_word(hash).is_exact()
+  expect not Probe<Digest>.from_word(hash).is_exact
+  expect not Probe<Word>.from_word(hash).is_exact
+  expect not Probe<TextWords>.from_word(hash).is_exact
 }

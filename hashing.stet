@@ -3,7 +3,9 @@
 
 import splitmix
 import type_parts
-import ./fingerprints { Digest, Fingerprint, Probe, TextWords, Word, folded_product, probe_of_text }
+import ./fingerprints {
+  Digest, Fingerprint, Probe, TextWords, Word, folded_product, probe_of_number, probe_of_text,
+}
 
 // What a key's type has to meet. `hash` returns `state` with the value mixed in, and values that
 // are equal must give the same result.
@@ -26,8 +28,8 @@ pub fn hash_of<K: Hashable>(key: K) -> u64 { splitmix.mix(key.hash(splitmix.incr
 pub spec fn is_never_mistaken<K: Key + Hashable>() -> Bool {
   every a: K {
     every b: K {
-      fingerprint = a.drawmap_probe().fingerprint
-      if fingerprint.is_exact() and fingerprint == b.drawmap_probe().fingerprint { a == b }
+      probe = a.drawmap_probe()
+      if probe.is_exact and probe.fingerprint == b.drawmap_probe().fingerprint { a == b }
     }
   }
 }
@@ -52,52 +54,52 @@ Text is Hashable {
 
 u8 is Hashable {
   fn hash(self, state: u64) -> u64 { absorb(state, self) }
-  fn drawmap_probe(self) -> Probe<Word> { Probe.from_word(self) }
+  fn drawmap_probe(self) -> Probe<Word> { probe_of_number(self) }
 }
 
 u16 is Hashable {
   fn hash(self, state: u64) -> u64 { absorb(state, self) }
-  fn drawmap_probe(self) -> Probe<Word> { Probe.from_word(self) }
+  fn drawmap_probe(self) -> Probe<Word> { probe_of_number(self) }
 }
 
 u32 is Hashable {
   fn hash(self, state: u64) -> u64 { absorb(state, self) }
-  fn drawmap_probe(self) -> Probe<Word> { Probe.from_word(self) }
+  fn drawmap_probe(self) -> Probe<Word> { probe_of_number(self) }
 }
 
 u64 is Hashable {
   fn hash(self, state: u64) -> u64 { absorb(state, self) }
-  fn drawmap_probe(self) -> Probe<Word> { Probe.from_word(self) }
+  fn drawmap_probe(self) -> Probe<Word> { probe_of_number(self) }
 }
 
 i8 is Hashable {
   fn hash(self, state: u64) -> u64 { absorb(state, u64.wrap(self)) }
-  fn drawmap_probe(self) -> Probe<Word> { Probe.from_word(u64.wrap(self)) }
+  fn drawmap_probe(self) -> Probe<Word> { probe_of_number(u64.wrap(self)) }
 }
 
 i16 is Hashable {
   fn hash(self, state: u64) -> u64 { absorb(state, u64.wrap(self)) }
-  fn drawmap_probe(self) -> Probe<Word> { Probe.from_word(u64.wrap(self)) }
+  fn drawmap_probe(self) -> Probe<Word> { probe_of_number(u64.wrap(self)) }
 }
 
 i32 is Hashable {
   fn hash(self, state: u64) -> u64 { absorb(state, u64.wrap(self)) }
-  fn drawmap_probe(self) -> Probe<Word> { Probe.from_word(u64.wrap(self)) }
+  fn drawmap_probe(self) -> Probe<Word> { probe_of_number(u64.wrap(self)) }
 }
 
 Int is Hashable {
   fn hash(self, state: u64) -> u64 { absorb(state, u64.wrap(self)) }
-  fn drawmap_probe(self) -> Probe<Word> { Probe.from_word(u64.wrap(self)) }
+  fn drawmap_probe(self) -> Probe<Word> { probe_of_number(u64.wrap(self)) }
 }
 
 Bool is Hashable {
   fn hash(self, state: u64) -> u64 { Int(self).hash(state) }
-  fn drawmap_probe(self) -> Probe<Word> { Probe.from_word(u64(Int(self))) }
+  fn drawmap_probe(self) -> Probe<Word> { probe_of_number(u64(Int(self))) }
 }
 
 Char is Hashable {
   fn hash(self, state: u64) -> u64 { Int(self).hash(state) }
-  fn drawmap_probe(self) -> Probe<Word> { Probe.from_word(u64(Int(self))) }
+  fn drawmap_probe(self) -> Probe<Word> { probe_of_number(u64(Int(self))) }
 }
 
 i128 is Hashable {
@@ -121,7 +123,7 @@ fn hash_items<T: Hashable>(items: [T], state: u64) -> u64 {
 every Index is Hashable {
   IndexedAs = Word
   fn hash(self, state: u64) -> u64 { Int(self).hash(state) }
-  fn drawmap_probe(self) -> Probe<Word> { Probe.from_word(u64(Int(self))) }
+  fn drawmap_probe(self) -> Probe<Word> { probe_of_number(u64(Int(self))) }
 }
 
 every record of Hashable is Hashable {

@@ -125,18 +125,18 @@ pub fn Slots.new(key_count: Size) -> Slots<F> {
 // A quarter of the slots stay empty, so that every search soon ends.
 pub fn Slots.has_room(self, more: Size) -> Bool { @occupied + more <= @items.size / 4 * 3 }
 
-// Returns the slot of the wanted key. It only asks `holds_key` if the fingerprint isn't exact.
+// Returns the slot of the wanted key. It only asks `holds_key` if the probe isn't exact.
 pub inline fn Slots.find(self, probe: Probe<F>, holds_key: fn(Place) -> Bool) -> Size? {
   claim if result is some(slot) {
     @entry(slot) is some(entry)
       and entry.fingerprint == probe.fingerprint
-      and (probe.fingerprint.is_exact() or holds_key(entry.place))
+      and (probe.is_exact or holds_key(entry.place))
   }
 
   claim if result is none and @is_valid() {
     every slot: Size {
       if @entry(slot) is some(entry) and entry.fingerprint == probe.fingerprint {
-        not probe.fingerprint.is_exact() and not holds_key(entry.place)
+        not probe.is_exact and not holds_key(entry.place)
       }
     }
   }
@@ -149,12 +149,12 @@ pub inline fn Slots.find(self, probe: Probe<F>, holds_key: fn(Place) -> Bool) ->
       if is_on_the_way(passed, @home(probe), slot)
           and @entry(passed) is some(entry)
           and entry.fingerprint == probe.fingerprint {
-        not probe.fingerprint.is_exact() and not holds_key(entry.place)
+        not probe.is_exact and not holds_key(entry.place)
       }
     }
 
     if @items[slot].fingerprint == probe.fingerprint {
-      if probe.fingerprint.is_exact() or holds_key(@place(slot)) { return slot }
+      if probe.is_exact or holds_key(@place(slot)) { return slot }
     }
 
     slot = @after(slot)
