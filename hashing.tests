@@ -46,3 +46,36 @@ test "keys with parts are spread out by every part" {
   expect is_well_spread(n => [n / 64, n % 64])
   expect is_well_spread(n => (List.filled(n / 64, 0), List.filled(n % 64, 0)))
 }
+
+// A part that dropped the state would give one hash to all the keys that only differ before it.
+// `part_of` has to give different values for the numbers below `count`.
+fn mixes_in<K: Hashable>(count: Int, part_of: fn(Int) -> K) -> Bool {
+  is_well_spread(n => (n / count, part_of(n % count)))
+    and is_well_spread(n => (n / count / count, part_of(n / count % count), part_of(n % count)))
+}
+
+test "a number of any width mixes its top and bottom bits into the parts before it" {
+  at_top = each(0, 1)
+  expect mixes_in(64, n => u8(n << (2 * at_top)))
+  expect mixes_in(64, n => u16(n << (10 * at_top)))
+  expect mixes_in(64, n => u32(n << (26 * at_top)))
+  expect mixes_in(64, n => u64(n) << (58 * at_top))
+  expect mixes_in(64, n => i8.wrap(n << (2 * at_top)))
+  expect mixes_in(64, n => i16.wrap(n << (10 * at_top)))
+  expect mixes_in(64, n => i32.wrap(n << (26 * at_top)))
+  expect mixes_in(64, n => n <<% (58 * at_top))
+  expect mixes_in(64, n => i128(n) << (121 * at_top))
+}
+
+test "every other kind of part mixes itself into the parts before it" {
+  expect mixes_in(2, n => n == 1)
+  expect mixes_in(64, n => Char(u8(n)))
+  expect mixes_in(64, n => Char.of(u32(n << 14)) else panic("that isn't a character"))
+  for width in [0, 8, 20] { expect mixes_in(64, n => n.zero_pad(width)) }
+  expect mixes_in(64, n => List.filled(n, 0))
+  expect mixes_in(64, n => [n])
+  expect mixes_in(64, n => Cell { row: u8(n), column: 0 })
+  expect mixes_in(64, n => Event.leave(n))
+  expect mixes_in(64, n => UserId(u32(n)))
+  expect mixes_in(64, n => CellId(n))
+}
