@@ -69,8 +69,11 @@ inline fn Group.swap_remove(edit self, position: Position, weight: Weight) -> K 
 // Shrinks the array once three quarters of its members have left. Otherwise weights that drift
 // would leave a full-sized array behind in every group that they passed through.
 fn Group.release_spare_memory(edit self) {
-  // A second call would do nothing, so a run of removals doesn't copy the array each time.
+  // A large array is never left with less than a quarter of its peak.
   claim @peak <= small_group or @members.size >= @peak / 4
+
+  // It only acts once three members have left for each one that it has to copy.
+  claim if @peak != old @peak { old @peak - @members.size >= 3 * @members.size }
 
   if @peak > small_group and @members.size < @peak / 4 {
     @members.shrink_to_fit()

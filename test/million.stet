@@ -2,6 +2,7 @@
 
 import drawmap { DrawMap }
 import random { Rng }
+import tasks
 
 const million = 1_000_000
 
@@ -69,7 +70,27 @@ fn check_work_of_draws(key_count: Size) {
   check(F64(used) / F64(draws) < 5.2, "a draw takes about five random numbers")
 }
 
+// One group holds every key here. This takes about a second, and would take many minutes if each
+// call copied that group or rebuilt the index.
+fn check_work_of_changes() {
+  tasks.isolated(limits: tasks.Limits { cpu: :total(30s) }, () => {
+    var map = DrawMap<Int>.new()
+    for key in 0..million {
+      map.reserve(1)
+      map.set(key, 1)
+    }
+
+    // Each key steps back once, in case a resize goes back and forth at some size.
+    for key in 0..million {
+      for weight in [2, 1, 2] { map.set(key, weight) }
+    }
+
+    for key in 0..million { check(map.remove(key) == 2, "a removal returns the weight") }
+  })
+}
+
 fn main() {
+  check_work_of_changes()
   check_simulation()
   for key_count in [1_000, million] { check_work_of_draws(key_count) }
 }
