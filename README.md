@@ -83,6 +83,7 @@ Proved, by the claims in drawmap.stet and proved.stet and those that they rest o
 - Each key is stored once, in the group for its weight, and the index's copy of its place and weight is right.
 - Each group's total is the exact sum of its members' weights, `total()` is the sum of those, and `size()` is the number of keys.
 - `draw` only returns a key that `get` gives a weight above zero. It returns none exactly when there's no such key.
+- A draw picks its group by a ticket, and each group holds exactly as many tickets as its members weigh.
 - A key that's removed or given a weight of zero is never drawn or sampled, whatever calls follow, until it's given a weight again.
 - A sample has no repeats and no key without weight, and leaves every weight, the size and the total as they were. It has `count` keys, or else all of those that have weight.
 - Two different keys never share a fingerprint that the index trusts without comparing them. That covers integers of up to 64 bits, Bools, Chars, index types, and texts of up to 31 bytes. Keys of a type with your own `hash` are always compared.
@@ -93,7 +94,7 @@ Where the proofs stop:
 - Nothing checks that your own `hash` gives equal keys the same result.
 
 Only tested:
-- That draws and samples come up in the right proportions, which is tested statistically.
+- That draws and samples come up in the right proportions, which is tested statistically. The proofs leave out how a ticket is chosen, and how a member is picked within its group.
 - That a seed draws the same keys as it does in the slow, plain version in plain.tests, even after a sample.
 - That `each` visits every key once.
 - That draws and searches take as few steps among a million keys as among a thousand, and that `reserve` makes the room that it's asked for.

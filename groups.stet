@@ -55,12 +55,18 @@ pub type Group<K: Owned> {
 }
 
 inline fn Group.push(edit self, take key: K, weight: Weight, slot: Size) {
+  claim if (old self).has_exact_total() { @has_exact_total() }
+
   @total.add(weight)
   @members.push(Member.new(key, weight, slot))
   if @members.size > @peak { @peak = @members.size }
 }
 
 inline fn Group.swap_remove(edit self, position: Position, weight: Weight) -> K {
+  claim if (old self).has_exact_total() and (old @members).get(position)?.weight() == weight {
+    @has_exact_total()
+  }
+
   @total.add(-weight)
   last = @members.pop() else panic("the index points into an empty group")
   if position == @members.size { last.key } else { replace(edit @members[position], last).key }
@@ -74,6 +80,8 @@ fn Group.release_spare_memory(edit self) {
 
   // It only acts once three members have left for each one that it has to copy.
   claim if @peak != old @peak { old @peak - @members.size >= 3 * @members.size }
+
+  claim if (old self).has_exact_total() { @has_exact_total() }
 
   if @peak > small_group and @members.size < @peak / 4 {
     @members.shrink_to_fit()
@@ -95,6 +103,7 @@ pub type Groups<K: Owned + Copy> {
   claim every number, group in @by_number {
     every member in group.members { member.weight().bit_width() == number }
   }
+  claim every number, group in @by_number { has_bit(@nonempty, number) == (group.members.size > 0) }
 
 pub fn Groups.new() -> Groups<K> {
   claim result.is_valid() and every place: Place { result.at(place) is none }
@@ -262,7 +271,7 @@ pub inline fn Groups.draw(self, edit rng: Rng) -> Place? {
 
   if @total == zero_total { return none }
   number = if @total.is_narrow() {
-    @group_holding(rng.below(@total.low), total => total.low)
+    @narrow_group_holding(rng.below(@total.low))
   } else {
     @draw_wide_group(edit rng)
   }
@@ -357,22 +366,52 @@ fn Groups.put_back(edit self, place: Place, take member: Member<K>) {
 }
 
 fn Groups.draw_wide_group(self, edit rng: Rng) -> GroupNumber {
-  @group_holding(ticket_below(edit rng, @total.value()), total => total.value())
+  @group_holding(ticket_below(edit rng, @total.value()))
 }
 
 // Each group holds as many tickets as its total. The heaviest come first, as they usually hold
 // most.
-inline fn Groups.group_holding<K, N: Number>(
-  self,
-  ticket: N,
-  tickets_of: fn(Total) -> N,
-) -> GroupNumber {
-  var number = @nonempty.bit_width() - 1, rest = ticket
-  while rest >= tickets_of(@by_number[number].total) {
-    rest -= tickets_of(@by_number[number].total)
+inline fn Groups.group_holding(self, ticket: i128) -> GroupNumber {
+  claim if @is_valid() and ticket >= 0 { @holds_ticket(result, ticket) }
+
+  var number = @heaviest_group(), rest = ticket
+  while rest >= @by_number[number].total.value() {
+    invariant if @is_valid() and ticket >= 0 {
+      rest >= 0 and rest + @tickets_above(number) == ticket
+    }
+
+    rest -= @by_number[number].total.value()
     number -= 1
   }
 
+  number
+}
+
+// This is `group_holding` in 64 bits, for when the total is narrow.
+inline fn Groups.narrow_group_holding(self, ticket: Int) -> GroupNumber {
+  spec is_sound = @is_valid() and @total.is_narrow() and ticket >= 0
+
+  claim if is_sound { @holds_ticket(result, ticket) }
+
+  proof if is_sound { @each_total_is_narrow() }
+  var number = @heaviest_group(), rest = ticket
+  while rest >= @by_number[number].total.low {
+    invariant if is_sound { rest >= 0 and rest + @tickets_above(number) == ticket }
+
+    rest -= @by_number[number].total.low
+    number -= 1
+  }
+
+  number
+}
+
+// Returns the last group that has members, or -1 if none does.
+inline fn Groups.heaviest_group(self) -> Int {
+  claim if @is_valid() { @tickets_above(result) == 0 }
+
+  number = @nonempty.bit_width() - 1
+  prove every above in number + 1..group_count { not has_bit(@nonempty, above) }
+  prove every group in @by_number[number + 1..] { group.members.size == 0 }
   number
 }
 

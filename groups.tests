@@ -2,8 +2,8 @@ test "each group holds exactly as many tickets as its members weigh" (weights: L
   var groups = Groups<Int>.new(), held = [0; group_count]
   for key, weight in weights { groups.push(key, weight, 0) }
   for ticket in 0..groups.total.value() {
-    number = groups.group_holding(ticket, total => total.value())
-    expect groups.group_holding(Int(ticket), total => total.low) == number
+    number = groups.group_holding(ticket)
+    expect groups.narrow_group_holding(Int(ticket)) == number
     held[number] += 1
   }
 

@@ -10,9 +10,30 @@ pub spec fn Groups.is_valid(self) -> Bool {
 }
 
 spec fn Groups.has_exact_totals(self) -> Bool {
-  every group in @by_number {
-    group.total.value() == group.members.sum(member => member.weight())
-  }
+  every group in @by_number { group.has_exact_total() }
+}
+
+spec fn Group.has_exact_total(self) -> Bool {
+  @total.value() == @members.sum(member => member.weight())
+}
+
+spec fn Groups.tickets_above(self, number: Int) -> Int {
+  require -1 <= number < group_count
+
+  @by_number[number + 1..].sum(group => group.total.value())
+}
+
+// A group's tickets follow those of the heavier groups, and it has as many as its members weigh.
+spec fn Groups.holds_ticket(self, number: GroupNumber, ticket: Int) -> Bool {
+  0 <= ticket - @tickets_above(number) < @by_number[number].members.sum(member => member.weight())
+}
+
+proof fn Groups.each_total_is_narrow(self) {
+  require @is_valid(), @total.is_narrow()
+  claim every group in @by_number { group.total.low == group.total.value() }
+
+  prove every group in @by_number { group.total.value() >= 0 }
+  prove every group in @by_number { group.total.value() <= @total.value() }
 }
 
 pub spec fn Groups.at(self, place: Place) -> Member<K>? {
