@@ -80,6 +80,7 @@ These are nanoseconds per call, with a million keys in random order, as medians 
 ## What's proved, and what's tested
 Proved, by the claims in drawmap.stet and proved.stet and those that they rest on:
 - A new map is empty. `get` and `has` report the weight that a key was last given, until it's removed. `set` and `remove` return the old weight, and they and `reserve` leave every other key alone.
+- `reserve` leaves the index with the room that it's asked for.
 - Each key is stored once, in the group for its weight, and the index's copy of its place and weight is right.
 - Each group's total is the exact sum of its members' weights, `total()` is the sum of those, and `size()` is the number of keys.
 - `draw` only returns a key that `get` gives a weight above zero. It returns none exactly when there's no such key.
@@ -97,7 +98,7 @@ Only tested:
 - That draws and samples come up in the right proportions, which is tested statistically. The proofs leave out how a ticket is chosen, and how a member is picked within its group.
 - That a seed draws the same keys as it does in the slow, plain version in plain.tests, even after a sample.
 - That `each` visits every key once.
-- That draws and searches take as few steps among a million keys as among a thousand, and that `reserve` makes the room that it's asked for.
+- That draws and searches take as few steps among a million keys as among a thousand, and that changes and removals stay quick with a million keys in one group.
 - That drifting weights and removed keys leave no memory behind in the groups.
 
 The tests also compare the map with a plain Map, and with a plain array at a million keys.

@@ -128,6 +128,7 @@ pub fn DrawMap.each<K, E>(self, visit: fn(K, Weight) fails E) fails E {
 pub fn DrawMap.reserve(edit self, more: Size) {
   claim every key: K { @weight_of(key) == (old self).weight_of(key) }
   claim @size() == (old self).size() and @total() == (old self).total()
+  claim @storage.index.has_room(more)
 
   @storage.reserve(more)
 }

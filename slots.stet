@@ -115,6 +115,7 @@ spec fn is_power_of_two(size: Int) -> Bool {
 // Returns an empty index that this many keys would leave at most half full.
 pub fn Slots.new(key_count: Size) -> Slots<F> {
   claim result.is_valid() and every slot: Size { result.entry(slot) is none }
+  claim result.room() >= key_count
 
   var size = min_slots
   while size < 2 * key_count { size *= 2 }
@@ -124,6 +125,9 @@ pub fn Slots.new(key_count: Size) -> Slots<F> {
 
 // A quarter of the slots stay empty, so that every search soon ends.
 pub fn Slots.has_room(self, more: Size) -> Bool { @occupied + more <= @items.size / 4 * 3 }
+
+// Returns how many more keys it can take.
+pub spec fn Slots.room(self) -> Int { @items.size / 4 * 3 - @occupied }
 
 // Returns the slot of the wanted key. It only asks `holds_key` if the probe isn't exact.
 pub inline fn Slots.find(self, probe: Probe<F>, holds_key: fn(Place) -> Bool) -> Size? {
@@ -186,6 +190,7 @@ pub inline fn Slots.weight(self, slot: Size) -> Weight? {
 // Records a key that isn't in the index yet, and returns its slot.
 pub fn Slots.insert(edit self, probe: Probe<F>, weight: Weight, position: Position) -> Size {
   require @has_room(1)
+  claim @room() == (old self).room() - 1
   claim if (old self).is_valid() { @is_valid() }
   claim (old self).entry(result) is none and @differs_only_at(old self, result)
   claim @entry(result) is some(entry)

@@ -103,6 +103,8 @@ inline fn Storage.fill_gap(edit self, gap: Size) -> Size? {
 
 pub fn Storage.reserve(edit self, more: Size) {
   claim if (old self).is_valid() { @is_valid() and @groups.has_same_weights(old @groups) }
+  claim @index.has_room(more)
+  claim if (old @index).has_room(more) { identical(self, old self) }
 
   if not @index.has_room(more) { @rebuild_index(@groups.size + more) }
 }
@@ -153,17 +155,21 @@ fn Storage.change_large_weight(edit self, key: K, slot: Size, weight: Weight) ->
 fn Storage.rebuild_index(edit self, key_count: Size) {
   claim if (old self).is_valid() { @is_valid() }
   claim @groups.has_same_members(old @groups)
+  claim @index.room() >= key_count - @groups.size
 
   // Freeing the old index first keeps the two from taking memory at once.
   @index = Slots.new(0)
   @index = Slots.new(key_count)
   var batch = [Probe<K.IndexedAs>.from_word(0); rebuild_batch]
   for group in 0..group_count {
+    invariant @index.room() >= key_count - (old @groups).size_below(group)
     invariant @groups.has_same_members(old @groups)
     invariant if (old self).is_valid() { @is_indexed_up_to(group, 0) }
 
     size = @groups.by_number[group].members.size
+    spec room = @index.room()
     for start in 0..size by rebuild_batch {
+      invariant @index.room() == room - start
       invariant if (old self).is_valid() { @is_indexed_up_to(group, start) }
 
       count = min(rebuild_batch, size - start)
@@ -175,6 +181,7 @@ fn Storage.rebuild_index(edit self, key_count: Size) {
       }
 
       for i in 0..count {
+        invariant @index.room() == room - start - i
         invariant every j in i..count { @is_probe_of(group, start + j, batch[j]) }
         invariant if (old self).is_valid() { @is_indexed_up_to(group, start + i) }
 
@@ -188,6 +195,7 @@ fn Storage.rebuild_index(edit self, key_count: Size) {
 
 inline fn Storage.index_member(edit self, place: Place, probe: Probe<K.IndexedAs>) {
   claim @groups.has_same_members(old @groups)
+  claim @index.room() == (old @index).room() - 1
   claim if (old self).is_indexed_up_to(place.group, place.position)
       and (old self).is_probe_of(place.group, place.position, probe) {
     @is_indexed_up_to(place.group, place.position + 1)

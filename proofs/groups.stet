@@ -17,6 +17,12 @@ spec fn Group.has_exact_total(self) -> Bool {
   @total.value() == @members.sum(member => member.weight())
 }
 
+pub spec fn Groups.size_below(self, number: Int) -> Int {
+  require 0 <= number <= group_count
+
+  @by_number[..number].sum(group => group.members.size)
+}
+
 spec fn Groups.tickets_above(self, number: Int) -> Int {
   require -1 <= number < group_count
 
