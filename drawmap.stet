@@ -18,9 +18,7 @@ pub type DrawMap<K: Key + Hashable + Copy + Owned> { storage: Storage<K> }
   // Each key is stored once, and the index has exactly its place and its weight.
   claim @storage.is_valid()
   // Each group's total is the exact sum of its members' weights.
-  claim every group in @storage.groups.by_number {
-    group.total.value() == group.members.sum(member => member.weight())
-  }
+  claim every group in @storage.groups.by_number { group.has_exact_total() }
 
 // What `get` returns, for claims to use. It's found among the members, without the index.
 pub spec fn DrawMap.weight_of(self, key: K) -> Int? { @storage.groups.weight_of(key) }

@@ -22,7 +22,12 @@ fn update_weights(edit events: DrawMap<Event>, villages: [Village], at: Int) {
   village = villages[at]
   sick_neighbors = (villages.get(at - 1)?.sick else 0) + (villages.get(at + 1)?.sick else 0)
   exposure = local_infection_rate * village.sick + neighbor_infection_rate * sick_neighbors
-  events.set(:infection(at), village.susceptible * exposure)
+  if village.susceptible == 0 {
+    events.remove(:infection(at))
+  } else {
+    events.set(:infection(at), village.susceptible * exposure)
+  }
+
   events.set(:recovery(at), village.sick * recovery_rate)
 }
 

@@ -13,7 +13,7 @@ spec fn Groups.has_exact_totals(self) -> Bool {
   every group in @by_number { group.has_exact_total() }
 }
 
-spec fn Group.has_exact_total(self) -> Bool {
+pub spec fn Group.has_exact_total(self) -> Bool {
   @total.value() == @members.sum(member => member.weight())
 }
 
