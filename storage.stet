@@ -202,6 +202,10 @@ inline fn Storage.index_member(edit self, place: Place, probe: Probe<K.IndexedAs
   }
 
   slot = @index.insert(probe, @groups.member(place).weight(), place.position)
+
+  // The index works out the group from the weight.
+  proof @groups.is_in_its_group(place)
+  prove @points_at(slot, place)
   @groups.set_slot(place, slot)
 }
 
