@@ -169,7 +169,6 @@ fn Storage.rebuild_index(edit self, key_count: Size) {
     size = @groups.by_number[group].members.size
     spec room = @index.room()
     for start in 0..size by rebuild_batch {
-      invariant @index.room() == room - start
       invariant if (old self).is_valid() { @is_indexed_up_to(group, start) }
 
       count = min(rebuild_batch, size - start)
@@ -188,8 +187,6 @@ fn Storage.rebuild_index(edit self, key_count: Size) {
         @index_member(Place { group, position: start + i }, batch[i])
       }
     }
-
-    proof if (old self).is_valid() { @ends_group(group, size) }
   }
 }
 

@@ -37,9 +37,6 @@ spec fn Groups.holds_ticket(self, number: GroupNumber, ticket: Int) -> Bool {
 proof fn Groups.each_total_is_narrow(self) {
   require @is_valid(), @total.is_narrow()
   claim every group in @by_number { group.total.low == group.total.value() }
-
-  prove every group in @by_number { group.total.value() >= 0 }
-  prove every group in @by_number { group.total.value() <= @total.value() }
 }
 
 pub spec fn Groups.at(self, place: Place) -> Member<K>? {

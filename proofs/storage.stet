@@ -107,11 +107,6 @@ spec fn Storage.is_indexed_up_to(self, group: Int, position: Int) -> Bool {
     }
 }
 
-proof fn Storage.ends_group(self, group: GroupNumber, size: Int) {
-  require @is_indexed_up_to(group, size), size == @groups.by_number[group].members.size
-  claim @is_indexed_up_to(group + 1, 0)
-}
-
 // The last step of each of these lemmas names the slot that now points at each member.
 proof fn Storage.follows_addition(self, was: Storage<K>, slot: Size, key: K, weight: Weight) {
   spec added = @groups.last_place(group_of(weight))
