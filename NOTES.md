@@ -1,6 +1,8 @@
 # Notes
 
 ## Open questions
+- **Does constant time have to hold for keys that an attacker chooses?** SPEC.md speaks of simulations, so the hashes have no secret, and rule 6 doesn't hold for such keys. The alternative is for `new` to take a secret for a keyed hash. That would slow lookups, but not change what a seed draws.
+- **Should the index shrink when keys are removed?** It doesn't, so that the room from `reserve` lasts. A map that once had a million names keeps 84 MB until it's dropped.
 - **How wide is a weight?** SPEC.md only says that the width is fixed. Here it's any Int that isn't negative, so 63 bits. Totals have 128 bits, so no mix of weights is refused.
 - **What if a caller asks for more keys than can be drawn?** They get every key that has a weight above zero, as `sample` in Stet's `random` would give them, and no failure.
 
@@ -14,4 +16,4 @@
 
 ## Other rules
 - A seed draws the same keys as it did in earlier versions of the package, so a saved simulation can be repeated.
-- A group releases its spare memory once three quarters of its members have left. Removing keys doesn't shrink the index, which is only resized when new keys need room.
+- A group releases its spare memory once three quarters of its members have left. The index is only resized when new keys need room.

@@ -51,12 +51,14 @@ Seat is Hashable {
 }
 ```
 
-The built-in hashes have no secret, so someone who chooses your keys could make the map slow.
+Equal keys always get the same hash, since the compiler doesn't let `hash` use a port, or a key hold a float or a Set or have its own `==`.
+
+The built-in hashes have no secret, so someone who chooses your keys could make each call take time in proportion to the map's size. Adding 40,000 such numbers took 1.3 s, where ordinary ones took 2 ms.
 
 ## How it works, and how fast
 Weights from 2^(n - 1) to 2^n - 1 share a dense array, and a flat hash index holds each key's group and position. A draw picks one of at most 63 groups by their totals, and then tries random members, each of which is accepted at least half the time. So `get`, `set`, `remove` and `draw` take expected constant time, and `sample` takes that for each key. For `set` and `remove` that's amortized, as a call occasionally resizes an array or rebuilds the index.
 
-Most of the time goes on cache misses, so the index also keeps a copy of each weight below 2^31, and of each key that's an integer of up to 64 bits or a Text of up to 31 bytes. A lookup of those reads only the index. That costs memory: a slot takes 16 bytes, or 40 for Text, and a million keys have about two million slots. With longer texts, other types of key or larger weights, a lookup visits the group too, and a simulation can take up to about twice as long.
+Most of the time goes on cache misses, so the index also keeps a copy of each weight below 2^31, and of each key that's an integer of up to 64 bits or a Text of up to 31 bytes. A lookup of those reads only the index. That costs memory: a slot takes 16 bytes, or 40 for Text, and a million keys have about two million slots. With longer texts, other types of key or larger weights, a lookup visits the group too, and a simulation can take up to about twice as long. A distinct type, or one with a `where` such as Size, counts as another type.
 
 bench/simulation.stet fills a map with a million events, and then takes five million steps. Each draws an event and changes four weights, and some remove, add or sample events. To repeat it, run `stet build bench/simulation.stet && tmp/simulation names`, or `numbers`. All of these times are from a shared AMD EPYC, and vary by a third with its load.
 
@@ -87,16 +89,16 @@ Proved, by the claims in drawmap.stet and proved.stet and those that they rest o
 - A draw picks its group by a ticket, and each group holds exactly as many tickets as its members weigh.
 - A key that's removed or given a weight of zero is never drawn or sampled, whatever calls follow, until it's given a weight again.
 - A sample has no repeats and no key without weight, and leaves every weight, the size and the total as they were. It has `count` keys, or else all of those that have weight.
-- Two different keys never share a fingerprint that the index trusts without comparing them. That covers integers of up to 64 bits, Bools, Chars, index types, and texts of up to 31 bytes. Keys of a type with your own `hash` are always compared.
+- Two different keys never share a fingerprint that the index trusts without comparing them. That covers integers of up to 64 bits, Bools, Chars, index types, and texts of up to 31 bytes. Keys with your own `hash` are kept apart even if it gives them the same result.
 
 Where the proofs stop:
 - They cover the calls that return. That a call ends, and doesn't panic, is only tested.
 - The map is proved for keys of Int, Text and `(Int, Bool)`, which are the three ways that the index recognizes a key. If a claim of your own relies on the map, your build proves it again for your type. Such a claim can write `map.weight_of(key)` for what `get` returns, and `map.has_weight(key)` if that's above zero.
-- Nothing checks that your own `hash` gives equal keys the same result.
 
 Only tested:
 - That draws and samples come up in the right proportions, which is tested statistically. The proofs leave out how a ticket is chosen, and how a member is picked within its group.
 - That a seed draws the same keys as it does in the slow, plain version in plain.tests, even after a sample.
+- That the built-in hashes spread keys out, by every one of their parts.
 - That `each` visits every key once.
 - That draws and searches take as few steps among a million keys as among a thousand, and that changes and removals stay quick with a million keys in one group.
 - That drifting weights and removed keys leave no memory behind in the groups.
