@@ -86,7 +86,7 @@ Proved, by the claims in drawmap.stet and proved.stet and those that they rest o
 - Each key is stored once, in the group for its weight, and the index's copy of its place and weight is right.
 - Each group's total is the exact sum of its members' weights, `total()` is the sum of those, and `size()` is the number of keys.
 - `draw` only returns a key that `get` gives a weight above zero. It returns none exactly when there's no such key.
-- A draw picks its group by a ticket, and each group holds exactly as many tickets as its members weigh.
+- When a ticket, which is a number below the total, is turned into a group, each group gets as many tickets as its members weigh.
 - A key that's removed or given a weight of zero is never drawn or sampled, whatever calls follow, until it's given a weight again.
 - A sample has no repeats and no key without weight, and leaves every weight, the size and the total as they were. It has `count` keys, or else all of those that have weight.
 - Two different keys never share a fingerprint that the index trusts without comparing them. That covers integers of up to 64 bits, Bools, Chars, index types, and texts of up to 31 bytes. Keys with your own `hash` are kept apart even if it gives them the same result.
@@ -96,7 +96,7 @@ Where the proofs stop:
 - The map is proved for keys of Int, Text and `(Int, Bool)`, which are the three ways that the index recognizes a key. If a claim of your own relies on the map, your build proves it again for your type. Such a claim can write `map.weight_of(key)` for what `get` returns, and `map.has_weight(key)` if that's above zero.
 
 Only tested:
-- That draws and samples come up in the right proportions, which is tested statistically. The proofs leave out how a ticket is chosen, and how a member is picked within its group.
+- That draws and samples come up in the right proportions, which is tested statistically. The proofs leave out that a draw uses a fair ticket, and how it picks a member of that ticket's group.
 - That a seed draws the same keys as it does in the slow, plain version in plain.tests, even after a sample.
 - That the built-in hashes spread keys out, by every one of their parts.
 - That `each` visits every key once.
