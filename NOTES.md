@@ -1,19 +1,21 @@
 # Notes
 
 ## Open questions
-- **Does constant time have to hold for keys that an attacker chooses?** SPEC.md speaks of simulations, so the hashes have no secret, and rule 6 doesn't hold for such keys. The alternative is for `new` to take a secret for a keyed hash. That would slow lookups, but not change what a seed draws.
-- **Should the index shrink when keys are removed?** It doesn't, so that the room from `reserve` lasts. A map that once had a million names keeps 84 MB until it's dropped.
-- **How wide is a weight?** SPEC.md only says that the width is fixed. Here it's any Int that isn't negative, so 63 bits. Totals have 128 bits, so no mix of weights is refused.
-- **What if a caller asks for more keys than can be drawn?** They get every key that has a weight above zero, as `sample` in Stet's `random` would give them, and no failure.
+None.
 
 ## Rules that must always hold
+In all of these, a change that was rolled back counts as never made.
+
 1. A key that I removed, or gave a weight of zero, is never drawn.
 2. A key's chance of being drawn is exactly its weight divided by the total.
 3. Each group's total, and the map's, is the exact sum of its members' weights, however often they've changed.
 4. Drawing several keys without replacement gives no repeats, and leaves all weights as they were.
 5. A key has the weight that I last gave it until I remove it, whatever happens to other keys.
-6. A lookup, a change, a removal or a draw takes no more steps, on average, with a million keys than with a thousand.
+6. A lookup, a change, a removal or a draw takes no more steps, on average, with a million keys than with a thousand. This needn't hold for keys that an attacker chooses.
+7. After a roll back, the map answers every later call exactly as it would have if that trial had never begun. That includes what a generator in a given state draws and samples, and the order in which keys are visited.
+8. The list of changes has exactly the keys that differ from when the newest open trial began, each once, with both of its weights right.
 
 ## Other rules
 - A seed draws the same keys as it did in earlier versions of the package, so a saved simulation can be repeated.
-- A group releases its spare memory once three quarters of its members have left. The index is only resized when new keys need room.
+- A group releases its spare memory once three quarters of its members have left, whether by removals, changes of weight or a roll back. The index is only resized when new keys need room.
+- A program that opens no trial pays for none, in speed or in memory.

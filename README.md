@@ -53,12 +53,14 @@ Seat is Hashable {
 
 Equal keys always get the same hash, since the compiler doesn't let `hash` use a port, or a key hold a float or a Set or have its own `==`.
 
-The built-in hashes have no secret, so someone who chooses your keys could make each call take time in proportion to the map's size. Adding 40,000 such numbers took 1.3 s, where ordinary ones took 2 ms.
+Constant time doesn't hold for keys that an attacker chooses. The built-in hashes have no secret, so someone who chooses your keys could make each call take time in proportion to the map's size. Adding 40,000 such numbers took 1.3 s, where ordinary ones took 2 ms.
 
 ## How it works, and how fast
 Weights from 2^(n - 1) to 2^n - 1 share a dense array, and a flat hash index holds each key's group and position. A draw picks one of at most 63 groups by their totals, and then tries random members, each of which is accepted at least half the time. So `get`, `set`, `remove` and `draw` take expected constant time, and `sample` takes that for each key. For `set` and `remove` that's amortized, as a call occasionally resizes an array or rebuilds the index.
 
 Most of the time goes on cache misses, so the index also keeps a copy of each weight below 2^31, and of each key that's an integer of up to 64 bits or a Text of up to 31 bytes. A lookup of those reads only the index. That costs memory: a slot takes 16 bytes, or 40 for Text, and a million keys have about two million slots. With longer texts, other types of key or larger weights, a lookup visits the group too, and a simulation can take up to about twice as long. A distinct type, or one with a `where` such as Size, counts as another type.
+
+The index doesn't shrink after removals. A map that once had a million names keeps 84 MB until it's dropped.
 
 bench/simulation.stet fills a map with a million events, and then takes five million steps. Each draws an event and changes four weights, and some remove, add or sample events. To repeat it, run `stet build bench/simulation.stet && tmp/simulation names`, or `numbers`. All of these times are from a shared AMD EPYC, and vary by a third with its load.
 
