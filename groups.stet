@@ -261,6 +261,11 @@ pub fn Groups.set_slot(edit self, place: Place, slot: Size) {
   member.word = pack(member.weight(), slot)
 }
 
+// Swaps a member with the one at another position in its group.
+pub fn Groups.swap(edit self, place: Place, position: Position) {
+  @by_number[place.group].members.swap(place.position, position)
+}
+
 // Picks a member with a chance of exactly its weight over the total, or none if that total is zero.
 pub inline fn Groups.draw(self, edit rng: Rng) -> Place? {
   claim (result is none) == (@total.value() == 0)

@@ -6,13 +6,16 @@ import ./fingerprints { Probe }
 import ./groups { Groups, Member, group_count }
 import ./hashing { Hashable, is_never_mistaken }
 import ./packed { largest_small }
-import ./slots { GroupNumber, Place, Slots, Weight, group_of, position_count }
+import ./slots { GroupNumber, Place, Position, Slots, Weight, group_of, position_count }
 
 const rebuild_batch = 32
 
 // This is a type of its own, with no claims, so that its helpers can be called partway through a
 // change, while the two parts disagree.
 pub data Storage<K: Key + Hashable + Copy + Owned> { groups: Groups<K>, index: Slots<K.IndexedAs> }
+
+// A key's weight, and its position in the group for that weight. Draws depend on both.
+pub data Standing { weight: Weight, position: Position }
 
 pub spec fn Storage.is_valid(self) -> Bool { @is_valid_but_for(no_gap) }
 
@@ -35,6 +38,11 @@ pub inline fn Storage.get(self, key: K) -> Weight? {
   claim if @is_valid() { result == @groups.weight_of(key) }
 
   @weight_at(try @find(key))
+}
+
+pub fn Storage.standing(self, key: K) -> Standing? {
+  slot = try @find(key)
+  Standing { weight: @weight_at(slot), position: @index.place(slot).position }
 }
 
 pub inline fn Storage.set(edit self, key: K, weight: Weight) -> Weight? {
@@ -67,6 +75,31 @@ pub fn Storage.remove(edit self, key: K) -> Weight? {
   proof if (old self).is_valid() { @follows_removal(old self, key, slot, place) }
   @close_gap(slot)
   weight
+}
+
+// Undoes the latest change, given its key and the standing that this had before it.
+pub fn Storage.undo(edit self, key: K, standing: Standing?) {
+  if standing is some(before) {
+    _ = @set(key, before.weight)
+
+    // A key that left its group has come back at the end, where the one that filled its gap was.
+    @swap_to(key, before.position)
+  } else {
+    _ = @remove(key)
+  }
+}
+
+// Swaps a key with the member at this position in its group.
+fn Storage.swap_to(edit self, key: K, position: Position) {
+  slot = @find(key) else panic("only a key that's there can be moved")
+  place = @index.place(slot)
+  if place.position == position { return }
+
+  other = @groups.member(Place { group: place.group, position })
+  other_slot = other.slot() else @search_for(other)
+  @index.update(slot, @weight_at(slot), position)
+  @index.update(other_slot, other.weight(), place.position)
+  @groups.swap(place, position)
 }
 
 // Drops the slot of a member that has been removed.

@@ -7,3 +7,23 @@ test "a long name isn't taken for another that has the same hash" {
   _ = storage.index.insert(other.drawmap_probe(), 5, 0)
   expect storage.get(other) is none
 }
+
+// The large weights don't fit in a slot, and their members don't keep their slots.
+test "undoing a change puts every key back where it was" {
+  base = each(4, 1 << 40)
+  keys = List.filled_by(5, n => (n, true))
+  var storage = Storage<(Int, Bool)>.new()
+  for n in 0..4 { _ = storage.set(keys[n], base + n) }
+  standings = keys.map(key => storage.standing(key))
+
+  changed = each(0..5)
+  if each(true, false) {
+    _ = storage.remove(keys[changed])
+  } else {
+    _ = storage.set(keys[changed], each(0, 7, 100, 1 << 40, 1 << 62))
+  }
+
+  storage.undo(keys[changed], standings[changed])
+  expect keys.map(key => storage.standing(key)) == standings
+  expect storage.groups.by_number[group_of(base)].members.map(member => member.key) == keys[..4]
+}
