@@ -4,6 +4,7 @@ pub module
 
 import random { Rng }
 import ./hashing
+import ./journal { Journal }
 import ./slots
 import ./storage { Storage }
 
@@ -14,7 +15,7 @@ pub type Weight = slots.Weight
 // `data` records and distinct types that are made of them.
 pub trait Hashable = hashing.Hashable
 
-pub type DrawMap<K: Key + Hashable + Copy + Owned> { storage: Storage<K> }
+pub type DrawMap<K: Key + Hashable + Copy + Owned> { storage: Storage<K>, journal: Journal<K> }
   // Each key is stored once, and the index has exactly its place and its weight.
   claim @storage.is_valid()
   // Each group's total is the exact sum of its members' weights.
@@ -31,7 +32,7 @@ pub fn DrawMap.new() -> DrawMap<K> {
   claim every key: K { result.weight_of(key) is none }
   claim result.size() == 0 and result.total() == 0
 
-  DrawMap { storage: Storage.new() }
+  DrawMap { storage: Storage.new(), journal: Journal.new() }
 }
 
 // Returns the number of keys, including those whose weight is zero.
@@ -62,6 +63,7 @@ pub inline fn DrawMap.set(edit self, key: K, weight: Weight) -> ignorable Weight
   claim @size() == (old self).size() + Int(result is none)
   claim @total() == (old self).total() + weight - (result else 0)
 
+  if @depth() > 0 { return @journal.change(edit @storage, key, weight) }
   @storage.set(key, weight)
 }
 
@@ -75,6 +77,7 @@ pub fn DrawMap.remove(edit self, key: K) -> ignorable Weight? {
   claim @size() == (old self).size() - Int(result is not none)
   claim @total() == (old self).total() - (result else 0)
 
+  if @depth() > 0 { return @journal.change(edit @storage, key, none) }
   @storage.remove(key)
 }
 
@@ -130,3 +133,17 @@ pub fn DrawMap.reserve(edit self, more: Size) {
 
   @storage.reserve(more)
 }
+
+// Returns the number of open trials.
+pub fn DrawMap.depth(self) -> Size { @journal.depth() }
+
+// Opens a trial, inside any that are open already. End it with `keep` or `roll_back`.
+pub fn DrawMap.begin(edit self) { @journal.begin() }
+
+// Ends the newest trial and leaves its changes in place, or returns false if none is open. Rolling
+// back a trial around it will still undo them.
+pub fn DrawMap.keep(edit self) -> ignorable Bool { @journal.keep() }
+
+// Ends the newest trial and undoes its changes, or returns false if none is open. The map then
+// answers every call as if that trial had never begun, even in what a generator draws.
+pub fn DrawMap.roll_back(edit self) -> ignorable Bool { @journal.roll_back(edit @storage) }

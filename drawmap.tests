@@ -189,9 +189,7 @@ fn expect_same_as_plain<K: Key + Hashable + Copy + Owned>(keys: [K], width: Int,
     expect rng.next() == plain_rng.next()
   }
 
-  var entries = List<(K, Int)>()
-  map.each((key, weight) => entries.push((key, weight)))
-  expect entries == plain.entries()
+  expect visited(map) == plain.entries()
   expect_sound(map)
 }
 
@@ -324,4 +322,76 @@ test "a steady turnover of keys doesn't grow the index" {
 
   expect not map.storage.index.has_room(2_048)
   expect_sound(map)
+}
+
+fn visited<K: Key + Hashable + Copy + Owned>(map: DrawMap<K>) -> List<(K, Int)> {
+  var entries = List<(K, Int)>()
+  map.each((key, weight) => entries.push((key, weight)))
+  entries
+}
+
+// Makes the same calls on a map and on the plain version, in trials that nest and end at random.
+fn expect_same_trials_as_plain<K: Key + Hashable + Copy + Owned>(keys: [K], width: Int, seed: Int) {
+  var map = DrawMap<K>.new(), plain = PlainMap<K>.new(), rng = random.new(seed)
+  for _ in 0..20 * keys.size {
+    key = keys[rng.below(keys.size)]
+    match rng.below(40) {
+      0..=3 => {
+        map.begin()
+        plain.begin()
+      }
+      4..=5 => { expect map.keep() == plain.keep() }
+      6..=8 => { expect map.roll_back() == plain.roll_back() }
+      9 => map.reserve(rng.below(keys.size))
+      10..=16 => { expect map.remove(key) == plain.remove(key) }
+      else => {
+        weight = Int(rng.next() >> (64 - width)) >> rng.below(5)
+        expect map.set(key, weight) == plain.set(key, weight)
+      }
+    }
+
+    var plain_rng = copy rng
+    expect map.draw(edit rng) == plain.draw(edit plain_rng)
+    if key == keys[0] {
+      expect map.sample(edit rng, 9) == plain.sample(edit plain_rng, 9)
+    }
+
+    expect map.depth() == plain.depth() and visited(map) == plain.entries()
+    expect_sound(map)
+  }
+
+  while plain.roll_back() {
+    expect map.roll_back() and visited(map) == plain.entries()
+    expect_sound(map)
+  }
+}
+
+test "trials give the same answers as in the plain version" {
+  width = each(1, 4, 33, 63)
+  expect_same_trials_as_plain(List.filled_by(40, n => n - 20), width, 1)
+  expect_same_trials_as_plain(List.filled_by(20, n => "x".repeat(3 * n)), width, 2)
+  expect_same_trials_as_plain(List.filled_by(20, n => (n / 9, n % 9)), width, 3)
+  expect_same_trials_as_plain(List.filled_by(20, id => Colliding { id }), width, 4)
+}
+
+test "generated trials on a few keys do too" (key_count: SmallKey, width: Width, seed: Int) {
+  expect_same_trials_as_plain(List.filled_by(key_count, n => "{n}"), width, seed)
+}
+
+test "a roll back decides which keys can be drawn" {
+  var rng = random.new(1), map = map_of([1])
+  map.begin()
+  map.remove(0)
+  map.set(1, heaviest)
+  expect map.draw(edit rng) == 1
+  map.roll_back()
+  for _ in 0..100 { expect map.draw(edit rng) == 0 }
+}
+
+test "room that the index gained during a trial stays" {
+  var map = map_of([1, 2, 3])
+  map.begin()
+  map.reserve(5_000)
+  map.roll_back()
+  expect map.storage.index.has_room(5_000)
 }

@@ -3,7 +3,13 @@
 
 import random { Rng }
 
-pub type PlainMap<K: Equal + Copy + Owned> { groups: List<List<(K, Int)>> }
+// A trial has a copy of everything that the map held when it began.
+type Trial<K: Owned> { groups: List<List<(K, Int)>> }
+
+pub type PlainMap<K: Equal + Copy + Owned> {
+  groups: List<List<(K, Int)>>,
+  trials: List<Trial<K>> = [],
+}
 
 pub fn PlainMap.new() -> PlainMap<K> { PlainMap { groups: List.filled(64, List<(K, Int)>()) } }
 
@@ -50,6 +56,18 @@ pub fn PlainMap.sample(self, edit rng: Rng, count: Size) -> List<K> {
   }
 
   keys
+}
+
+pub fn PlainMap.depth(self) -> Int { @trials.size }
+
+pub fn PlainMap.begin(edit self) { @trials.push(Trial { groups: @groups }) }
+
+pub fn PlainMap.keep(edit self) -> Bool { @trials.pop() is not none }
+
+pub fn PlainMap.roll_back(edit self) -> Bool {
+  trial = @trials.pop() else return false
+  @groups = trial.groups
+  true
 }
 
 fn ticket_below(edit rng: Rng, total: i128) -> i128 {
