@@ -15,6 +15,10 @@ pub type Weight = slots.Weight
 // `data` records and distinct types that are made of them.
 pub trait Hashable = hashing.Hashable
 
+// Has a `key`, its weight `before` a trial and its weight `after` the changes so far. A weight is
+// none where the key is absent.
+pub type Change<K: Owned> = journal.Change<K>
+
 pub type DrawMap<K: Key + Hashable + Copy + Owned> { storage: Storage<K>, journal: Journal<K> }
   // Each key is stored once, and the index has exactly its place and its weight.
   claim @storage.is_valid()
@@ -147,3 +151,7 @@ pub fn DrawMap.keep(edit self) -> ignorable Bool { @journal.keep() }
 // Ends the newest trial and undoes its changes, or returns false if none is open. The map then
 // answers every call as if that trial had never begun, even in what a generator draws.
 pub fn DrawMap.roll_back(edit self) -> ignorable Bool { @journal.roll_back(edit @storage) }
+
+// Lists each key that differs from when the newest trial began, in the order in which they first
+// changed. The list is empty if no trial is open.
+pub fn DrawMap.changes(self) -> List<Change<K>> { @journal.changes(@storage) }

@@ -330,6 +330,12 @@ fn visited<K: Key + Hashable + Copy + Owned>(map: DrawMap<K>) -> List<(K, Int)> 
   entries
 }
 
+fn listed<K: Key + Hashable + Copy + Owned>(map: DrawMap<K>) -> List<(K, Int?, Int?)> {
+  var changes = List<(K, Int?, Int?)>()
+  for change in map.changes() { changes.push((change.key, change.before, change.after)) }
+  changes
+}
+
 // Makes the same calls on a map and on the plain version, in trials that nest and end at random.
 fn expect_same_trials_as_plain<K: Key + Hashable + Copy + Owned>(keys: [K], width: Int, seed: Int) {
   var map = DrawMap<K>.new(), plain = PlainMap<K>.new(), rng = random.new(seed)
@@ -357,11 +363,13 @@ fn expect_same_trials_as_plain<K: Key + Hashable + Copy + Owned>(keys: [K], widt
     }
 
     expect map.depth() == plain.depth() and visited(map) == plain.entries()
+    expect listed(map) == plain.changes()
     expect_sound(map)
   }
 
   while plain.roll_back() {
     expect map.roll_back() and visited(map) == plain.entries()
+    expect listed(map) == plain.changes()
     expect_sound(map)
   }
 }
@@ -394,4 +402,120 @@ test "room that the index gained during a trial stays" {
   map.reserve(5_000)
   map.roll_back()
   expect map.storage.index.has_room(5_000)
+}
+
+fn map_of_names(entries: [(Text, Int)]) -> DrawMap<Text> {
+  var map = DrawMap<Text>.new()
+  for (name, weight) in entries { map.set(name, weight) }
+  map
+}
+
+fn weather() -> DrawMap<Text> {
+  map_of_names([("sun", 70), ("rain", 25), ("hail", 5), ("snow", 0)])
+}
+
+test "a trial's changes are seen and listed until it's rolled back" {
+  var rng = random.new(1), map = weather()
+  map.begin()
+  map.set("rain", 300)
+  map.remove("sun")
+  map.set("fog", 8)
+  map.set("snow", 2)
+  expect map.size() == 4 and map.total() == 315
+  expect map.sample(edit rng, 10).sorted() == ["fog", "hail", "rain", "snow"]
+  expect listed(map) == [("rain", 25, 300), ("sun", 70, none), ("fog", none, 8), ("snow", 0, 2)]
+
+  expect map.roll_back()
+  expect map.depth() == 0 and map.total() == 100 and map.get("snow") == 0 and not map.has("fog")
+  expect map.sample(edit rng, 10).sorted() == ["hail", "rain", "sun"]
+}
+
+test "a key that's back as it was isn't listed, and a call that changes nothing has no turn" {
+  var map = weather()
+  map.begin()
+  map.set("hail", 5)
+  map.remove("fog")
+  map.set("sun", 1)
+  map.set("fog", 3)
+  map.remove("snow")
+  map.set("hail", 0)
+  map.set("sun", 70)
+  map.remove("fog")
+  expect listed(map) == [("snow", 0, none), ("hail", 5, 0)]
+
+  expect map.keep()
+  expect map.depth() == 0 and map.size() == 3 and map.total() == 95
+}
+
+test "an outer trial gets what an inner one keeps, and not what one rolls back" {
+  var map = weather()
+  map.begin()
+  map.set("rain", 30)
+  map.begin()
+  map.remove("hail")
+  map.set("rain", 40)
+  expect map.depth() == 2 and listed(map) == [("hail", 5, none), ("rain", 30, 40)]
+
+  expect map.keep()
+  expect map.depth() == 1 and listed(map) == [("rain", 25, 40), ("hail", 5, none)]
+
+  map.begin()
+  map.set("sun", 0)
+  expect map.roll_back()
+  expect map.total() == 110 and listed(map) == [("rain", 25, 40), ("hail", 5, none)]
+
+  expect map.roll_back()
+  expect map.get("rain") == 25 and map.get("hail") == 5 and map.total() == 100
+}
+
+test "with no trial open, there's nothing to end or to list" {
+  var map = weather()
+  map.set("rain", 26)
+  expect not map.roll_back() and not map.keep()
+  expect map.depth() == 0 and map.changes().is_empty() and map.total() == 101
+}
+
+fn expect_same_answers(edit map: DrawMap<Text>, edit other: DrawMap<Text>) {
+  var rng = random.new(7), other_rng = random.new(7)
+  for _ in 0..1_000 { expect map.draw(edit rng) == other.draw(edit other_rng) }
+  for count in 0..6 {
+    expect map.sample(edit rng, count) == other.sample(edit other_rng, count)
+  }
+
+  expect visited(map) == visited(other)
+}
+
+test "a roll back restores the order of keys, even if their weights were already back" {
+  var rng = random.new(1), untouched = map_of_names([("a", 4), ("b", 5), ("c", 6), ("d", 7)])
+  var map = copy untouched
+  map.begin()
+  map.remove("a")
+  map.set("b", 100)
+  expect map.sample(edit rng, 3).size == 3
+  map.set("a", 4)
+  map.set("b", 5)
+  expect map.changes().is_empty()
+
+  expect map.roll_back()
+  expect_same_answers(edit map, edit untouched)
+
+  expect map.remove("c") == untouched.remove("c")
+  expect map.set("e", 6) == untouched.set("e", 6)
+  expect_same_answers(edit map, edit untouched)
+}
+
+test "a copy has the same open trials, and ends them by itself" {
+  var rng = random.new(1), map = DrawMap<Text>.new()
+  map.begin()
+  for name in ["a", "b"] { map.set(name, heaviest) }
+  expect map.total() == 18_446_744_073_709_551_614
+
+  var other = copy map
+  expect map.roll_back()
+  expect map.size() == 0 and map.draw(edit rng) is none
+  expect other.has("a") and other.has("b") and other.depth() == 1
+  expect listed(other) == [("a", none, heaviest), ("b", none, heaviest)]
+
+  expect other.roll_back()
+  expect other.size() == 0 and other.draw(edit rng) is none
 }

@@ -1,8 +1,11 @@
-// Records the changes that are made during trials, so that they can be undone.
+// Records the changes that are made during trials, so that they can be undone or listed.
 
 import ./hashing { Hashable }
 import ./slots { Weight }
 import ./storage { Standing, Storage }
+
+// A key's weight when a trial began, and its weight now. Each is none if the key was absent.
+pub data Change<K: Owned> { key: K, before: Weight?, after: Weight? }
 
 // A key that was changed, and the standing that it had just before.
 type Undo<K: Owned> { key: K, standing: Standing? }
@@ -44,4 +47,19 @@ pub fn Journal.roll_back(edit self, edit storage: Storage<K>) -> Bool {
   for undo in reverse @undos[start..] { storage.undo(undo.key, undo.standing) }
   @undos.truncate(start)
   @keep()
+}
+
+// Lists the keys that differ from when the newest trial began, in the order that they first
+// changed.
+pub fn Journal.changes(self, storage: Storage<K>) -> List<Change<K>> {
+  start = @trials.last()?.start else return []
+  var seen = Set<K>(), changes = List<Change<K>>()
+  for undo in @undos[start..] {
+    // Only a key's first undo has the weight that it began with.
+    if not seen.add(undo.key) { continue }
+    (before, after) = (undo.standing?.weight, storage.get(undo.key))
+    if before != after { changes.push(Change { key: undo.key, before, after }) }
+  }
+
+  changes
 }

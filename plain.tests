@@ -3,8 +3,9 @@
 
 import random { Rng }
 
-// A trial has a copy of everything that the map held when it began.
-type Trial<K: Owned> { groups: List<List<(K, Int)>> }
+// A trial has a copy of everything that the map held when it began, and the keys that have changed
+// since then, in the order in which they first did.
+type Trial<K: Owned> { groups: List<List<(K, Int)>>, changed: List<K> = [] }
 
 pub type PlainMap<K: Equal + Copy + Owned> {
   groups: List<List<(K, Int)>>,
@@ -16,6 +17,7 @@ pub fn PlainMap.new() -> PlainMap<K> { PlainMap { groups: List.filled(64, List<(
 pub fn PlainMap.entries(self) -> List<(K, Int)> { @groups.flatten() }
 
 pub fn PlainMap.set(edit self, key: K, weight: Int) -> ignorable Int? {
+  if weight_in(@groups, key) != weight { @note_change(key) }
   if @groups[weight.bit_width()].find_where(entry => entry.0 == key) is some(at) {
     return replace(edit @groups[weight.bit_width()][at].1, weight)
   }
@@ -26,6 +28,7 @@ pub fn PlainMap.set(edit self, key: K, weight: Int) -> ignorable Int? {
 }
 
 pub fn PlainMap.remove(edit self, key: K) -> ignorable Int? {
+  if weight_in(@groups, key) is not none { @note_change(key) }
   for edit group in @groups {
     if group.find_where(entry => entry.0 == key) is some(at) { return group.swap_remove(at).1 }
   }
@@ -62,12 +65,35 @@ pub fn PlainMap.depth(self) -> Int { @trials.size }
 
 pub fn PlainMap.begin(edit self) { @trials.push(Trial { groups: @groups }) }
 
-pub fn PlainMap.keep(edit self) -> Bool { @trials.pop() is not none }
+pub fn PlainMap.keep(edit self) -> Bool {
+  trial = @trials.pop() else return false
+  for key in trial.changed { @note_change(key) }
+  true
+}
 
 pub fn PlainMap.roll_back(edit self) -> Bool {
   trial = @trials.pop() else return false
   @groups = trial.groups
   true
+}
+
+pub fn PlainMap.changes(self) -> List<(K, Int?, Int?)> {
+  trial = @trials.last() else return []
+  trial.changed
+    .map(key => (key, weight_in(trial.groups, key), weight_in(@groups, key)))
+    .filter(((_, before, after)) => before != after)
+}
+
+fn PlainMap.note_change(edit self, key: K) {
+  if edit @trials.last() is some(trial) { trial.changed.push_unique(key) }
+}
+
+fn weight_in<K: Equal + Copy + Owned>(groups: [List<(K, Int)>], key: K) -> Int? {
+  for group in groups {
+    if group.first_where(entry => entry.0 == key) is some(entry) { return entry.1 }
+  }
+
+  none
 }
 
 fn ticket_below(edit rng: Rng, total: i128) -> i128 {
