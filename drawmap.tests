@@ -519,3 +519,53 @@ test "a copy has the same open trials, and ends them by itself" {
   expect other.roll_back()
   expect other.size() == 0 and other.draw(edit rng) is none
 }
+
+// Each map's trials take over 300 KB while they're open, and all forty maps are still there.
+test "trials leave no memory behind once the outermost one ends" {
+  is_kept = each(true, false)
+  tasks.isolated(limits: tasks.Limits { memory: 2_000_000 }, () => {
+    var maps = List.filled(40, map_of([1]))
+    for edit map in maps {
+      for weight in 0..10_000 {
+        map.begin()
+        map.set(0, weight)
+      }
+
+      for _ in 0..10_000 {
+        expect if is_kept { map.keep() } else { map.roll_back() }
+      }
+    }
+
+    expect maps.all(map => map.depth() == 0)
+  })
+}
+
+test "a trial doesn't grow with calls that change nothing, or that were rolled back" {
+  tasks.isolated(limits: tasks.Limits { memory: 1_000_000 }, () => {
+    var map = map_of([1])
+    map.begin()
+    for _ in 0..100_000 {
+      map.set(0, 1)
+      map.remove(1)
+      map.begin()
+      map.set(0, 2)
+      map.roll_back()
+    }
+
+    expect map.depth() == 1 and map.changes().is_empty()
+  })
+}
+
+test "groups that a roll back drains leave no memory behind" {
+  present = each(0, 4_000)
+  tasks.isolated(limits: tasks.Limits { memory: 1_000_000 }, () => {
+    var map = map_of(List.filled(present, 0))
+    for bit in 0..63 {
+      map.begin()
+      for key in 0..4_000 { map.set(key, 1 << bit) }
+      map.roll_back()
+    }
+
+    expect_sound(map)
+  })
+}
