@@ -3,6 +3,7 @@
 pub module
 
 import random { Rng }
+import ./groups { Groups }
 import ./hashing
 import ./journal { Journal }
 import ./slots
@@ -24,6 +25,8 @@ pub type DrawMap<K: Key + Hashable + Copy + Owned> { storage: Storage<K>, journa
   claim @storage.is_valid()
   // Each group's total is the exact sum of its members' weights.
   claim every group in @storage.groups.by_number { group.has_exact_total() }
+  // The journal has each change that was made since the oldest open trial began.
+  claim @journal.leads_to(@storage.groups)
 
 // What `get` returns, for claims to use. It's found among the members, without the index.
 pub spec fn DrawMap.weight_of(self, key: K) -> Int? { @storage.groups.weight_of(key) }
@@ -32,9 +35,22 @@ pub spec fn DrawMap.has_weight(self, key: K) -> Bool {
   @weight_of(key) is some(weight) and weight > 0
 }
 
+// What the map held when each open trial began, oldest first.
+internal spec fn DrawMap.beginnings(self) -> [Groups<K>] { @journal.beginnings() }
+
+// Both have the same keys, with the same weights, at the same positions in their groups.
+internal spec fn DrawMap.is_arranged_as(self, other: DrawMap<K>) -> Bool {
+  @storage.groups.has_same_members(other.storage.groups)
+}
+
+// The weight that a key had when the newest trial began, or has now if none is open.
+pub spec fn DrawMap.weight_before(self, key: K) -> Int? {
+  (@beginnings().last() else @storage.groups).weight_of(key)
+}
+
 pub fn DrawMap.new() -> DrawMap<K> {
   claim every key: K { result.weight_of(key) is none }
-  claim result.size() == 0 and result.total() == 0
+  claim result.size() == 0 and result.total() == 0 and result.depth() == 0
 
   DrawMap { storage: Storage.new(), journal: Journal.new() }
 }
@@ -66,6 +82,7 @@ pub inline fn DrawMap.set(edit self, key: K, weight: Weight) -> ignorable Weight
 
   claim @size() == (old self).size() + Int(result is none)
   claim @total() == (old self).total() + weight - (result else 0)
+  claim identical(@beginnings(), (old self).beginnings())
 
   if @depth() > 0 { return @journal.change(edit @storage, key, weight) }
   @storage.set(key, weight)
@@ -80,6 +97,7 @@ pub fn DrawMap.remove(edit self, key: K) -> ignorable Weight? {
 
   claim @size() == (old self).size() - Int(result is not none)
   claim @total() == (old self).total() - (result else 0)
+  claim identical(@beginnings(), (old self).beginnings())
 
   if @depth() > 0 { return @journal.change(edit @storage, key, none) }
   @storage.remove(key)
@@ -116,9 +134,11 @@ pub fn DrawMap.sample(edit self, edit rng: Rng, count: Size) -> List<K> {
 
   claim every key: K { @weight_of(key) == (old self).weight_of(key) }
   claim @size() == (old self).size() and @total() == (old self).total()
+  claim identical(@journal, old @journal)
 
   keys = @storage.groups.sample(edit rng, count)
   proof @storage.groups.same_members_weigh_the_same(old @storage.groups)
+  proof @journal.still_leads_to(old @storage.groups, @storage.groups)
   keys
 }
 
@@ -134,24 +154,59 @@ pub fn DrawMap.reserve(edit self, more: Size) {
   claim every key: K { @weight_of(key) == (old self).weight_of(key) }
   claim @size() == (old self).size() and @total() == (old self).total()
   claim @storage.index.has_room(more)
+  claim identical(@journal, old @journal)
 
   @storage.reserve(more)
+  proof @journal.still_leads_to(old @storage.groups, @storage.groups)
 }
 
 // Returns the number of open trials.
 pub fn DrawMap.depth(self) -> Size { @journal.depth() }
 
 // Opens a trial, inside any that are open already. End it with `keep` or `roll_back`.
-pub fn DrawMap.begin(edit self) { @journal.begin() }
+pub fn DrawMap.begin(edit self) {
+  claim identical(@beginnings(), (old self).beginnings() + [@storage.groups])
+  claim @depth() == (old self).depth() + 1 and identical(@storage, old @storage)
+
+  @journal.begin(proof_only(@storage.groups))
+}
 
 // Ends the newest trial and leaves its changes in place, or returns false if none is open. Rolling
 // back a trial around it will still undo them.
-pub fn DrawMap.keep(edit self) -> ignorable Bool { @journal.keep() }
+pub fn DrawMap.keep(edit self) -> ignorable Bool {
+  claim result == ((old self).depth() > 0) and @depth() == (old self).depth() - Int(result)
+  claim identical(@beginnings(), (old self).beginnings()[..@depth()])
+  claim identical(@storage, old @storage)
+
+  @journal.keep()
+}
 
 // Ends the newest trial and undoes its changes, or returns false if none is open. The map then
 // answers every call as if that trial had never begun, even in what a generator draws.
-pub fn DrawMap.roll_back(edit self) -> ignorable Bool { @journal.roll_back(edit @storage) }
+pub fn DrawMap.roll_back(edit self) -> ignorable Bool {
+  claim result == ((old self).depth() > 0) and @depth() == (old self).depth() - Int(result)
+  claim identical(@beginnings(), (old self).beginnings()[..@depth()])
+  claim every key: K { @weight_of(key) == (old self).weight_before(key) }
+
+  // Every key is back at its old position in its group, and so are the size and the total.
+  claim @storage.groups.has_same_members((old self).beginnings().last() else old @storage.groups)
+
+  @journal.roll_back(edit @storage)
+}
 
 // Lists each key that differs from when the newest trial began, in the order in which they first
 // changed. The list is empty if no trial is open.
-pub fn DrawMap.changes(self) -> List<Change<K>> { @journal.changes(@storage) }
+pub fn DrawMap.changes(self) -> List<Change<K>> {
+  claim result.all_distinct(change => change.key)
+  claim every change in result {
+    change.before == @weight_before(change.key)
+      and change.after == @weight_of(change.key)
+      and change.before != change.after
+  }
+
+  claim every key: K {
+    @weight_of(key) == @weight_before(key) or any change in result { change.key == key }
+  }
+
+  @journal.changes(@storage)
+}

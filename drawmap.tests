@@ -83,7 +83,8 @@ fn expect_allowed_sample<K: Key + Hashable + Copy + Owned>(
   expect keys.size == min(count, model.count((_, weight) => weight > 0))
   expect Set.of(keys).size == keys.size
   expect keys.all(key => model.get(key) is some(weight) and weight > 0)
-  expect map == before
+  expect map.storage == before.storage
+  expect map.depth() == before.depth() and map.changes() == before.changes()
 }
 
 type SmallKey = Int where 0 <= it < 12

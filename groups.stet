@@ -263,6 +263,9 @@ pub fn Groups.set_slot(edit self, place: Place, slot: Size) {
 
 // Swaps a member with the one at another position in its group.
 pub fn Groups.swap(edit self, place: Place, position: Position) {
+  claim if (old self).is_valid() { @is_valid() }
+  claim @is_swap_of(old self, place, Place { group: place.group, position })
+
   @by_number[place.group].members.swap(place.position, position)
 }
 

@@ -5,10 +5,18 @@ import ./drawmap { DrawMap, Weight }
 import ./fingerprints { Digest, Fingerprint, TextWords, Word }
 import ./hashing { Hashable, is_never_mistaken }
 
-pub type Call<K: Owned> = set(K, Weight) | remove(K) | reserve(Size) | draw | sample(Size)
+pub type Call<K: Owned> =
+  | set(K, Weight)
+  | remove(K)
+  | reserve(Size)
+  | draw
+  | sample(Size)
+  | begin
+  | keep
+  | roll_back
 
 // A key that's removed, or given a weight of zero, is never drawn or sampled, whatever calls
-// follow, until one of them gives it a weight again.
+// follow, until one of them gives it a weight again or rolls that change back.
 fn stays_out<K: Key + Hashable + Copy + Owned>(
   edit map: DrawMap<K>,
   edit rng: Rng,
@@ -19,8 +27,12 @@ fn stays_out<K: Key + Hashable + Copy + Owned>(
   claim result
 
   if is_removed { map.remove(key) } else { map.set(key, 0) }
+
+  // This many of the open trials began before that change.
+  var around = map.depth()
   for call in calls {
-    invariant not map.has_weight(key)
+    invariant not map.has_weight(key) and around <= map.depth()
+    invariant every trial, was in map.beginnings() { trial < around or not was.has_weight(key) }
 
     match call {
       :set(other, weight) if other == key and weight > 0 => break
@@ -29,10 +41,55 @@ fn stays_out<K: Key + Hashable + Copy + Owned>(
       :reserve(more) => map.reserve(more)
       :draw => if map.draw(edit rng) == key { return false }
       :sample(count) => if map.sample(edit rng, count).has(key) { return false }
+      :begin => map.begin()
+      :keep => {
+        map.keep()
+        around = min(around, map.depth())
+      }
+      :roll_back if around > 0 and around == map.depth() => break
+      :roll_back => _ = map.roll_back()
     }
   }
 
   true
+}
+
+// Whatever calls are made in a trial, rolling it back gives the map that it began with, and leaves
+// the trials around it as they were. The calls stop before one that would end the trial.
+fn comes_back<K: Key + Hashable + Copy + Owned>(
+  edit map: DrawMap<K>,
+  edit rng: Rng,
+  calls: [Call<K>],
+) {
+  claim map.is_arranged_as(old map) and map.depth() == (old map).depth()
+  claim identical(map.beginnings(), (old map).beginnings())
+
+  map.begin()
+  depth = map.depth()
+  spec began = map.beginnings()
+  for call in calls {
+    invariant map.depth() >= depth and identical(map.beginnings()[..depth], began)
+
+    match call {
+      :set(key, weight) => _ = map.set(key, weight)
+      :remove(key) => _ = map.remove(key)
+      :reserve(more) => map.reserve(more)
+      :draw => _ = map.draw(edit rng)
+      :sample(count) => _ = map.sample(edit rng, count)
+      :begin => map.begin()
+      :keep | :roll_back if map.depth() == depth => break
+      :keep => _ = map.keep()
+      :roll_back => _ = map.roll_back()
+    }
+  }
+
+  while map.depth() > depth {
+    invariant map.depth() >= depth and identical(map.beginnings()[..depth], began)
+
+    map.keep()
+  }
+
+  map.roll_back()
 }
 
 // The map's claims are proved for the types of key that it's used with. These three have each kind
@@ -47,10 +104,12 @@ pub fn use_each_kind_of_key(edit rng: Rng, number: Int, name: Text) -> Bool {
 fn use_map<K: Key + Hashable + Copy + Owned>(edit rng: Rng, key: K) -> Bool {
   claim result
 
-  var map = DrawMap<K>.new()
+  var map = DrawMap<K>.new(), tried = DrawMap<K>.new()
+  comes_back(edit tried, edit rng, [])
   map.set(key, 1)
   map.has(key)
     and map.get(key) == 1
+    and map.changes().is_empty()
     and map.draw(edit rng) == key
     and stays_out(edit map, edit rng, key, true, [])
 }

@@ -20,12 +20,29 @@ pub data Standing { weight: Weight, position: Position }
 pub spec fn Storage.is_valid(self) -> Bool { @is_valid_but_for(no_gap) }
 
 // The key now has this weight, or is gone if that's none, and nothing else has changed.
-spec fn Storage.is_change_of(self, was: Storage<K>, key: K, weight: Int?) -> Bool {
-  previous = was.groups.weight_of(key)
-  @is_valid()
-    and @groups.is_change_of(was.groups, key, weight)
-    and @groups.size == was.groups.size + Int(weight is not none) - Int(previous is not none)
-    and @groups.total.value() == was.groups.total.value() + (weight else 0) - (previous else 0)
+spec fn Storage.is_change_of(self, was: Storage<K>, key: K, weight: Weight?) -> Bool {
+  @is_valid() and @groups.is_result_of(was.groups, key, weight)
+}
+
+pub spec fn standing_in<K: Owned + Copy>(held: Groups<K>, key: K) -> Standing? {
+  claim result?.weight == held.weight_of(key)
+
+  place = try held.place_of(key)
+  Standing { weight: (try held.at(place)).weight(), position: place.position }
+}
+
+// `now` is one change of this key away from `was`, where the key had this standing.
+pub spec fn can_undo<K: Owned + Copy>(
+  now: Groups<K>,
+  key: K,
+  standing: Standing?,
+  was: Groups<K>,
+) -> Bool {
+  opaque
+
+  was.is_well_formed()
+    and standing == standing_in(was, key)
+    and now.is_result_of(was, key, standing_in(now, key)?.weight)
 }
 
 pub fn Storage.new() -> Storage<K> {
@@ -41,6 +58,8 @@ pub inline fn Storage.get(self, key: K) -> Weight? {
 }
 
 pub fn Storage.standing(self, key: K) -> Standing? {
+  claim if @is_valid() { result == standing_in(@groups, key) }
+
   slot = try @find(key)
   Standing { weight: @weight_at(slot), position: @index.place(slot).position }
 }
@@ -73,24 +92,50 @@ pub fn Storage.remove(edit self, key: K) -> Weight? {
   _ = @groups.swap_remove(place, weight)
   @groups.release_spare_memory(place.group)
   proof if (old self).is_valid() { @follows_removal(old self, key, slot, place) }
+  spec with_gap = @groups
   @close_gap(slot)
+  proof if (old self).is_valid() {
+    @groups.is_result_too(old @groups, with_gap, old @groups, key, none)
+  }
+
   weight
 }
 
 // Undoes the latest change, given its key and the standing that this had before it.
-pub fn Storage.undo(edit self, key: K, standing: Standing?) {
+pub fn Storage.undo(edit self, key: K, standing: Standing?, was: ProofOnly<Groups<K>>) {
+  spec is_sound = (old self).is_valid() and can_undo(old @groups, key, standing, was)
+  spec weight = standing_in(old @groups, key)?.weight
+
+  claim if is_sound { @is_valid() and @groups.has_same_members(was) }
+
   if standing is some(before) {
     _ = @set(key, before.weight)
 
     // A key that left its group has come back at the end, where the one that filled its gap was.
+    spec unswapped = @groups
     @swap_to(key, before.position)
+    proof if is_sound
+        and was.place_of(key) is some(home)
+        and unswapped.place_of(key) is some(back) {
+      unswapped.is_one_swap_from_start(old @groups, was, key, weight, before.weight, home, back)
+      @groups.occupants_decide_the_rest(was)
+    }
   } else {
     _ = @remove(key)
+    proof if is_sound {
+      @groups.removal_undoes_addition(old @groups, was, key, weight)
+    }
   }
 }
 
 // Swaps a key with the member at this position in its group.
 fn Storage.swap_to(edit self, key: K, position: Position) {
+  claim if (old self).is_valid() {
+    @is_valid()
+      and (old @groups).place_of(key) is some(from)
+      and @groups.is_swap_of(old @groups, from, Place { group: from.group, position })
+  }
+
   slot = @find(key) else panic("only a key that's there can be moved")
   place = @index.place(slot)
   if place.position == position { return }
@@ -98,8 +143,12 @@ fn Storage.swap_to(edit self, key: K, position: Position) {
   other = @groups.member(Place { group: place.group, position })
   other_slot = other.slot() else @search_for(other)
   @index.update(slot, @weight_at(slot), position)
+  spec between = @index
   @index.update(other_slot, other.weight(), place.position)
   @groups.swap(place, position)
+  proof if (old self).is_valid() {
+    @follows_swap(old self, between, place, Place { group: place.group, position })
+  }
 }
 
 // Drops the slot of a member that has been removed.
@@ -107,6 +156,7 @@ inline fn Storage.close_gap(edit self, slot: Size) {
   spec is_sound = (old self).is_valid_but_for(slot) and (old @index).entry(slot) is not none
 
   claim if is_sound { @is_valid() and @groups.has_same_weights(old @groups) }
+  claim @groups.has_same_members(old @groups)
 
   var gap = slot
   while @fill_gap(gap) is some(next) {
@@ -136,6 +186,7 @@ inline fn Storage.fill_gap(edit self, gap: Size) -> Size? {
 
 pub fn Storage.reserve(edit self, more: Size) {
   claim if (old self).is_valid() { @is_valid() and @groups.has_same_weights(old @groups) }
+  claim @groups.has_same_members(old @groups)
   claim @index.has_room(more)
   claim if (old @index).has_room(more) { identical(self, old self) }
 
@@ -151,7 +202,10 @@ fn Storage.add(edit self, key: K, weight: Weight) {
   spec was = self
   slot = @index.insert(key.drawmap_probe(), weight, @groups.next_position(weight))
   @groups.push(key, weight, slot)
-  proof if is_sound { @follows_addition(was, slot, key, weight) }
+  proof if is_sound {
+    @follows_addition(was, slot, key, weight)
+    @groups.is_result_too(old @groups, @groups, was.groups, key, weight)
+  }
 }
 
 // Returns the weight that the key had.

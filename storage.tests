@@ -15,6 +15,7 @@ test "undoing a change puts every key back where it was" {
   var storage = Storage<(Int, Bool)>.new()
   for n in 0..4 { _ = storage.set(keys[n], base + n) }
   standings = keys.map(key => storage.standing(key))
+  was: ProofOnly<Groups<(Int, Bool)>> = proof_only(storage.groups)
 
   changed = each(0..5)
   if each(true, false) {
@@ -23,7 +24,7 @@ test "undoing a change puts every key back where it was" {
     _ = storage.set(keys[changed], each(0, 7, 100, 1 << 40, 1 << 62))
   }
 
-  storage.undo(keys[changed], standings[changed])
+  storage.undo(keys[changed], standings[changed], was)
   expect keys.map(key => storage.standing(key)) == standings
   expect storage.groups.by_number[group_of(base)].members.map(member => member.key) == keys[..4]
 }

@@ -169,6 +169,183 @@ pub proof fn Groups.removal_loses_one_key(self, was: Groups<K>, removed: Place, 
   prove was.at(was.last_place(removed.group)) is not none
 }
 
+// Returns a member's key and weight. Its slot is left out, since no answer depends on that.
+pub spec fn Groups.occupant(self, place: Place) -> (K, Int)? {
+  member = try @at(place)
+  (member.key, member.weight())
+}
+
+// Returns what a place will hold once this key has this weight, or is gone if that's none.
+pub spec fn Groups.occupant_after(self, key: K, weight: Weight?, place: Place) -> (K, Int)? {
+  from = @place_of(key)
+  if weight is some(given) and group_of(given) == place.group {
+    position = if from is some(stays) and stays.group == place.group {
+      stays.position
+    } else {
+      @by_number[place.group].members.size
+    }
+
+    return if place.position == position { some((key, given)) } else { @occupant(place) }
+  }
+
+  if from is some(left) {
+    if place == @last_place(left.group) { return none }
+    if place == left { return @occupant(@last_place(left.group)) }
+  }
+
+  @occupant(place)
+}
+
+pub spec fn Groups.is_arranged_after(self, was: Groups<K>, key: K, weight: Weight?) -> Bool {
+  opaque
+
+  every place: Place {
+    identical(@occupant(place), was.occupant_after(key, weight, place))
+  }
+}
+
+// Giving `key` this weight in `was`, or removing it if that's none, would give these groups.
+pub spec fn Groups.is_result_of(self, was: Groups<K>, key: K, weight: Weight?) -> Bool {
+  @has_weights_after(was, key, weight) and @is_arranged_after(was, key, weight)
+}
+
+pub spec fn Groups.has_weights_after(self, was: Groups<K>, key: K, weight: Weight?) -> Bool {
+  previous = was.weight_of(key)
+  @is_change_of(was, key, weight)
+    and @size == was.size + Int(weight is not none) - Int(previous is not none)
+    and @total.value() == was.total.value() + (weight else 0) - (previous else 0)
+}
+
+// The slots that members keep make no difference to `is_result_of`, on either side.
+pub proof fn Groups.is_result_too(
+  self,
+  was: Groups<K>,
+  like: Groups<K>,
+  was_like: Groups<K>,
+  key: K,
+  weight: Weight?,
+) {
+  require @is_well_formed(), was.is_well_formed(), like.is_well_formed(), was_like.is_well_formed()
+  require @has_same_members(like), was_like.has_same_members(was)
+  require like.is_result_of(was_like, key, weight)
+  claim @is_result_of(was, key, weight)
+
+  @same_members_weigh_the_same(like)
+  was_like.same_members_weigh_the_same(was)
+  prove was.place_of(key) == was_like.place_of(key)
+  prove every place: Place { identical(@occupant(place), like.occupant(place)) }
+  prove every place: Place { identical(was.occupant(place), was_like.occupant(place)) }
+  prove every group: GroupNumber { was.last_place(group) == was_like.last_place(group) }
+}
+
+pub spec fn swapped(place: Place, a: Place, b: Place) -> Place {
+  if place == a { b } else if place == b { a } else { place }
+}
+
+pub spec fn Groups.is_swap_of(self, was: Groups<K>, a: Place, b: Place) -> Bool {
+  every place: Place { identical(@at(place), was.at(swapped(place, a, b))) }
+}
+
+pub spec fn Groups.is_well_formed(self) -> Bool { @is_valid() and @has_distinct_keys() }
+
+pub proof fn Groups.occupants_decide_the_rest(self, was: Groups<K>) {
+  require @is_valid(), was.is_valid(), @size == was.size, @total.value() == was.total.value()
+  require every place: Place { identical(@occupant(place), was.occupant(place)) }
+  claim @has_same_members(was)
+
+  prove every n in 0..group_count {
+    @by_number[n].members.size == was.by_number[n].members.size
+  } by {
+    @has_size(n, was.by_number[n].members.size)
+  }
+}
+
+proof fn Groups.has_size(self, group: GroupNumber, size: Int) {
+  require @is_valid(), 0 <= size <= position_count
+  require every position: Position {
+    (@occupant(Place { group, position }) is none) == (position >= size)
+  }
+
+  claim @by_number[group].members.size == size
+
+  position = min(size, @by_number[group].members.size)
+  prove if position < position_count {
+    (@occupant(Place { group, position }) is none) == (position >= size)
+  }
+}
+
+// Removing a key that has just been added leaves every member where it was at the start.
+pub proof fn Groups.removal_undoes_addition(
+  self,
+  changed: Groups<K>,
+  start: Groups<K>,
+  key: K,
+  weight: Weight?,
+) {
+  require @is_well_formed(),
+    changed.is_well_formed(),
+    start.is_well_formed(),
+    start.place_of(key) is none
+  require changed.is_result_of(start, key, weight), @is_result_of(changed, key, none)
+  claim @has_same_members(start)
+
+  if weight is some(given) {
+    prove changed.place_of(key) is some(added)
+      and identical(changed.occupant(added), start.occupant_after(key, weight, added))
+    prove changed.place_of(key) is some(added)
+      and added.group == group_of(given)
+      and added.position == start.by_number[added.group].members.size
+    changed.has_size(group_of(given), start.by_number[group_of(given)].members.size + 1)
+    prove changed.place_of(key) == changed.last_place(group_of(given))
+  }
+
+  @occupants_decide_the_rest(start)
+}
+
+// Setting a key's weight back leaves every member where it was at the start, but for one swap.
+pub proof fn Groups.is_one_swap_from_start(
+  self,
+  changed: Groups<K>,
+  start: Groups<K>,
+  key: K,
+  weight: Weight?,
+  previous: Weight,
+  home: Place,
+  back: Place,
+) {
+  require @is_well_formed(), changed.is_well_formed(), start.is_well_formed()
+  require start.place_of(key) == home, start.weighs(home, previous), @place_of(key) == back
+  require changed.is_result_of(start, key, weight), @is_result_of(changed, key, previous)
+  claim back.group == home.group
+  claim every place: Place {
+    identical(@occupant(swapped(place, back, home)), start.occupant(place))
+  }
+
+  start.is_in_its_group(home)
+  @is_in_its_group(back)
+  if weight is some(given) and group_of(given) == home.group {
+    prove identical(changed.occupant(home), some((key, given)))
+    prove changed.place_of(key) == home
+    prove identical(@occupant(home), some((key, previous)))
+    prove back == home
+  } else {
+    if weight is some(given) {
+      prove changed.place_of(key) is some(added)
+        and identical(changed.occupant(added), start.occupant_after(key, weight, added))
+      prove changed.place_of(key) is some(added)
+        and added.group == group_of(given)
+        and added.position == start.by_number[added.group].members.size
+      changed.has_size(group_of(given), start.by_number[group_of(given)].members.size + 1)
+      prove changed.place_of(key) == changed.last_place(group_of(given))
+      prove start.at(changed.last_place(group_of(given))) is none
+    }
+
+    changed.has_size(home.group, start.by_number[home.group].members.size - 1)
+    prove identical(@occupant(start.last_place(home.group)), some((key, previous)))
+    prove back == start.last_place(home.group)
+  }
+}
+
 // These keys all differ, and each has a weight above zero.
 pub spec fn Groups.are_drawable(self, keys: [K]) -> Bool {
   every i in 0..keys.size {

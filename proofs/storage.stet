@@ -116,11 +116,13 @@ proof fn Storage.follows_addition(self, was: Storage<K>, slot: Size, key: K, wei
   require @index.entry(slot) is some(entry)
     and is_fingerprint_of(key, entry.fingerprint)
     and entry.describes(weight, added.position)
+  require added.position == was.groups.by_number[added.group].members.size
   require was.groups.at(added) is none, @groups.differs_only_at(was.groups, added)
   require @groups.at(added) is some(member) and member.has(key, weight, slot)
 
   claim @is_valid()
   claim @groups.is_change_of(was.groups, key, weight)
+  claim @groups.is_arranged_after(was.groups, key, weight)
 
   prove @points_at(slot, added)
   prove @groups.has_distinct_keys()
@@ -149,6 +151,7 @@ proof fn Storage.follows_change(
   require was.groups.has_key_at(changed, key)
   claim @is_valid()
   claim @groups.is_change_of(was.groups, key, weight)
+  claim @groups.is_arranged_after(was.groups, key, weight)
 
   prove @groups.has_distinct_keys()
   prove @entries_match_members(no_gap)
@@ -172,6 +175,7 @@ proof fn Storage.follows_removal(self, was: Storage<K>, key: K, gap: Size, remov
 
   claim @is_valid_but_for(gap), @index.entry(gap) is not none
   claim @groups.is_change_of(was.groups, key, none)
+  claim @groups.is_arranged_after(was.groups, key, none)
 
   was.groups.is_in_its_group(last)
   prove was.points_at(was.slot_of(last), last)
@@ -202,6 +206,7 @@ proof fn Storage.follows_move(
   require was.groups.at(last) is some(filler)
     and between.is_update_of(was.index, was.slot_of(last), filler.weight(), removed.position)
   require @index.is_update_of(between, slot, weight, added.position)
+  require added.position == was.groups.by_number[added.group].members.size
   require was.groups.at(added) is none
   require was.groups.at(removed) is some(moved)
     and @groups.at(added) is some(member)
@@ -214,6 +219,7 @@ proof fn Storage.follows_move(
 
   claim @is_valid()
   claim @groups.is_change_of(was.groups, key, weight)
+  claim @groups.is_arranged_after(was.groups, key, weight)
 
   was.groups.is_in_its_group(last)
   prove was.points_at(was.slot_of(last), last)
@@ -231,5 +237,33 @@ proof fn Storage.follows_move(
     }
 
     @groups.at(place) is none or @points_at(found, place)
+  }
+}
+
+proof fn Storage.follows_swap(
+  self,
+  was: Storage<K>,
+  between: Slots<K.IndexedAs>,
+  a: Place,
+  b: Place,
+) {
+  require was.is_valid(), @groups.is_valid(), @index.is_valid(), a.group == b.group
+  require was.groups.at(a) is some(first)
+    and between.is_update_of(was.index, was.slot_of(a), first.weight(), b.position)
+  require was.groups.at(b) is some(second)
+    and @index.is_update_of(between, was.slot_of(b), second.weight(), a.position)
+  require @groups.is_swap_of(was.groups, a, b)
+
+  claim @is_valid()
+
+  was.groups.is_in_its_group(a)
+  was.groups.is_in_its_group(b)
+  prove was.points_at(was.slot_of(a), a) and was.points_at(was.slot_of(b), b)
+  prove @points_at(was.slot_of(a), b) and @points_at(was.slot_of(b), a)
+  prove @groups.has_distinct_keys()
+  prove @entries_match_members(no_gap)
+  prove @entries_are_distinct(no_gap)
+  prove every place: Place {
+    @groups.at(place) is none or @points_at(was.slot_of(groups.swapped(place, a, b)), place)
   }
 }
