@@ -267,11 +267,6 @@ proof fn Groups.has_size(self, group: GroupNumber, size: Int) {
   }
 
   claim @by_number[group].members.size == size
-
-  position = min(size, @by_number[group].members.size)
-  prove if position < position_count {
-    (@occupant(Place { group, position }) is none) == (position >= size)
-  }
 }
 
 // Removing a key that has just been added leaves every member where it was at the start.

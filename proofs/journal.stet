@@ -42,10 +42,6 @@ proof fn Journal.follows_change(self, earlier: Journal<K>, was: Groups<K>, now: 
     and identical(undo.was, was)
     and can_undo(now, undo.key, undo.standing, was)
   claim @leads_to(now)
-
-  prove every at in 0..@undos.size {
-    identical(@groups_before(at, now), earlier.groups_before(at, was))
-  }
 }
 
 proof fn Journal.changed_one_key(self, now: Groups<K>, at: Size) {
@@ -68,12 +64,7 @@ proof fn Journal.can_undo_next(self, latest: Groups<K>, now: Groups<K>, at: Size
   claim can_undo(now, @undos[at].key, @undos[at].standing, @undos[at].was)
 
   undo = @undos[at]
-  prove can_undo(then, undo.key, undo.standing, undo.was)
-  prove if @undos.get(at + 1) is some(next) {
-    can_undo(@groups_before(at + 2, latest), next.key, next.standing, next.was)
-  }
 
-  prove then.is_well_formed()
   now.same_members_weigh_the_same(then)
   now.is_result_too(undo.was, then, undo.was, undo.key, standing_in(then, undo.key)?.weight)
 }
@@ -114,8 +105,6 @@ proof fn Journal.follows_roll_back(self, earlier: Journal<K>, latest: Groups<K>,
   prove every trial in @trials {
     if trial.start == @undos.size { is_alike(now, trial.was) }
   }
-
-  now.same_members_weigh_the_same(@trials[@trials.size - 1].was)
 }
 
 spec fn are_differences<K: Owned + Copy>(
