@@ -38,6 +38,60 @@ demo/main.stet simulates an outbreak. Run it with `stet build demo/main.stet -o 
 
 A weight is any Int from zero up, and a negative one panics. No floats are used, so totals never drift and chances aren't rounded. The same seed and the same calls give the same draws.
 
+## Trials
+A simulation can try out a move, and then keep it or roll it back:
+
+```stet
+import local/drawmap { DrawMap }
+
+fn shown(weight: Int?) -> Text {
+  if weight is some(amount) { "{amount}" } else { "absent" }
+}
+
+fn main() {
+  var weather = DrawMap<Text>.new()
+  weather.set("sun", 70)
+  weather.set("rain", 30)
+
+  weather.begin()
+  weather.set("rain", 300)
+  weather.remove("sun")
+  weather.set("fog", 8)
+  for change in weather.changes() {
+    Console.print("{change.key}: {shown(change.before)} to {shown(change.after)}")
+  }
+
+  // This move makes the total too large, so it's rejected.
+  if weather.total() <= 200 { weather.keep() } else { weather.roll_back() }
+  Console.print("the total is {weather.total()}, and fog is {shown(weather.get("fog"))}")
+}
+```
+
+That prints:
+
+```text
+rain: 30 to 300
+sun: 70 to absent
+fog: absent to 8
+the total is 100, and fog is absent
+```
+
+| Call | What it does |
+|-|-|
+| `begin()` | Opens a trial. Trials nest to any depth. |
+| `roll_back()` | Ends the newest trial, and undoes every addition, change of weight and removal since it began. |
+| `keep()` | Ends the newest trial, and leaves its changes in place. If an outer trial is open, they now belong to that one. |
+| `depth()` | Returns the number of open trials. |
+| `changes()` | Returns a `Change` for each key that differs from when the newest trial began, with its `key` and its weights `before` and `after`. A weight is none where the key is absent, which isn't the same as zero. |
+
+`roll_back` and `keep` return whether there was a trial to end. With none open they do nothing, and `changes` is empty.
+
+Inside a trial, every other call works as usual. After a roll back, the map answers every call as if that trial had never begun, even in what a generator in a given state draws and samples, and in the order of `each`. Your generator isn't rewound, and room that the index gained stays. A copy of a map has the same open trials, and is independent from then on.
+
+`changes` gives keys in the order in which they first changed, and leaves out any that are back as they were. Setting a key to the weight that it has, removing a missing key, and whatever an inner trial rolled back don't count towards that order.
+
+`begin` and `depth` take constant time. Ending a trial or listing its changes takes at most time in proportion to the changes made in it, however large the map is. Those times are expected and amortized. In a map of a million names, a trial that changes six weights, lists them and rolls back takes about 3 µs. Each change keeps a copy of its key, and all of that memory is given back when the outermost trial ends.
+
 ## Keys
 A key can be Text, an integer, a Bool or a Char, or a tuple, list, array, variant, `data` record or distinct type that's made of those. Any other type of yours says how to hash itself:
 
@@ -83,27 +137,33 @@ These are nanoseconds per call, with a million keys in random order, as medians 
 
 ## What's proved, and what's tested
 Proved, by the claims in drawmap.stet and proved.stet and those that they rest on:
-- A new map is empty. `get` and `has` report the weight that a key was last given, until it's removed. `set` and `remove` return the old weight, and they and `reserve` leave every other key alone.
+- A new map is empty. `get` and `has` report the weight that a key was last given, until it's removed or that change is rolled back. `set` and `remove` return the old weight, and they and `reserve` leave every other key alone.
 - `reserve` leaves the index with the room that it's asked for.
 - Each key is stored once, in the group for its weight, and the index's copy of its place and weight is right.
 - Each group's total is the exact sum of its members' weights, `total()` is the sum of those, and `size()` is the number of keys.
 - `draw` only returns a key that `get` gives a weight above zero. It returns none exactly when there's no such key.
 - When a ticket, which is a number below the total, is turned into a group, each group gets as many tickets as its members weigh.
-- A key that's removed or given a weight of zero is never drawn or sampled, whatever calls follow, until it's given a weight again.
+- A key that's removed or given a weight of zero is never drawn or sampled, whatever calls follow, until it's given a weight again or that change is rolled back.
 - A sample has no repeats and no key without weight, and leaves every weight, the size and the total as they were. It has `count` keys, or else all of those that have weight.
+- A roll back leaves just the keys that were there when the trial began, each with the same weight and the same position in its group, whatever calls and inner trials came between. The size and the total are back too.
+- `begin` and `keep` change no key, weight or position. `depth()` counts the open trials. `keep` and `roll_back` return whether one was open, and otherwise leave every key as it was.
+- `changes` has exactly the keys that differ from when the newest trial began, each once, with both of its weights right.
 - Two different keys never share a fingerprint that the index trusts without comparing them. That covers integers of up to 64 bits, Bools, Chars, index types, and texts of up to 31 bytes. Keys with your own `hash` are kept apart even if it gives them the same result.
 
 Where the proofs stop:
 - They cover the calls that return. That a call ends, and doesn't panic, is only tested.
-- The map is proved for keys of Int, Text and `(Int, Bool)`, which are the three ways that the index recognizes a key. If a claim of your own relies on the map, your build proves it again for your type. Such a claim can write `map.weight_of(key)` for what `get` returns, and `map.has_weight(key)` if that's above zero.
+- The map is proved for keys of Int, Text and `(Int, Bool)`, which are the three ways that the index recognizes a key. If a claim of your own relies on the map, your build proves it again for your type. Such a claim can write `map.weight_of(key)` for what `get` returns, and `map.has_weight(key)` if that's above zero. `map.weight_before(key)` is its weight when the newest trial began.
 
 Only tested:
 - That draws and samples come up in the right proportions, which is tested statistically. The proofs leave out that a draw uses a fair ticket, and how it picks a member of that ticket's group.
 - That a seed draws the same keys as it does in the slow, plain version in plain.tests, even after a sample.
+- That draws, samples and the order of `each` depend on nothing but the generator and the keys' weights and positions, and so are the same after a roll back. The plain version copies the whole map for each trial.
+- The order of the list of changes.
 - That the built-in hashes spread keys out, by every one of their parts.
 - That `each` visits every key once.
 - That draws and searches take as few steps among a million keys as among a thousand, and that changes and removals stay quick with a million keys in one group.
-- That drifting weights and removed keys leave no memory behind in the groups.
+- That trials stay quick among a million keys, and when a million of them are nested.
+- That drifting weights, removed keys and roll backs leave no memory behind in the groups, and that trials give theirs back.
 
 The tests also compare the map with a plain Map, and with a plain array at a million keys.
 

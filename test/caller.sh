@@ -13,7 +13,7 @@ rm -f src/main.tests
 stet add "$package" local/drawmap
 
 cat > src/main.stet <<'END'
-import local/drawmap { DrawMap, Hashable }
+import local/drawmap { Change, DrawMap, Hashable }
 import random
 
 type Seat { row: Int, letter: Char }
@@ -26,6 +26,14 @@ Seat is Hashable {
 fn print_draws<K: Key + Hashable + Copy + Owned>(key_of: fn(Int) -> K) {
   var rng = random.new(1), map = DrawMap<K>.new()
   for n in 0..100 { map.set(key_of(n % 60), n) }
+
+  // A trial that's rolled back mustn't change the draws.
+  map.begin()
+  for n in 0..40 { map.remove(key_of(n)) }
+  for n in 30..90 { map.set(key_of(n), n << 40) }
+  changes: List<Change<K>> = map.changes()
+  if changes.size != 90 or not map.roll_back() { panic("the trial went wrong") }
+
   first: K = map.draw(edit rng) else panic("nothing was drawn")
   map.remove(first)
   Console.print("{map.sample(edit rng, 5).filter_map(key => map.get(key))}")
@@ -48,3 +56,15 @@ test "$(grep -cxF '[88, 86, 62, 66, 83]' draws.txt)" = 5
 # `proved require` or a claim on a trait.
 stet prove --fresh
 test ! -e proofs/found
+
+# The README's example of a trial prints what the README says.
+first_block_on_trials() {
+  sed -n '/^## Trials/,$p' "$package/README.md" | awk -v fence="\`\`\`$1" '
+    inside && $0 == "```" { exit }
+    inside { print }
+    $0 == fence { inside = 1 }'
+}
+
+first_block_on_trials stet > src/main.stet
+stet run > printed.txt
+first_block_on_trials text | diff - printed.txt
