@@ -112,7 +112,24 @@ pub inline fn DrawMap.draw(self, edit rng: Rng) -> read K? {
     every key: K { not @has_weight(key) }
   }
 
-  member = @storage.groups.member(try @storage.groups.draw(edit rng))
+  @drawn_key(try @storage.groups.draw(edit rng))
+}
+
+// Draws a key other than `avoided`, in proportion to the weights of those others. If only `avoided`
+// has a weight above zero it returns that, and if no key has, it returns none. Where `draw` would
+// give another key, this gives the same one and leaves the generator in the same state.
+pub fn DrawMap.draw_avoiding(self, edit rng: Rng, avoided: K) -> read K? {
+  from self
+
+  first = try @storage.groups.draw(edit rng)
+  if @storage.groups.member(first).key != avoided { return @drawn_key(first) }
+
+  // The avoided key's chance is shared among the others by weight, which keeps their proportions.
+  @drawn_key(@storage.groups.draw_other(edit rng, first) else first)
+}
+
+inline fn DrawMap.drawn_key(self, place: slots.Place) -> read K {
+  member = @storage.groups.member(place)
 
   // A simulation's next step is usually to change or remove this key.
   if member.slot() is some(slot) { @storage.index.prefetch(slot) }

@@ -284,6 +284,26 @@ pub inline fn Groups.draw(self, edit rng: Rng) -> Place? {
     @draw_wide_group(edit rng)
   }
 
+  @draw_member(edit rng, number)
+}
+
+// Draws as if the member at `avoided` had no weight, or returns none if no other member has any.
+// Repeating `draw` wouldn't do, since that member may have nearly all of the total.
+pub fn Groups.draw_other(self, edit rng: Rng, avoided: Place) -> Place? {
+  others_total = @total.value() - @member(avoided).weight()
+  if others_total == 0 { return none }
+  number = @group_holding_without(avoided, ticket_below(edit rng, others_total))
+
+  // If this is the avoided member's group, it has another member of over half that weight. So more
+  // than a third of these tries succeed.
+  loop {
+    place = @draw_member(edit rng, number)
+    if place != avoided { return place }
+  }
+}
+
+// Picks one of a group's members, with a chance of exactly its weight over the group's total.
+inline fn Groups.draw_member(self, edit rng: Rng, number: GroupNumber) -> Place {
   members = @by_number[number].members
 
   // Each try accepts its member with a chance of weight / 2^number, which is at least a half.
@@ -393,6 +413,13 @@ inline fn Groups.group_holding(self, ticket: i128) -> GroupNumber {
   }
 
   number
+}
+
+// This is `group_holding` once the member at `avoided` has given up its tickets, which are taken to
+// be the first of its group's.
+fn Groups.group_holding_without(self, avoided: Place, ticket: i128) -> GroupNumber {
+  number = @group_holding(ticket)
+  if number > avoided.group { number } else { @group_holding(ticket + @member(avoided).weight()) }
 }
 
 // This is `group_holding` in 64 bits, for when the total is narrow.

@@ -36,8 +36,19 @@ pub fn PlainMap.remove(edit self, key: K) -> ignorable Int? {
   none
 }
 
-pub fn PlainMap.draw(self, edit rng: Rng) -> K? {
-  totals = @groups.map(group => group.sum(entry => i128(entry.1)))
+pub fn PlainMap.draw(self, edit rng: Rng) -> K? { @draw_where(edit rng, _ => true) }
+
+pub fn PlainMap.draw_avoiding(self, edit rng: Rng, avoided: K) -> K? {
+  first = try @draw(edit rng)
+  if first != avoided { return first }
+  @draw_where(edit rng, key => key != avoided) else avoided
+}
+
+fn PlainMap.draw_where(self, edit rng: Rng, is_allowed: fn(K) -> Bool) -> K? {
+  totals = @groups.map(group => {
+    group.sum(((key, weight)) => if is_allowed(key) { i128(weight) } else { 0 })
+  })
+
   if totals.sum() == 0 { return none }
   var ticket = ticket_below(edit rng, totals.sum()), number = 63
   while ticket >= totals[number] {
@@ -47,7 +58,7 @@ pub fn PlainMap.draw(self, edit rng: Rng) -> K? {
 
   loop {
     (key, weight) = @groups[number][rng.below(@groups[number].size)]
-    if rng.next() >> (64 - number) < u64(weight) { return key }
+    if rng.next() >> (64 - number) < u64(weight) and is_allowed(key) { return key }
   }
 }
 
