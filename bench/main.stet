@@ -33,6 +33,7 @@ fn time_all<K: Key + Hashable + Copy + Owned>(key_count: Size, key_of: fn(Int) -
   time("get, absent", key_count, n => map.get(absent[n]) else 0)
   time("set", calls, n => map.set(wanted[n], random_weight(edit rng)) else 0)
   time("draw", calls, _ => Int(map.draw(edit rng) is not none))
+  time("draw, avoiding a key", calls, n => Int(map.draw_avoiding(edit rng, wanted[n]) is not none))
   time("draw, then set", calls, _ => {
     key: K = map.draw(edit rng) else panic("every key has weight")
     map.set(key, random_weight(edit rng)) else 0

@@ -35,6 +35,10 @@ fn print_draws<K: Key + Hashable + Copy + Owned>(key_of: fn(Int) -> K) {
   if changes.size != 90 or not map.roll_back() { panic("the trial went wrong") }
 
   first: K = map.draw(edit rng) else panic("nothing was drawn")
+  var other_rng = copy rng
+  other = map.draw_avoiding(edit other_rng, first) else panic("no other key was drawn")
+  if other == first { panic("the avoided key was drawn") }
+
   map.remove(first)
   Console.print("{map.sample(edit rng, 5).filter_map(key => map.get(key))}")
 }

@@ -64,10 +64,32 @@ fn check_work_of_draws(key_count: Size) {
 
   for _ in 0..draws { _ = map.draw(edit rng) }
 
+  check(F64(numbers_used(edit rng)) / F64(draws) < 5.2, "a draw takes about five random numbers")
+}
+
+// The avoided key has nearly all of the weight, so nearly every call has to draw a second time.
+// Each draw takes five numbers, and a quarter of the first's tickets are out of range, which adds a
+// third.
+fn check_work_of_avoiding(key_count: Size) {
+  draws = 1_000_000
+  tasks.isolated(limits: tasks.Limits { cpu: :total(30s) }, () => {
+    var rng = random.new(1), map = DrawMap<Int>.new()
+    for key in 1..key_count { map.set(key, 1) }
+    map.set(0, 1 << 62)
+    for _ in 0..draws {
+      check(map.draw_avoiding(edit rng, 0) is some(key) and key != 0, "another key is drawn")
+    }
+
+    check(F64(numbers_used(edit rng)) / F64(draws) < 10.4, "avoiding a key takes about two draws")
+  })
+}
+
+// Returns how many numbers a generator whose seed was 1 has given.
+fn numbers_used(edit rng: Rng) -> Int {
   following = rng.next()
   var replay = random.new(1), used = 0
   while replay.next() != following { used += 1 }
-  check(F64(used) / F64(draws) < 5.2, "a draw takes about five random numbers")
+  used
 }
 
 // One group holds every key here. This takes about a second, and would take many minutes if each
@@ -92,5 +114,8 @@ fn check_work_of_changes() {
 fn main() {
   check_work_of_changes()
   check_simulation()
-  for key_count in [1_000, million] { check_work_of_draws(key_count) }
+  for key_count in [1_000, million] {
+    check_work_of_draws(key_count)
+    check_work_of_avoiding(key_count)
+  }
 }
