@@ -120,6 +120,15 @@ pub inline fn DrawMap.draw(self, edit rng: Rng) -> read K? {
 // give another key, this gives the same one and leaves the generator in the same state.
 pub fn DrawMap.draw_avoiding(self, edit rng: Rng, avoided: K) -> read K? {
   from self
+  claim (result is none) == (@total() == 0)
+  claim if result is some(key) { @has_weight(key) }
+  claim if result is none {
+    every key: K { not @has_weight(key) }
+  }
+
+  claim if result == avoided {
+    every key: K { key == avoided or not @has_weight(key) }
+  }
 
   first = try @storage.groups.draw(edit rng)
   if @storage.groups.member(first).key != avoided { return @drawn_key(first) }

@@ -290,6 +290,14 @@ pub inline fn Groups.draw(self, edit rng: Rng) -> Place? {
 // Draws as if the member at `avoided` had no weight, or returns none if no other member has any.
 // Repeating `draw` wouldn't do, since that member may have nearly all of the total.
 pub fn Groups.draw_other(self, edit rng: Rng, avoided: Place) -> Place? {
+  claim if @is_valid() and result is some(place) {
+    place != avoided and @at(place) is some(member) and member.weight() > 0
+  }
+
+  claim if @is_valid() and result is none {
+    every place: Place { place == avoided or @at(place) is none or @weighs(place, 0) }
+  }
+
   others_total = @total.value() - @member(avoided).weight()
   if others_total == 0 { return none }
   number = @group_holding_without(avoided, ticket_below(edit rng, others_total))
@@ -418,8 +426,11 @@ inline fn Groups.group_holding(self, ticket: i128) -> GroupNumber {
 // This is `group_holding` once the member at `avoided` has given up its tickets, which are taken to
 // be the first of its group's.
 fn Groups.group_holding_without(self, avoided: Place, ticket: i128) -> GroupNumber {
-  number = @group_holding(ticket)
-  if number > avoided.group { number } else { @group_holding(ticket + @member(avoided).weight()) }
+  claim if @is_valid() and ticket >= 0 { @holds_ticket_without(avoided, result, ticket) }
+
+  (number, skipped) = (@group_holding(ticket), @member(avoided).weight())
+  proof if @is_valid() { @tickets_are_in_order() }
+  if number > avoided.group { number } else { @group_holding(ticket + skipped) }
 }
 
 // This is `group_holding` in 64 bits, for when the total is narrow.

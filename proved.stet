@@ -10,6 +10,7 @@ pub type Call<K: Owned> =
   | remove(K)
   | reserve(Size)
   | draw
+  | draw_avoiding(K)
   | sample(Size)
   | begin
   | keep
@@ -40,6 +41,7 @@ fn stays_out<K: Key + Hashable + Copy + Owned>(
       :remove(other) => _ = map.remove(other)
       :reserve(more) => map.reserve(more)
       :draw => if map.draw(edit rng) == key { return false }
+      :draw_avoiding(other) => if map.draw_avoiding(edit rng, other) == key { return false }
       :sample(count) => if map.sample(edit rng, count).has(key) { return false }
       :begin => map.begin()
       :keep => {
@@ -75,6 +77,7 @@ fn comes_back<K: Key + Hashable + Copy + Owned>(
       :remove(key) => _ = map.remove(key)
       :reserve(more) => map.reserve(more)
       :draw => _ = map.draw(edit rng)
+      :draw_avoiding(key) => _ = map.draw_avoiding(edit rng, key)
       :sample(count) => _ = map.sample(edit rng, count)
       :begin => map.begin()
       :keep | :roll_back if map.depth() == depth => break
@@ -92,6 +95,21 @@ fn comes_back<K: Key + Hashable + Copy + Owned>(
   map.roll_back()
 }
 
+// Unless an ordinary draw gives the avoided key, a draw that avoids it gives the same answer, and
+// leaves the generator in the same state.
+fn follows_ordinary_draw<K: Key + Hashable + Copy + Owned>(
+  map: DrawMap<K>,
+  start: Rng,
+  avoided: K,
+) -> ProofOnly<Bool> {
+  claim result
+
+  var rng = copy start, other_rng = copy start
+  ordinary = map.draw(edit rng)
+  avoiding = map.draw_avoiding(edit other_rng, avoided)
+  proof_only(ordinary == avoided or (avoiding == ordinary and identical(rng, other_rng)))
+}
+
 // The map's claims are proved for the types of key that it's used with. These three have each kind
 // of fingerprint.
 pub fn use_each_kind_of_key(edit rng: Rng, number: Int, name: Text) -> Bool {
@@ -106,6 +124,7 @@ fn use_map<K: Key + Hashable + Copy + Owned>(edit rng: Rng, key: K) -> Bool {
 
   var map = DrawMap<K>.new(), tried = DrawMap<K>.new()
   comes_back(edit tried, edit rng, [])
+  _ = follows_ordinary_draw(tried, rng, key)
   map.set(key, 1)
   map.has(key)
     and map.get(key) == 1
