@@ -70,6 +70,7 @@ fn comes_back<K: Key + Hashable + Copy + Owned>(
   depth = map.depth()
   spec began = map.beginnings()
   for call in calls {
+    // This trial and those around it are still open, with the same beginnings.
     invariant map.depth() >= depth and identical(map.beginnings()[..depth], began)
 
     match call {

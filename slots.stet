@@ -148,6 +148,7 @@ pub inline fn Slots.find(self, probe: Probe<F>, holds_key: fn(Place) -> Bool) ->
   var slot = @home(probe)
   if F.is_wide { @items.prefetch(slot + 2) }
   while @items[slot].word != empty {
+    // The search wraps around, so it stays inside the array.
     invariant slot < @items.size
     invariant every passed: Size {
       if is_on_the_way(passed, @home(probe), slot)

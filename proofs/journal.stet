@@ -65,7 +65,6 @@ proof fn Journal.can_undo_next(self, latest: Groups<K>, now: Groups<K>, at: Size
 
   undo = @undos[at]
 
-  now.same_members_weigh_the_same(then)
   now.is_result_too(undo.was, then, undo.was, undo.key, standing_in(then, undo.key)?.weight)
 }
 
