@@ -31,12 +31,15 @@ demo/main.stet simulates an outbreak. Run it with `stet build demo/main.stet -o 
 | `get(key)`, `has(key)` | Return the key's weight or none, and whether it's there. |
 | `remove(key)` | Removes a key, and returns its weight or none. |
 | `draw(edit rng)` | Returns a key with a chance of its weight over the total, or none if the total is zero. |
+| `draw_avoiding(edit rng, key)` | Draws one of the other keys, in proportion to their weights. **If only `key` has a weight above zero, it returns `key`.** If the total is zero, it returns none. `key` needn't be in the map. |
 | `sample(edit rng, count)` | Draws `count` keys without replacement, and returns them in the order drawn. **If fewer have a weight above zero, it returns just those.** It needs a map that it can edit, but leaves it as it was. |
 | `size()`, `total()` | Return the number of keys, and the sum of their weights as an i128. |
 | `each(visit)` | Calls `visit(key, weight)` for every key, in no particular order. |
 | `reserve(more)` | Makes room in the index for that many more keys. |
 
 A weight is any Int from zero up, and a negative one panics. No floats are used, so totals never drift and chances aren't rounded. The same seed and the same calls give the same draws.
+
+Where `draw` would give another key, `draw_avoiding` gives that same key and leaves the generator in the same state. So a saved run that switches to it goes the same way until its first repeat.
 
 ## Trials
 A simulation can try out a move, and then keep it or roll it back:
@@ -112,6 +115,8 @@ Constant time doesn't hold for keys that an attacker chooses. The built-in hashe
 ## How it works, and how fast
 Weights from 2^(n - 1) to 2^n - 1 share a dense array, and a flat hash index holds each key's group and position. A draw picks one of at most 63 groups by their totals, and then tries random members, each of which is accepted at least half the time. So `get`, `set`, `remove` and `draw` take expected constant time, and `sample` takes that for each key. For `set` and `remove` that's amortized, as a call occasionally resizes an array or rebuilds the index.
 
+`draw_avoiding` makes an ordinary draw, and if that gives the avoided key, a second one with that key's weight left out. So it takes expected constant time too, even if the avoided key has nearly all of the weight.
+
 Most of the time goes on cache misses, so the index also keeps a copy of each weight below 2^31, and of each key that's an integer of up to 64 bits or a Text of up to 31 bytes. A lookup of those reads only the index. That costs memory: a slot takes 16 bytes, or 40 for Text, and a million keys have about two million slots. With longer texts, other types of key or larger weights, a lookup visits the group too, and a simulation can take up to about twice as long. A distinct type, or one with a `where` such as Size, counts as another type.
 
 The index doesn't shrink after removals. A map that once had a million names keeps 84 MB until it's dropped.
@@ -142,7 +147,8 @@ Proved, by the claims in drawmap.stet and proved.stet and those that they rest o
 - Each key is stored once, in the group for its weight, and the index's copy of its place and weight is right.
 - Each group's total is the exact sum of its members' weights, `total()` is the sum of those, and `size()` is the number of keys.
 - `draw` only returns a key that `get` gives a weight above zero. It returns none exactly when there's no such key.
-- When a ticket, which is a number below the total, is turned into a group, each group gets as many tickets as its members weigh.
+- The same holds for `draw_avoiding`, which only returns the avoided key if no other has a weight above zero. Unless `draw` would give the avoided key, it gives the same answer and leaves the generator in the same state.
+- When a ticket, which is a number below the total, is turned into a group, each group gets as many tickets as its members weigh. In the second draw of `draw_avoiding`, that leaves out just the avoided key's weight.
 - A key that's removed or given a weight of zero is never drawn or sampled, whatever calls follow, until it's given a weight again or that change is rolled back.
 - A sample has no repeats and no key without weight, and leaves every weight, the size and the total as they were. It has `count` keys, or else all of those that have weight.
 - A roll back leaves just the keys that were there when the trial began, each with the same weight and the same position in its group, whatever calls and inner trials came between. The size and the total are back too.
@@ -155,13 +161,14 @@ Where the proofs stop:
 - The map is proved for keys of Int, Text and `(Int, Bool)`, which are the three ways that the index recognizes a key. If a claim of your own relies on the map, your build proves it again for your type. Such a claim can write `map.weight_of(key)` for what `get` returns, and `map.has_weight(key)` if that's above zero. `map.weight_before(key)` is its weight when the newest trial began.
 
 Only tested:
-- That draws and samples come up in the right proportions, which is tested statistically. The proofs leave out that a draw uses a fair ticket, and how it picks a member of that ticket's group.
+- That samples and draws, with or without a key to avoid, come up in the right proportions, which is tested statistically. The proofs leave out that a draw uses a fair ticket, and how it picks a member of that ticket's group.
 - That a seed draws the same keys as it does in the slow, plain version in plain.tests, even after a sample.
 - That draws, samples and the order of `each` depend on nothing but the generator and the keys' weights and positions, and so are the same after a roll back. The plain version copies the whole map for each trial.
 - The order of the list of changes.
 - That the built-in hashes spread keys out, by every one of their parts.
 - That `each` visits every key once.
 - That draws and searches take as few steps among a million keys as among a thousand, and that changes and removals stay quick with a million keys in one group.
+- That avoiding a key with nearly all of the weight takes the work of about two draws, among a thousand keys or a million.
 - That trials stay quick among a million keys, and when a million of them are nested.
 - That drifting weights, removed keys and roll backs leave no memory behind in the groups, and that trials give theirs back.
 
