@@ -142,26 +142,26 @@ These are nanoseconds per call, with a million keys in random order, as medians 
 
 ## What's proved, and what's tested
 Proved, by the claims in drawmap.stet and proved.stet and those that they rest on:
-- A new map is empty. `get` and `has` report the weight that a key was last given, until it's removed or that change is rolled back. `set` and `remove` return the old weight, and they and `reserve` leave every other key alone.
-- `reserve` leaves the index with the room that it's asked for.
+- A new map is empty. `get` and `has` report the weight that a key was last given, until it's removed or that change is rolled back. `set` and `remove` return the old weight, and change no other key's.
+- `reserve` makes the room that it's asked for, and changes no key or weight.
 - Each key is stored once, in the group for its weight, and the index's copy of its place and weight is right.
 - Each group's total is the exact sum of its members' weights, `total()` is the sum of those, and `size()` is the number of keys.
-- `draw` only returns a key that `get` gives a weight above zero. It returns none exactly when there's no such key.
-- The same holds for `draw_avoiding`, which only returns the avoided key if no other has a weight above zero. Unless `draw` would give the avoided key, it gives the same answer and leaves the generator in the same state.
-- When a ticket, which is a number below the total, is turned into a group, each group gets as many tickets as its members weigh. In the second draw of `draw_avoiding`, that leaves out just the avoided key's weight.
+- `draw` and `draw_avoiding` only return a key whose weight is above zero. They return none exactly when there's no such key.
+- `draw_avoiding` never returns the avoided key while another has a weight above zero. Where `draw` would give another key, it gives that same key and leaves the generator in the same state.
 - A key that's removed or given a weight of zero is never drawn or sampled, whatever calls follow, until it's given a weight again or that change is rolled back.
 - A sample has no repeats and no key without weight, and leaves every weight, the size and the total as they were. It has `count` keys, or else all of those that have weight.
 - A roll back leaves just the keys that were there when the trial began, each with the same weight and the same position in its group, whatever calls and inner trials came between. The size and the total are back too.
-- `begin` and `keep` change no key, weight or position. `depth()` counts the open trials. `keep` and `roll_back` return whether one was open, and otherwise leave every key as it was.
+- `begin` and `keep` change no key, weight or position. `depth()` counts the open trials. `keep` and `roll_back` return whether one was open, and change nothing if none was.
 - `changes` has exactly the keys that differ from when the newest trial began, each once, with both of its weights right.
-- Two different keys never share a fingerprint that the index trusts without comparing them. That covers integers of up to 64 bits, Bools, Chars, index types, and texts of up to 31 bytes. Keys with your own `hash` are kept apart even if it gives them the same result.
+- Two different keys are never taken for each other, even if they have the same hash.
 
 Where the proofs stop:
-- They cover the calls that return. That a call ends, and doesn't panic, is only tested.
+- **Each key's chance of being drawn is only tested.** Just one step is proved: the helpers that turn a random number into a group give each group exactly its share, with or without an avoided key. The proofs don't say that a draw gives a fair number to the right helper, or that it then picks fairly within the group.
+- The proofs cover the calls that return. That a call ends, and doesn't panic, is only tested.
 - The map is proved for keys of Int, Text and `(Int, Bool)`, which are the three ways that the index recognizes a key. If a claim of your own relies on the map, your build proves it again for your type. Such a claim can write `map.weight_of(key)` for what `get` returns, and `map.has_weight(key)` if that's above zero. `map.weight_before(key)` is its weight when the newest trial began.
 
 Only tested:
-- That samples and draws, with or without a key to avoid, come up in the right proportions, which is tested statistically. The proofs leave out that a draw uses a fair ticket, and how it picks a member of that ticket's group.
+- That samples and draws, with or without a key to avoid, come up in the right proportions, which is tested statistically.
 - That a seed draws the same keys as it does in the slow, plain version in plain.tests, even after a sample.
 - That draws, samples and the order of `each` depend on nothing but the generator and the keys' weights and positions, and so are the same after a roll back. The plain version copies the whole map for each trial.
 - The order of the list of changes.
