@@ -19,3 +19,20 @@
 - README.md said it was proved that the second draw of `draw_avoiding` leaves out just the avoided key's weight. Only the helper that does so is proved. With `draw_other` changed to pick its group by `group_holding`, `stet prove` still passes, though a test doesn't. The committed code is right, and README.md now says that the chances are only tested.
 - The rest of the list matches its claims.
 - `stet prove` prints "Not proved, since this program doesn't build their code" for lines of `sample`, `roll_back` and `changes`. That isn't a gap: `stet prove proved.stet` proves them, and a slip that was planted in each of the three was refused.
+
+## 2027-01-08, at c939231
+**No bug was found.** This review looked where the one above didn't. As its issue asked, it didn't check again what's called proved.
+
+### What was tried
+- **Other builds.** One script of 1.65 million steps, with trials, three kinds of key and weights up to 2^63 - 1, gave the same checksum of its answers in development, optimized, release, JavaScript and Wasm builds.
+- **Older versions.** With the calls that they lack left out, that script gave the same checksum as today in five earlier versions, back to the first finished one (add3aac).
+- **The order of draws.** Whole samples, the first samples from 3 million consecutive seeds, and five-step walks by `draw_avoiding` matched their exact chances. So did 30 million draws among a million keys. Each was tried with three sizes of weight, and the worst of the 12 chi-square tests was 1.9 standard deviations off.
+- **Ways to hold a map:** as a constant, in a Frozen, a list or a record, read by four tasks, and read and copied by eight parallel jobs, which gave the same answers as they did one at a time. Keeping a drawn key across a change never copied the whole map. Changing the map inside `each` doesn't compile.
+- **Awkward keys.** Types with a field, a case or a method named `hash` work. So do `none`, Frozen and Box keys, a variant of 400 cases, a record of 200 fields, an array of 160 KB, a chain a million deep, and equal keys built over different leftover bytes. A Moment, or a key that holds a Deque, doesn't compile.
+- **Time and memory.** Filling, listing `changes`, removing and rolling back 49,000 evenly spaced numbers took at most 14 ms, against a mean of 10, over 2,205 spacings. Permutations, bit strings and the bits of floats stayed quick with 786,432 keys, which fill the index to its limit. A map of 30 million keys worked. Five million rounds of nested trials on a changing set of keys stayed within 14 MB, and moving about a million keys to another group 300 times took 104 MB, against 50 MB at the start.
+- Both benchmarks run, even with one key, and the simulation's time and memory match README.md. `stet release` passes in a copy, and so does `stet prove deps` in a caller's project.
+
+### Gaps, for the owner to decide
+The three above still stand. These two break no rule, but README.md doesn't mention them.
+- **Even a tiny map takes about 3.5 KB.** A million maps of four numbers each, as with one map for each site's neighbors, took 3.6 GB. The same in Stet's own Map took 156 MB.
+- **A map can't be saved as it is.** A record that holds one can't be `Bytes`. Setting the keys in a new map, in the order that `each` gives them, did give the same 100,000 draws in three maps of a million keys. But README.md says "in no particular order", so someone who resumes a simulation from a file can't rely on that.
