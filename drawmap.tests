@@ -574,6 +574,70 @@ test "a trial doesn't grow with calls that change nothing, or that were rolled b
   })
 }
 
+type TrialStep = set(SmallKey, Weight) | remove(SmallKey) | begin | keep | roll_back
+
+// Makes the calls inside the trials that are open, and then keeps any inner ones that are left.
+fn play_round(edit map: DrawMap<Int>, round: [TrialStep]) {
+  depth = map.depth()
+  for step in round {
+    match step {
+      :set(key, weight) => _ = map.set(key, weight)
+      :remove(key) => _ = map.remove(key)
+      :begin => map.begin()
+      :keep => if map.depth() > depth { map.keep() }
+      :roll_back => if map.depth() > depth { map.roll_back() }
+    }
+  }
+
+  while map.depth() > depth { map.keep() }
+}
+
+test "no round of calls makes an open trial keep growing, however often it's repeated" (
+  weights: [Weight; 6],
+  round: List<TrialStep>,
+) {
+  tasks.isolated(limits: tasks.Limits { memory: 100_000 }, () => {
+    var map = map_of(weights)
+    map.begin()
+    for _ in 0..20_000 / (round.size + 1) { play_round(edit map, round) }
+
+    expect map.roll_back() and visited(map) == visited(map_of(weights))
+  })
+}
+
+// Each map's inner trials take at least 80 KB while they're open, and its outer one stays open.
+test "an open trial doesn't hold on to the memory of those that ended inside it" {
+  (is_kept, changes_in_each) = (each(true, false), each(0, 1))
+  tasks.isolated(limits: tasks.Limits { memory: 2_000_000 }, () => {
+    var maps = List.filled(40, map_of([1]))
+    for edit map in maps {
+      map.begin()
+      for weight in 0..10_000 {
+        map.begin()
+        for key in 0..changes_in_each { map.set(key, weight) }
+      }
+
+      for _ in 0..10_000 {
+        expect if is_kept { map.keep() } else { map.roll_back() }
+      }
+    }
+
+    expect maps.all(map => map.depth() == 1)
+  })
+}
+
+// The index takes 2 MB, so there's no room for a copy of it, or for a change for each of its slots.
+test "an open trial's memory doesn't depend on the room in the index" {
+  tasks.isolated(limits: tasks.Limits { memory: 3_000_000 }, () => {
+    var map = map_of([1, 2, 3])
+    map.reserve(60_000)
+    map.begin()
+    for weight in 0..200_000 { map.set(0, weight) }
+
+    expect map.roll_back() and map.storage.index.has_room(60_000)
+  })
+}
+
 test "groups that a roll back drains leave no memory behind" {
   present = each(0, 4_000)
   tasks.isolated(limits: tasks.Limits { memory: 1_000_000 }, () => {
