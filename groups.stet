@@ -452,7 +452,7 @@ inline fn Groups.narrow_group_holding(self, ticket: Int) -> GroupNumber {
 }
 
 // Returns the last group that has members, or -1 if none does.
-inline fn Groups.heaviest_group(self) -> Int {
+pub inline fn Groups.heaviest_group(self) -> Int {
   claim if @is_valid() { @tickets_above(result) == 0 }
 
   number = @nonempty.bit_width() - 1

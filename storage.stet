@@ -128,6 +128,34 @@ pub fn Storage.undo(edit self, key: K, standing: Standing?, was: ProofOnly<Group
   }
 }
 
+// Returns a copy whose index has no more room than its keys need.
+pub fn Storage.compact_copy(self) -> Storage<K> {
+  claim if @is_valid() { result.is_valid() }
+  claim result.groups.has_same_members(@groups)
+
+  var other = Storage<K> { groups: @groups, index: Slots.new(@groups.size) }
+  other.index_members()
+  other
+}
+
+// Replaces all of the members with these. It empties the index a key at a time, since that keeps
+// its room, and takes no longer if it has room for far more keys.
+pub fn Storage.restore(edit self, take saved: Groups<K>) {
+  claim if (old self).is_valid() and saved.is_well_formed() { @is_valid() }
+  claim @groups.has_same_members(saved)
+
+  while @groups.size > 0 {
+    invariant if (old self).is_valid() { @is_valid() }
+
+    key: K = @groups.last(@groups.heaviest_group()).key
+    _ = @remove(key)
+  }
+
+  @reserve(saved.size)
+  @groups = saved
+  @index_members()
+}
+
 // Swaps a key with the member at this position in its group.
 fn Storage.swap_to(edit self, key: K, position: Position) {
   claim if (old self).is_valid() {
@@ -238,7 +266,6 @@ fn Storage.change_large_weight(edit self, key: K, slot: Size, weight: Weight) ->
   @change_weight(key, slot, weight)
 }
 
-// This hashes a batch of keys before it inserts any, so that their cache misses overlap.
 fn Storage.rebuild_index(edit self, key_count: Size) {
   claim if (old self).is_valid() { @is_valid() }
   claim @groups.has_same_members(old @groups)
@@ -247,16 +274,28 @@ fn Storage.rebuild_index(edit self, key_count: Size) {
   // Freeing the old index first keeps the two from taking memory at once.
   @index = Slots.new(0)
   @index = Slots.new(key_count)
+  @index_members()
+}
+
+// Puts every member into an empty index. It hashes a batch of keys before it inserts any, so that
+// their cache misses overlap.
+fn Storage.index_members(edit self) {
+  spec is_sound = (old self).is_indexed_up_to(0, 0)
+
+  claim if is_sound { @is_valid() }
+  claim @groups.has_same_members(old @groups)
+  claim @index.room() >= (old @index).room() - @groups.size
+
   var batch = [Probe<K.IndexedAs>.from_word(0); rebuild_batch]
   for group in 0..group_count {
-    invariant @index.room() >= key_count - (old @groups).size_below(group)
+    invariant @index.room() >= (old @index).room() - (old @groups).size_below(group)
     invariant @groups.has_same_members(old @groups)
-    invariant if (old self).is_valid() { @is_indexed_up_to(group, 0) }
+    invariant if is_sound { @is_indexed_up_to(group, 0) }
 
     size = @groups.by_number[group].members.size
     spec room = @index.room()
     for start in 0..size by rebuild_batch {
-      invariant if (old self).is_valid() { @is_indexed_up_to(group, start) }
+      invariant if is_sound { @is_indexed_up_to(group, start) }
 
       count = min(rebuild_batch, size - start)
       for i in 0..count {
@@ -269,7 +308,7 @@ fn Storage.rebuild_index(edit self, key_count: Size) {
       for i in 0..count {
         invariant @index.room() == room - start - i
         invariant every j in i..count { @is_probe_of(group, start + j, batch[j]) }
-        invariant if (old self).is_valid() { @is_indexed_up_to(group, start + i) }
+        invariant if is_sound { @is_indexed_up_to(group, start + i) }
 
         @index_member(Place { group, position: start + i }, batch[i])
       }

@@ -28,3 +28,28 @@ test "undoing a change puts every key back where it was" {
   expect keys.map(key => storage.standing(key)) == standings
   expect storage.groups.by_number[group_of(base)].members.map(member => member.key) == keys[..4]
 }
+
+fn filled(weights: [Weight]) -> Storage<Text> {
+  var storage = Storage<Text>.new()
+  for key, weight in weights { _ = storage.set("{key}", weight) }
+  storage
+}
+
+test "a compact copy brings back every key's standing, and the index keeps its room" (
+  first: List<Weight>,
+  second: List<Weight>,
+) {
+  keys = List.filled_by(first.size + second.size, key => "{key}")
+  var original = filled(first), storage = filled(second)
+  original.reserve(1_000)
+  storage.reserve(1_000)
+  standings = keys.map(key => original.standing(key))
+
+  saved = original.compact_copy()
+  expect keys.map(key => saved.standing(key)) == standings
+  expect not saved.index.has_room(2 * first.size + 7)
+
+  storage.restore(saved.groups)
+  expect keys.map(key => storage.standing(key)) == standings
+  expect storage.index.has_room(1_000 - first.size)
+}
