@@ -25,7 +25,7 @@ pub type DrawMap<K: Key + Hashable + Copy + Owned> { storage: Storage<K>, journa
   claim @storage.is_valid()
   // Each group's total is the exact sum of its members' weights.
   claim every group in @storage.groups.by_number { group.has_exact_total() }
-  // The journal has each change that was made since the oldest open trial began.
+  // The journal can take the map back to where each open trial began.
   claim @journal.leads_to(@storage.groups)
 
 // What `get` returns, for claims to use. It's found among the members, without the index.
@@ -194,7 +194,7 @@ pub fn DrawMap.begin(edit self) {
   claim identical(@beginnings(), (old self).beginnings() + [@storage.groups])
   claim @depth() == (old self).depth() + 1 and identical(@storage, old @storage)
 
-  @journal.begin(proof_only(@storage.groups))
+  @journal.begin(@storage.groups)
 }
 
 // Ends the newest trial and leaves its changes in place, or returns false if none is open. Rolling
@@ -204,7 +204,7 @@ pub fn DrawMap.keep(edit self) -> ignorable Bool {
   claim identical(@beginnings(), (old self).beginnings()[..@depth()])
   claim identical(@storage, old @storage)
 
-  @journal.keep()
+  @journal.keep(@storage)
 }
 
 // Ends the newest trial and undoes its changes, or returns false if none is open. The map then

@@ -404,6 +404,59 @@ test "generated trials on a few keys do too" (key_count: SmallKey, width: Width,
   expect_same_trials_as_plain(List.filled_by(key_count, n => "{n}"), width, seed)
 }
 
+// Makes bursts of changes in trials that nest and end at random. Some bursts are long enough for a
+// trial to be condensed, and they each use a different part of the keys.
+fn expect_same_long_trials_as_plain<K: Key + Hashable + Copy + Owned>(
+  keys: [K],
+  width: Int,
+  seed: Int,
+) {
+  var map = DrawMap<K>.new(), plain = PlainMap<K>.new(), rng = random.new(seed)
+  for _ in 0..60 {
+    match rng.below(9) {
+      0..=3 => {
+        map.begin()
+        plain.begin()
+      }
+      4..=5 => { expect map.keep() == plain.keep() }
+      6..=7 => { expect map.roll_back() == plain.roll_back() }
+      else => map.reserve(rng.below(200))
+    }
+
+    used = keys[rng.below(keys.size)..].first_items(1 + rng.below(keys.size))
+    for _ in 0..rng.below(1 << rng.below(10)) {
+      key = used[rng.below(used.size)]
+      weight = Int(rng.next() >> (64 - width)) >> rng.below(3)
+      if rng.chance(0.3) {
+        expect map.remove(key) == plain.remove(key)
+      } else {
+        expect map.set(key, weight) == plain.set(key, weight)
+      }
+    }
+
+    var plain_rng = copy rng
+    expect map.sample(edit rng, 3) == plain.sample(edit plain_rng, 3)
+    expect visited(map) == plain.entries() and listed(map) == plain.changes()
+    expect_sound(map)
+  }
+
+  while plain.roll_back() {
+    expect map.roll_back() and visited(map) == plain.entries()
+    expect listed(map) == plain.changes()
+    expect_sound(map)
+  }
+}
+
+test "long trials give the same answers as in the plain version" (width: Width, seed: Int) {
+  expect_same_long_trials_as_plain(List.filled_by(12, n => n), width, seed)
+}
+
+test "long trials do with each kind of key" {
+  (width, seed) = (each(3, 63), each(0..3))
+  expect_same_long_trials_as_plain(List.filled_by(40, n => "x".repeat(n)), width, seed)
+  expect_same_long_trials_as_plain(List.filled_by(20, id => Colliding { id }), width, seed)
+}
+
 test "a roll back decides which keys can be drawn" {
   var rng = random.new(1), map = map_of([1])
   map.begin()

@@ -7,6 +7,9 @@ import ./hashing { Hashable }
 import ./slots { Weight }
 import ./storage { Standing, Storage, can_undo, standing_in }
 
+// This many undos or trials are too few to be worth condensing, or giving memory back for.
+const few = 64
+
 // A key's weight when a trial began, and its weight now. Each is none if the key was absent.
 pub data Change<K: Owned> { key: K, before: Weight?, after: Weight? }
 
@@ -14,8 +17,18 @@ pub data Change<K: Owned> { key: K, before: Weight?, after: Weight? }
 // what the groups held at that moment, which only proofs keep.
 type Undo<K: Owned + Copy> { key: K, standing: Standing?, was: ProofOnly<Groups<K>> }
 
-// `start` is the position of the trial's first undo.
-type Trial<K: Owned + Copy> { start: Size, was: ProofOnly<Groups<K>> }
+type Trial<K: Key + Hashable + Copy + Owned> {
+  // The position of its first undo.
+  start: Size,
+
+  // A size that the map has had during it, or a number of different keys that have changed in it.
+  scale: Size,
+
+  // What the map held when it began, if it has been condensed. Its undos then only serve to list
+  // its changes.
+  saved: Box<Storage<K>>?,
+  was: ProofOnly<Groups<K>>,
+}
 
 // Both lists are oldest first. The trials share one list of undos, so keeping one copies nothing.
 pub type Journal<K: Key + Hashable + Copy + Owned> { trials: List<Trial<K>>, undos: List<Undo<K>> }
@@ -29,11 +42,11 @@ pub fn Journal.new() -> Journal<K> { Journal { trials: [], undos: [] } }
 
 pub fn Journal.depth(self) -> Size { @trials.size }
 
-pub fn Journal.begin(edit self, now: ProofOnly<Groups<K>>) {
+pub fn Journal.begin(edit self, now: Groups<K>) {
   claim if now.is_well_formed() and (old self).leads_to(now) { @leads_to(now) }
   claim identical(@beginnings(), (old self).beginnings() + [now])
 
-  @trials.push(Trial { start: @undos.size, was: now })
+  @trials.push(Trial { start: @undos.size, scale: now.size, saved: none, was: proof_only(now) })
 }
 
 // Sets a key's weight in a trial, or removes the key if that's none, and returns its old weight.
@@ -47,7 +60,7 @@ pub fn Journal.change(edit self, edit storage: Storage<K>, key: K, weight: Weigh
       and result == (old storage).groups.weight_of(key)
   }
 
-  claim identical(@trials, old @trials)
+  claim identical(@beginnings(), (old self).beginnings())
 
   standing = storage.standing(key)
   if standing?.weight == weight { return weight }
@@ -58,22 +71,70 @@ pub fn Journal.change(edit self, edit storage: Storage<K>, key: K, weight: Weigh
     @follows_change(old self, (old storage).groups, storage.groups)
   }
 
+  if @is_overgrown(storage.groups.size) { @condense(storage) }
   previous
 }
 
-// Ends the newest trial, or returns false if there's none. Its undos pass to the trial around it.
-pub fn Journal.keep(edit self) -> Bool {
-  claim result == ((old self).depth() > 0)
-  claim identical(@beginnings(), (old self).beginnings()[..max((old self).depth() - 1, 0)])
-  claim every now: Groups<K> {
-    if (old self).leads_to(now) { @leads_to(now) }
+// Whether the newest trial has enough undos to pay for condensing them. A trial that's short beside
+// its map never has, and one that was just condensed has to double first.
+fn Journal.is_overgrown(self, size: Size) -> Bool {
+  @trials.last() is some(trial) and @undos.size - trial.start > 2 * max(trial.scale, size) + few
+}
+
+// Saves what the map held when the newest trial began, so that it only needs one undo for each key.
+fn Journal.condense(edit self, storage: Storage<K>) {
+  edit trial = @trials[@trials.size - 1]
+  if trial.saved is none {
+    var saved = storage.compact_copy()
+    rewind(edit saved, @undos[trial.start..])
+    trial.saved = Box.of(saved)
   }
 
-  if @trials.pop() is none { return false }
+  firsts = first_of_each_key(@undos[trial.start..])
+  trial.scale = max(trial.scale, firsts.size)
+  @undos.truncate(trial.start)
+  @undos.append(firsts)
+}
 
-  // New lists give the memory back, where cleared ones would hold on to it.
-  if @trials.is_empty() { self = Journal.new() }
+fn first_of_each_key<K: Key + Copy + Owned>(undos: [Undo<K>]) -> List<Undo<K>> {
+  var seen = Set<K>(), firsts = List<Undo<K>>()
+  for undo in undos {
+    if seen.add(undo.key) { firsts.push(undo) }
+  }
+
+  firsts
+}
+
+// Undoes these changes, which have to be all of the latest ones.
+fn rewind<K: Key + Hashable + Copy + Owned>(edit storage: Storage<K>, undos: [Undo<K>]) {
+  for undo in reverse undos { storage.undo(undo.key, undo.standing, undo.was) }
+}
+
+// Ends the newest trial, or returns false if there's none. Its undos pass to the trial around it.
+pub fn Journal.keep(edit self, storage: Storage<K>) -> Bool {
+  claim result == ((old self).depth() > 0)
+  claim identical(@beginnings(), (old self).beginnings()[..max((old self).depth() - 1, 0)])
+  claim if (old self).is_history_of(storage) { @is_history_of(storage) }
+
+  inner = @trials.pop() else return false
+  if edit @trials.last() is some(outer) {
+    outer.take_over(@undos[outer.start..inner.start], inner)
+    if @is_overgrown(storage.groups.size) { @condense(storage) }
+  }
+
+  @release_spare_memory()
   true
+}
+
+// Takes over from an inner trial that was kept. `undos` are those from before that one began.
+fn Trial.take_over(edit self, undos: [Undo<K>], take inner: Trial<K>) {
+  @scale = max(@scale, inner.scale)
+
+  // If the inner trial was condensed, its undos can't lead back to the beginning of this one.
+  if @saved is none {
+    @saved = take inner.saved
+    if edit @saved is some(saved) { rewind(edit saved.value, undos) }
+  }
 }
 
 // Undoes the newest trial and ends it, or returns false if there's none.
@@ -89,24 +150,21 @@ pub fn Journal.roll_back(edit self, edit storage: Storage<K>) -> Bool {
 
   claim result or identical(storage, old storage)
 
-  start = @trials.last()?.start else return false
-  for at in reverse start..@undos.size {
-    invariant if is_sound {
-      storage.is_valid()
-        and storage.groups.has_same_members(@groups_before(at, (old storage).groups))
-    }
-
-    undo = @undos[at]
-    proof if is_sound { @can_undo_next((old storage).groups, storage.groups, at) }
-    storage.undo(undo.key, undo.standing, undo.was)
+  trial = @trials.pop() else return false
+  if take trial.saved is some(saved) {
+    storage.restore(saved.groups)
+  } else {
+    rewind(edit storage, @undos[trial.start..])
   }
 
-  @undos.truncate(start)
-  proof if is_sound {
-    @follows_roll_back(old self, (old storage).groups, storage.groups)
-  }
+  @undos.truncate(trial.start)
+  @release_spare_memory()
+  true
+}
 
-  @keep()
+fn Journal.release_spare_memory(edit self) {
+  // New lists give the memory back, where cleared ones would hold on to it.
+  if @trials.is_empty() { self = Journal.new() }
 }
 
 // Lists the keys that differ from when the newest trial began, in order of their first changes.
