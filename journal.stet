@@ -31,22 +31,31 @@ type Trial<K: Key + Hashable + Copy + Owned> {
 }
 
 // Both lists are oldest first. The trials share one list of undos, so keeping one copies nothing.
-pub type Journal<K: Key + Hashable + Copy + Owned> { trials: List<Trial<K>>, undos: List<Undo<K>> }
+pub type Journal<K: Key + Hashable + Copy + Owned> {
+  trials: List<Trial<K>>,
+  undos: List<Undo<K>>,
+
+  // The greatest length that it has had since it last released its spare memory.
+  peak: Size,
+}
   // Nothing is recorded outside a trial.
   claim @trials.size > 0 or @undos.size == 0
 
 // Returns the groups as they were when each open trial began, oldest first.
 pub spec fn Journal.beginnings(self) -> [Groups<K>] { @trials.map(trial => trial.was) }
 
-pub fn Journal.new() -> Journal<K> { Journal { trials: [], undos: [] } }
+pub fn Journal.new() -> Journal<K> { Journal { trials: [], undos: [], peak: 0 } }
 
 pub fn Journal.depth(self) -> Size { @trials.size }
+
+fn Journal.length(self) -> Size { @trials.size + @undos.size }
 
 pub fn Journal.begin(edit self, now: Groups<K>) {
   claim if now.is_well_formed() and (old self).leads_to(now) { @leads_to(now) }
   claim identical(@beginnings(), (old self).beginnings() + [now])
 
   @trials.push(Trial { start: @undos.size, scale: now.size, saved: none, was: proof_only(now) })
+  @peak = max(@peak, @length())
 }
 
 // Sets a key's weight in a trial, or removes the key if that's none, and returns its old weight.
@@ -66,6 +75,7 @@ pub fn Journal.change(edit self, edit storage: Storage<K>, key: K, weight: Weigh
   if standing?.weight == weight { return weight }
 
   @undos.push(Undo { key, standing, was: proof_only(storage.groups) })
+  @peak = max(@peak, @length())
   previous = if weight is some(given) { storage.set(key, given) } else { storage.remove(key) }
   proof if is_sound {
     @follows_change(old self, (old storage).groups, storage.groups)
@@ -162,9 +172,16 @@ pub fn Journal.roll_back(edit self, edit storage: Storage<K>) -> Bool {
   true
 }
 
+// Otherwise a trial that stays open would hold on to the memory of those that ended inside it.
 fn Journal.release_spare_memory(edit self) {
-  // New lists give the memory back, where cleared ones would hold on to it.
-  if @trials.is_empty() { self = Journal.new() }
+  if @trials.is_empty() {
+    // New lists give the memory back, where cleared ones would hold on to it.
+    self = Journal.new()
+  } else if @peak > few and @length() < @peak / 4 {
+    @trials.shrink_to_fit()
+    @undos.shrink_to_fit()
+    @peak = @length()
+  }
 }
 
 // Lists the keys that differ from when the newest trial began, in order of their first changes.

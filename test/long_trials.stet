@@ -1,4 +1,4 @@
-// Checks that a trial which stays open for millions of changes is small, and still exact.
+// Checks that a trial which stays open for millions of changes is small, quick and exact.
 
 import drawmap { DrawMap, Hashable }
 import random
@@ -100,7 +100,58 @@ fn reorder_a_group() {
   check_same_draws(map, untouched)
 }
 
-// The whole program has to stay under 20 MB, and this kind of limit may be passed a few times over.
+// Each of these trials is long enough to be condensed, and none may touch the whole of the index.
+fn end_long_trials_in_a_roomy_map() {
+  var map = map_of([(0, 1), (1, 2)])
+  map.reserve(4 * million)
+  for trial in 0..100_000 {
+    map.begin()
+    for weight in 0..100 { map.set(0, weight) }
+    if trial % 2 == 0 { map.roll_back() } else { map.keep() }
+  }
+
+  check(map.total() == 101, "the last trial's change is kept")
+}
+
+// The map stays tiny, so each `keep` hands on far more changed keys than the map has.
+fn keep_nested_trials_of_passing_keys() {
+  var map = map_of([(-1, 1)])
+  for key in 0..million {
+    map.begin()
+    map.set(key, 1)
+    map.remove(key)
+  }
+
+  while map.depth() > 1 { map.keep() }
+  check(map.changes().is_empty(), "keys that came and went aren't listed")
+  map.roll_back()
+  check(map.size() == 1 and map.total() == 1, "the size and total are back")
+}
+
+// The outer trial is nearly due to be condensed, and each inner one would take it past that.
+fn reject_moves_in_a_long_trial() {
+  untouched = map_of(List.filled_by(million, key => (key, key % 1_000)))
+  var map = copy untouched
+  map.begin()
+  for step in 0..2 * million { map.set(step % million, 1_000 + step) }
+  for _ in 0..20_000 {
+    map.begin()
+    for key in 0..100 { map.set(key, 0) }
+    map.roll_back()
+  }
+
+  for step in 0..4 * million { map.set(step % million, 1_000 + step) }
+  check(map.changes().size == million, "each key is listed once")
+  map.roll_back()
+  check_same_draws(map, untouched)
+}
+
+// Each run takes seconds, and would take hours if a trial cost more than its own changes.
+fn in_little_time(run: fn()) {
+  tasks.isolated(limits: tasks.Limits { cpu: :total(60s) }, () => run())
+}
+
+// A program that makes just these calls has to stay under 20 MB.
 fn in_little_memory(run: fn()) {
   tasks.isolated(limits: tasks.Limits { memory: million }, () => run())
 }
@@ -110,4 +161,7 @@ fn main() {
   in_little_memory(() => change_ten_keys(true))
   in_little_memory(change_keys_and_change_them_back)
   in_little_memory(reorder_a_group)
+  in_little_time(end_long_trials_in_a_roomy_map)
+  in_little_time(keep_nested_trials_of_passing_keys)
+  in_little_time(reject_moves_in_a_long_trial)
 }
