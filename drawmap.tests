@@ -321,6 +321,36 @@ test "removed keys leave no memory behind in their groups" {
   })
 }
 
+type Bit = Int where 0 <= it < 63
+
+// Each weight is shifted by its own amount, so that they fall in any mix of groups.
+test "a map of four keys takes at most 1,300 bytes, whatever weights they have or once had" (
+  rounds: [[(Weight, Bit); 4]; 3],
+) {
+  tasks.isolated(limits: tasks.Limits { memory: 1_300 * 1_024 }, () => {
+    var maps = List.filled_by(1_024, _ => map_of([1, 2, 3, 4]))
+    for edit map in maps {
+      for round in rounds {
+        for key, (weight, shift) in round { map.set(key, weight >> shift) }
+      }
+    }
+
+    expect maps.all(map => map.size() == 4)
+  })
+}
+
+test "a map that starts small takes any weight" {
+  var rng = random.new(1), map = DrawMap<Int>.new()
+  for key in 1..=4 { map.set(key, key) }
+  map.set(5, 9_223_372_036_854_775_807)
+  map.set(6, 0)
+  expect map.size() == 6 and map.total() == 9_223_372_036_854_775_817
+
+  map.remove(5)
+  expect map.size() == 5 and map.total() == 10
+  expect map.sample(edit rng, 9).sorted() == [1, 2, 3, 4]
+}
+
 test "reserve makes room beside the keys that are there, and removals don't take it away" {
   (present, more) = (each(0, 6, 700), each(1, 7, 100, 5_000))
   var map = map_of(List.filled(present, 1))
