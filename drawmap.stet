@@ -3,7 +3,7 @@
 pub module
 
 import random { Rng }
-import ./groups { Groups }
+import ./groups { Groups, group_count }
 import ./hashing
 import ./journal { Journal }
 import ./slots
@@ -24,7 +24,7 @@ pub type DrawMap<K: Key + Hashable + Copy + Owned> { storage: Storage<K>, journa
   // Each key is stored once, and the index has exactly its place and its weight.
   claim @storage.is_valid()
   // Each group's total is the exact sum of its members' weights.
-  claim every group in @storage.groups.by_number { group.has_exact_total() }
+  claim every group in @storage.groups.by_number.items() { group.has_exact_total() }
   // The journal can take the map back to where each open trial began.
   claim @journal.leads_to(@storage.groups)
 
@@ -170,8 +170,10 @@ pub fn DrawMap.sample(edit self, edit rng: Rng, count: Size) -> List<K> {
 
 // Calls `visit` with each key and its weight, in no particular order. It stops if a call fails.
 pub fn DrawMap.each<K, E>(self, visit: fn(K, Weight) fails E) fails E {
-  for group in @storage.groups.by_number {
-    for member in group.members { visit(member.key, member.weight()) }
+  for number in 0..group_count {
+    for member in @storage.groups.by_number.get(number).members {
+      visit(member.key, member.weight())
+    }
   }
 }
 

@@ -7,7 +7,8 @@ const heaviest = Int.max_value()
 // Works out again, from the members alone, everything that the map keeps beside them.
 fn expect_sound<K: Key + Hashable + Copy + Owned>(map: DrawMap<K>) {
   var size = 0, total: i128 = 0
-  for number, group in map.storage.groups.by_number {
+  for number in 0..group_count {
+    group = map.storage.groups.by_number.get(number)
     limit = i128(1) << number
     for position, member in group.members {
       expect limit / 2 <= member.weight() < limit

@@ -6,6 +6,7 @@ part proofs/groups
 import random { Rng }
 import ./packed { Packed }
 import ./slots { GroupNumber, Place, Position, Weight, group_of, position_count }
+import ./sparse { SparseArray }
 import ./total { Total, zero_total }
 
 pub const group_count = 64
@@ -91,48 +92,66 @@ fn Group.release_spare_memory(edit self) {
 
 pub type Groups<K: Owned + Copy> {
   // Group 0 has the weights of zero, and group n has those from 2^(n - 1) to 2^n - 1.
-  pub readonly by_number: List<Group<K>>,
+  pub readonly by_number: SparseArray<Group<K>>,
   pub readonly size: Size,
   pub readonly total: Total,
 
   // Bit n is set if group n has members.
   pub readonly nonempty: u64,
-} where by_number.size == group_count
-  claim @total.value() == @by_number.sum(group => group.total.value())
-  claim @size == @by_number.sum(group => group.members.size)
-  claim every number, group in @by_number {
+}
+  claim @total.value() == @by_number.items().sum(group => group.total.value())
+  claim @size == @by_number.items().sum(group => group.members.size)
+  claim every number, group in @by_number.items() {
     every member in group.members { member.weight().bit_width() == number }
   }
-  claim every number, group in @by_number { has_bit(@nonempty, number) == (group.members.size > 0) }
+  claim every number, group in @by_number.items() {
+    has_bit(@nonempty, number) == (group.members.size > 0)
+  }
 
 pub fn Groups.new() -> Groups<K> {
   claim result.is_valid() and every place: Place { result.at(place) is none }
 
-  by_number = List.filled(group_count, Group<K> { total: zero_total, members: [], peak: 0 })
+  by_number = SparseArray.filled(Group<K> { total: zero_total, members: [], peak: 0 })
   Groups { by_number, size: 0, total: zero_total, nonempty: 0 }
 }
 
 pub fn Groups.member(self, place: Place) -> read Member<K> {
   claim identical(@at(place), some(result))
 
-  @by_number[place.group].members[place.position]
+  @by_number.get(place.group).members[place.position]
 }
 
 // Returns where in its group `push` will put a member of this weight.
 pub fn Groups.next_position(self, weight: Weight) -> Position {
-  @by_number[group_of(weight)].members.size
+  @by_number.get(group_of(weight)).members.size
 }
 
 // Returns the member that will fill the gap when one leaves this group.
 pub fn Groups.last(self, number: GroupNumber) -> read Member<K> {
   claim if @is_valid() { identical(@at(@last_place(number)), some(result)) }
 
-  members = @by_number[number].members
+  members = @by_number.get(number).members
   members[members.size - 1]
 }
 
+// Gets a group ready to take members.
+inline fn Groups.make_room(edit self, number: GroupNumber) {
+  if not @by_number.is_in_use(number) { @start_using(number) }
+}
+
+// A group takes over the memory of an empty one if it can. Otherwise a small map would grow with
+// every group that its weights passed through.
+fn Groups.start_using(edit self, number: GroupNumber) {
+  idle = @by_number.used & ~@nonempty
+  if idle == 0 {
+    @by_number.start_using(number)
+  } else {
+    @by_number.hand_over(idle.bit_width() - 1, number)
+  }
+}
+
 pub fn Groups.push(edit self, take key: K, weight: Weight, slot: Size) {
-  spec position = (old @by_number)[group_of(weight)].members.size
+  spec position = (old @by_number).get(group_of(weight)).members.size
 
   claim @size == old @size + 1 and @total.value() == old @total.value() + weight
   claim if (old self).is_valid() and position < position_count {
@@ -147,10 +166,11 @@ pub fn Groups.push(edit self, take key: K, weight: Weight, slot: Size) {
       }
   }
 
+  @make_room(group_of(weight))
   @size += 1
   @total.add(weight)
   @nonempty |= u64(1) << group_of(weight)
-  @by_number[group_of(weight)].push(key, weight, slot)
+  @by_number.own(group_of(weight)).push(key, weight, slot)
 }
 
 // Removes a member, moves the last one of its group into its place, and returns its key. The
@@ -166,7 +186,7 @@ pub fn Groups.swap_remove(edit self, place: Place, weight: Weight) -> K {
 
   @size -= 1
   @total.add(-weight)
-  edit group = @by_number[place.group]
+  edit group = @by_number.own(place.group)
   key = group.swap_remove(place.position, weight)
   if group.members.is_empty() { @nonempty &= ~(u64(1) << place.group) }
   key
@@ -183,7 +203,7 @@ pub inline fn Groups.move(
   slot: Size,
   take copy_of_key: K?,
 ) {
-  spec position = (old @by_number)[group_of(weight)].members.size
+  spec position = (old @by_number).get(group_of(weight)).members.size
   spec is_sound = (old self).is_valid()
     and (old self).weighs(place, previous)
     and group_of(weight) != place.group
@@ -202,7 +222,8 @@ pub inline fn Groups.move(
       }
   }
 
-  edit group = @by_number[place.group]
+  @make_room(group_of(weight))
+  edit group = @by_number.own(place.group)
   stored = group.swap_remove(place.position, previous)
   key = (take copy_of_key) else stored
   if group.members.size <= group.peak / 4 {
@@ -212,7 +233,7 @@ pub inline fn Groups.move(
 
   @total.add(weight - previous)
   @nonempty |= u64(1) << group_of(weight)
-  @by_number[group_of(weight)].push(key, weight, slot)
+  @by_number.own(group_of(weight)).push(key, weight, slot)
 }
 
 pub fn Groups.release_spare_memory(edit self, number: GroupNumber) {
@@ -220,7 +241,7 @@ pub fn Groups.release_spare_memory(edit self, number: GroupNumber) {
   claim if (old self).is_valid() { @is_valid() }
   claim every place: Place { identical(@at(place), (old self).at(place)) }
 
-  @by_number[number].release_spare_memory()
+  @by_number.own(number).release_spare_memory()
 }
 
 // As in `swap_remove`, the caller gives the weight that the member has.
@@ -241,7 +262,7 @@ pub inline fn Groups.set_weight(
     other == place or identical(@at(other), (old self).at(other))
   }
 
-  edit group = @by_number[place.group]
+  edit group = @by_number.own(place.group)
   change = weight - previous
   group.members[place.position].word = pack(weight, slot)
   group.total.add(change)
@@ -257,7 +278,7 @@ pub fn Groups.set_slot(edit self, place: Place, slot: Size) {
     other == place or identical(@at(other), (old self).at(other))
   }
 
-  edit member = @by_number[place.group].members[place.position]
+  edit member = @by_number.own(place.group).members[place.position]
   member.word = pack(member.weight(), slot)
 }
 
@@ -266,7 +287,7 @@ pub fn Groups.swap(edit self, place: Place, position: Position) {
   claim if (old self).is_valid() { @is_valid() }
   claim @is_swap_of(old self, place, Place { group: place.group, position })
 
-  @by_number[place.group].members.swap(place.position, position)
+  @by_number.own(place.group).members.swap(place.position, position)
 }
 
 // Picks a member with a chance of exactly its weight over the total, or none if that total is zero.
@@ -312,7 +333,7 @@ pub fn Groups.draw_other(self, edit rng: Rng, avoided: Place) -> Place? {
 
 // Picks one of a group's members, with a chance of exactly its weight over the group's total.
 inline fn Groups.draw_member(self, edit rng: Rng, number: GroupNumber) -> Place {
-  members = @by_number[number].members
+  members = @by_number.get(number).members
 
   // Each try accepts its member with a chance of weight / 2^number, which is at least a half.
   loop {
@@ -397,7 +418,7 @@ fn Groups.put_back(edit self, place: Place, take member: Member<K>) {
   (weight, slot) = (member.weight(), member.slot() else unknown_slot)
   prove pack(weight, slot) == member.word
   @push(member.key, weight, slot)
-  edit members = @by_number[place.group].members
+  edit members = @by_number.own(place.group).members
   members.swap(place.position, members.size - 1)
 }
 
@@ -411,12 +432,12 @@ inline fn Groups.group_holding(self, ticket: i128) -> GroupNumber {
   claim if @is_valid() and ticket >= 0 { @holds_ticket(result, ticket) }
 
   var number = @heaviest_group(), rest = ticket
-  while rest >= @by_number[number].total.value() {
+  while rest >= @by_number.get(number).total.value() {
     invariant if @is_valid() and ticket >= 0 {
       rest >= 0 and rest + @tickets_above(number) == ticket
     }
 
-    rest -= @by_number[number].total.value()
+    rest -= @by_number.get(number).total.value()
     number -= 1
   }
 
@@ -441,10 +462,10 @@ inline fn Groups.narrow_group_holding(self, ticket: Int) -> GroupNumber {
 
   proof if is_sound { @each_total_is_narrow() }
   var number = @heaviest_group(), rest = ticket
-  while rest >= @by_number[number].total.low {
+  while rest >= @by_number.get(number).total.low {
     invariant if is_sound { rest >= 0 and rest + @tickets_above(number) == ticket }
 
-    rest -= @by_number[number].total.low
+    rest -= @by_number.get(number).total.low
     number -= 1
   }
 
@@ -457,7 +478,7 @@ pub inline fn Groups.heaviest_group(self) -> Int {
 
   number = @nonempty.bit_width() - 1
   prove every above in number + 1..group_count { not has_bit(@nonempty, above) }
-  prove every group in @by_number[number + 1..] { group.members.size == 0 }
+  prove every group in @by_number.items()[number + 1..] { group.members.size == 0 }
   number
 }
 

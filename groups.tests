@@ -7,8 +7,8 @@ test "each group holds exactly as many tickets as its members weigh" (weights: L
     held[number] += 1
   }
 
-  for number, group in groups.by_number {
-    expect held[number] == group.members.sum(member => member.weight())
+  for number in 0..group_count {
+    expect held[number] == groups.by_number.get(number).members.sum(member => member.weight())
   }
 }
 

@@ -292,7 +292,7 @@ fn Storage.index_members(edit self) {
     invariant @groups.has_same_members(old @groups)
     invariant if is_sound { @is_indexed_up_to(group, 0) }
 
-    size = @groups.by_number[group].members.size
+    size = @groups.by_number.get(group).members.size
     spec room = @index.room()
     for start in 0..size by rebuild_batch {
       invariant if is_sound { @is_indexed_up_to(group, start) }

@@ -26,7 +26,7 @@ test "undoing a change puts every key back where it was" {
 
   storage.undo(keys[changed], standings[changed], was)
   expect keys.map(key => storage.standing(key)) == standings
-  expect storage.groups.by_number[group_of(base)].members.map(member => member.key) == keys[..4]
+  expect storage.groups.by_number.get(group_of(base)).members.map(member => member.key) == keys[..4]
 }
 
 fn filled(weights: [Weight]) -> Storage<Text> {

@@ -6,11 +6,11 @@ part of groups
 pub spec fn Groups.is_valid(self) -> Bool {
   opaque
 
-  @has_exact_totals() and every group in @by_number { group.members.size <= position_count }
+  @has_exact_totals() and every group in @by_number.items() { group.members.size <= position_count }
 }
 
 spec fn Groups.has_exact_totals(self) -> Bool {
-  every group in @by_number { group.has_exact_total() }
+  every group in @by_number.items() { group.has_exact_total() }
 }
 
 pub spec fn Group.has_exact_total(self) -> Bool {
@@ -20,18 +20,20 @@ pub spec fn Group.has_exact_total(self) -> Bool {
 pub spec fn Groups.size_below(self, number: Int) -> Int {
   require 0 <= number <= group_count
 
-  @by_number[..number].sum(group => group.members.size)
+  @by_number.items()[..number].sum(group => group.members.size)
 }
 
 spec fn Groups.tickets_above(self, number: Int) -> Int {
   require -1 <= number < group_count
 
-  @by_number[number + 1..].sum(group => group.total.value())
+  @by_number.items()[number + 1..].sum(group => group.total.value())
 }
 
 // A group's tickets follow those of the heavier groups, and it has as many as its members weigh.
 spec fn Groups.holds_ticket(self, number: GroupNumber, ticket: Int) -> Bool {
-  0 <= ticket - @tickets_above(number) < @by_number[number].members.sum(member => member.weight())
+  0
+    <= ticket - @tickets_above(number)
+    < @by_number.get(number).members.sum(member => member.weight())
 }
 
 // The same, once the member at `avoided` has been taken out of its group's weight.
@@ -44,7 +46,7 @@ spec fn Groups.holds_ticket_without(
   weight = @at(avoided)?.weight() else return false
   first = @tickets_above(number) - if avoided.group > number { weight } else { 0 }
   lost = if avoided.group == number { weight } else { 0 }
-  0 <= ticket - first < @by_number[number].members.sum(member => member.weight()) - lost
+  0 <= ticket - first < @by_number.get(number).members.sum(member => member.weight()) - lost
 }
 
 // All of a group's tickets come before those of any lighter group.
@@ -52,20 +54,20 @@ proof fn Groups.tickets_are_in_order(self) {
   require @is_valid()
   claim every heavier in 0..group_count {
     every lighter in 0..heavier {
-      @tickets_above(heavier) + @by_number[heavier].total.value() <= @tickets_above(lighter)
+      @tickets_above(heavier) + @by_number.get(heavier).total.value() <= @tickets_above(lighter)
     }
   }
 }
 
 proof fn Groups.each_total_is_narrow(self) {
   require @is_valid(), @total.is_narrow()
-  claim every group in @by_number { group.total.low == group.total.value() }
+  claim every group in @by_number.items() { group.total.low == group.total.value() }
 }
 
 pub spec fn Groups.at(self, place: Place) -> Member<K>? {
   opaque
 
-  @by_number[place.group].members.get(place.position)
+  @by_number.get(place.group).members.get(place.position)
 }
 
 pub spec fn Groups.last_place(self, group: GroupNumber) -> Place {
@@ -73,7 +75,7 @@ pub spec fn Groups.last_place(self, group: GroupNumber) -> Place {
 
   claim result.group == group
 
-  Place { group, position: Position.of(@by_number[group].members.size - 1) else 0 }
+  Place { group, position: Position.of(@by_number.get(group).members.size - 1) else 0 }
 }
 
 pub spec fn Groups.weighs(self, place: Place, weight: Int) -> Bool {
@@ -94,8 +96,9 @@ pub spec fn Groups.place_of(self, key: K) -> Place? {
   claim if result is some(place) { @has_key_at(place, key) }
   claim if result is none and @is_valid() { @lacks(key) }
 
-  group = try @by_number.find_where(each => each.members.any(member => identical(member.key, key)))
-  position = try @by_number[group].members.find_where(member => identical(member.key, key))
+  group = try @by_number.items()
+    .find_where(each => each.members.any(member => identical(member.key, key)))
+  position = try @by_number.get(group).members.find_where(member => identical(member.key, key))
   Place { group, position: try Position.of(position) }
 }
 
@@ -159,7 +162,9 @@ pub spec fn Groups.has_distinct_keys(self) -> Bool {
 pub spec fn Groups.has_same_members(self, was: Groups<K>) -> Bool {
   @size == was.size
     and @total.value() == was.total.value()
-    and (every n in 0..group_count { @by_number[n].members.size == was.by_number[n].members.size })
+    and (every n in 0..group_count {
+      @by_number.get(n).members.size == was.by_number.get(n).members.size
+    })
     and every place: Place {
       if was.at(place) is some(member) {
         @has_key_at(place, member.key) and @weighs(place, member.weight())
@@ -205,7 +210,7 @@ pub spec fn Groups.occupant_after(self, key: K, weight: Weight?, place: Place) -
     position = if from is some(stays) and stays.group == place.group {
       stays.position
     } else {
-      @by_number[place.group].members.size
+      @by_number.get(place.group).members.size
     }
 
     return if place.position == position { some((key, given)) } else { @occupant(place) }
@@ -277,9 +282,9 @@ pub proof fn Groups.occupants_decide_the_rest(self, was: Groups<K>) {
   claim @has_same_members(was)
 
   prove every n in 0..group_count {
-    @by_number[n].members.size == was.by_number[n].members.size
+    @by_number.get(n).members.size == was.by_number.get(n).members.size
   } by {
-    @has_size(n, was.by_number[n].members.size)
+    @has_size(n, was.by_number.get(n).members.size)
   }
 }
 
@@ -289,7 +294,7 @@ proof fn Groups.has_size(self, group: GroupNumber, size: Int) {
     (@occupant(Place { group, position }) is none) == (position >= size)
   }
 
-  claim @by_number[group].members.size == size
+  claim @by_number.get(group).members.size == size
 }
 
 // Removing a key that has just been added leaves every member where it was at the start.
@@ -312,8 +317,8 @@ pub proof fn Groups.removal_undoes_addition(
       and identical(changed.occupant(added), start.occupant_after(key, weight, added))
     prove changed.place_of(key) is some(added)
       and added.group == group_of(given)
-      and added.position == start.by_number[added.group].members.size
-    changed.has_size(group_of(given), start.by_number[group_of(given)].members.size + 1)
+      and added.position == start.by_number.get(added.group).members.size
+    changed.has_size(group_of(given), start.by_number.get(group_of(given)).members.size + 1)
     prove changed.place_of(key) == changed.last_place(group_of(given))
   }
 
@@ -352,13 +357,13 @@ pub proof fn Groups.is_one_swap_from_start(
         and identical(changed.occupant(added), start.occupant_after(key, weight, added))
       prove changed.place_of(key) is some(added)
         and added.group == group_of(given)
-        and added.position == start.by_number[added.group].members.size
-      changed.has_size(group_of(given), start.by_number[group_of(given)].members.size + 1)
+        and added.position == start.by_number.get(added.group).members.size
+      changed.has_size(group_of(given), start.by_number.get(group_of(given)).members.size + 1)
       prove changed.place_of(key) == changed.last_place(group_of(given))
       prove start.at(changed.last_place(group_of(given))) is none
     }
 
-    changed.has_size(home.group, start.by_number[home.group].members.size - 1)
+    changed.has_size(home.group, start.by_number.get(home.group).members.size - 1)
     prove identical(@occupant(start.last_place(home.group)), some((key, previous)))
     prove back == start.last_place(home.group)
   }
@@ -390,7 +395,7 @@ proof fn Groups.is_left_after_one_more(self, start: Groups<K>, was: Groups<K>, d
   claim @is_left_after(start, drawn + [key])
 }
 
-spec fn Groups.layout(self) -> [List<Member<K>>] { @by_number.map(group => group.members) }
+spec fn Groups.layout(self) -> [List<Member<K>>] { @by_number.items().map(group => group.members) }
 
 proof fn Groups.layout_decides_the_rest(self, was: Groups<K>) {
   require identical(@layout(), was.layout())
