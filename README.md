@@ -34,7 +34,7 @@ demo/main.stet simulates an outbreak. Run it with `stet build demo/main.stet -o 
 | `draw_avoiding(edit rng, key)` | Draws one of the other keys, in proportion to their weights. **If only `key` has a weight above zero, it returns `key`.** If the total is zero, it returns none. `key` needn't be in the map. |
 | `sample(edit rng, count)` | Draws `count` keys without replacement, and returns them in the order drawn. **If fewer have a weight above zero, it returns just those.** It needs a map that it can edit, but leaves it as it was. |
 | `size()`, `total()` | Return the number of keys, and the sum of their weights as an i128. |
-| `each(visit)` | Calls `visit(key, weight)` for every key, in no particular order. |
+| `each(visit)` | Calls `visit(key, weight)` for every key, in the order that [resumes a saved map](#saving-and-resuming). |
 | `reserve(more)` | Makes room in the index for that many more keys. |
 
 A weight is any Int from zero up, and a negative one panics. No floats are used, so totals never drift and chances aren't rounded. The same seed and the same calls give the same draws.
@@ -94,6 +94,53 @@ Inside a trial, every other call works as usual. After a roll back, the map answ
 `changes` gives keys in the order in which they first changed, and leaves out any that are back as they were. Setting a key to the weight that it has, removing a missing key, and whatever an inner trial rolled back don't count towards that order.
 
 `begin` and `depth` take constant time. Ending a trial or listing its changes takes at most time in proportion to the changes made in it, however large the map is. Those times are expected and amortized. In a map of a million names, a trial that changes six weights, lists them and rolls back takes about 3 µs. Each change keeps a copy of its key, and all of that memory is given back when the outermost trial ends.
+
+## Saving and resuming
+To save a map, write out each key and its weight in the order that `each` visits them, including those whose weight is zero. To resume, set them in a new map **in that same order**:
+
+```stet
+import json { Json }
+import local/drawmap { DrawMap, Weight }
+import random { Rng }
+
+// The generator has to be saved too, or the run won't go on the same way.
+data SavedRun { entries: List<(Text, Weight)>, rng: Rng }
+
+SavedRun is Json
+
+fn save(map: DrawMap<Text>, rng: Rng) -> Text {
+  var entries = List<(Text, Weight)>()
+  map.each((key, weight) => entries.push((key, weight)))
+  json.encode(SavedRun { entries, rng })
+}
+
+fn resume(text: Str) -> (DrawMap<Text>, Rng) {
+  saved = json.decode<SavedRun>(text)
+  var map = DrawMap<Text>.new()
+  for (key, weight) in saved.entries { map.set(key, weight) }
+  (map, saved.rng)
+}
+
+fn main() {
+  var rng = random.new(1), weather = DrawMap<Text>.new()
+  for name in ["sun", "rain", "hail", "fog"] { weather.set(name, 4 + rng.below(4)) }
+
+  var (resumed, resumed_rng) = resume(save(weather, rng))
+  Console.print("first:   {weather.sample(edit rng, 4).join(", ")}")
+  Console.print("resumed: {resumed.sample(edit resumed_rng, 4).join(", ")}")
+}
+```
+
+That prints:
+
+```text
+first:   sun, hail, rain, fog
+resumed: sun, hail, rain, fog
+```
+
+The new map answers every later call as the first one does, including what a generator in a given state draws and samples, and the order of `each`. Open trials aren't carried over: it has the keys and weights as they stood, and no trial.
+
+**Don't sort the keys, or save them in something that reorders them.** A map that's filled in another order has the same chances, but the same seed may draw different keys from it, and nothing will warn you.
 
 ## Keys
 A key can be Text, an integer, a Bool or a Char, or a tuple, list, array, variant, `data` record or distinct type that's made of those. Any other type of yours says how to hash itself:

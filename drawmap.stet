@@ -168,7 +168,9 @@ pub fn DrawMap.sample(edit self, edit rng: Rng, count: Size) -> List<K> {
   keys
 }
 
-// Calls `visit` with each key and its weight, in no particular order. It stops if a call fails.
+// Calls `visit` with each key and its weight, and stops if a call fails. A new map that's given
+// them in this order answers every later call as this one does, but has no trial open. In another
+// order, a seed may draw differently.
 pub fn DrawMap.each<K, E>(self, visit: fn(K, Weight) fails E) fails E {
   for number in 0..group_count {
     for member in @storage.groups.by_number.get(number).members {

@@ -61,14 +61,17 @@ test "$(grep -cxF '[88, 86, 62, 66, 83]' draws.txt)" = 5
 stet prove --fresh
 test ! -e proofs/found
 
-# The README's example of a trial prints what the README says.
-first_block_on_trials() {
-  sed -n '/^## Trials/,$p' "$package/README.md" | awk -v fence="\`\`\`$1" '
+# Prints the first block in this language that follows this heading of the README.
+first_block() {
+  sed -n "/^## $1/,\$p" "$package/README.md" | awk -v fence="\`\`\`$2" '
     inside && $0 == "```" { exit }
     inside { print }
     $0 == fence { inside = 1 }'
 }
 
-first_block_on_trials stet > src/main.stet
-stet run > printed.txt
-first_block_on_trials text | diff - printed.txt
+# The README's examples print what the README says.
+for heading in Trials 'Saving and resuming'; do
+  first_block "$heading" stet > src/main.stet
+  stet run > printed.txt
+  first_block "$heading" text | diff - printed.txt
+done
