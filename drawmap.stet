@@ -227,6 +227,7 @@ pub fn DrawMap.roll_back(edit self) -> ignorable Bool {
 // Lists each key that differs from when the newest trial began, in the order in which they first
 // changed. The list is empty if no trial is open.
 pub fn DrawMap.changes(self) -> List<Change<K>> {
+  claim if @depth() == 0 { result.is_empty() }
   claim result.all_distinct(change => change.key)
   claim every change in result {
     change.before == @weight_before(change.key)

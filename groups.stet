@@ -100,6 +100,7 @@ pub type Groups<K: Owned + Copy> {
   pub readonly nonempty: u64,
 }
   claim @total.value() == @by_number.items().sum(group => group.total.value())
+  claim @by_number.blank_item().members.size == 0
   claim @size == @by_number.items().sum(group => group.members.size)
   claim every number, group in @by_number.items() {
     every member in group.members { member.weight().bit_width() == number }
@@ -136,24 +137,45 @@ pub fn Groups.last(self, number: GroupNumber) -> read Member<K> {
 
 // Gets a group ready to take members.
 inline fn Groups.make_room(edit self, number: GroupNumber) {
+  claim @holds_the_same_as(old self)
+
   if not @by_number.is_in_use(number) { @start_using(number) }
 }
 
 // A group takes over the memory of an empty one if it can. Otherwise a small map would grow with
 // every group that its weights passed through.
 fn Groups.start_using(edit self, number: GroupNumber) {
+  require not @by_number.is_in_use(number)
+  claim @holds_the_same_as(old self)
+
+  prove @by_number.get(number).members.size == 0
   idle = @by_number.used & ~@nonempty
   if idle == 0 {
     @by_number.start_using(number)
   } else {
-    @by_number.hand_over(idle.bit_width() - 1, number)
+    donor = idle.bit_width() - 1
+    prove has_bit(idle, donor)
+    prove not has_bit(@nonempty, donor)
+    prove @by_number.items()[donor].members.size == 0
+    @by_number.hand_over(donor, number)
+    prove every n in 0..group_count {
+      identical(@by_number.items()[n].members, (old @by_number).items()[n].members)
+    }
   }
 }
 
 pub fn Groups.push(edit self, take key: K, weight: Weight, slot: Size) {
-  spec position = (old @by_number).get(group_of(weight)).members.size
+  spec position = (old @by_number).items()[group_of(weight)].members.size
 
   claim @size == old @size + 1 and @total.value() == old @total.value() + weight
+  claim if (old self).has_exact_totals() { @has_exact_totals() }
+  claim identical(
+    @layout(),
+    (old self).layout().with_item_at(
+      group_of(weight),
+      (old self).layout()[group_of(weight)] + [Member.new(key, weight, slot)],
+    ),
+  )
   claim if (old self).is_valid() and position < position_count {
     added = @last_place(group_of(weight))
     @is_valid()
@@ -167,10 +189,12 @@ pub fn Groups.push(edit self, take key: K, weight: Weight, slot: Size) {
   }
 
   @make_room(group_of(weight))
+  spec ready = @by_number
   @size += 1
   @total.add(weight)
   @nonempty |= u64(1) << group_of(weight)
   @by_number.own(group_of(weight)).push(key, weight, slot)
+  proof @by_number.follows_edit(ready, group_of(weight))
 }
 
 // Removes a member, moves the last one of its group into its place, and returns its key. The
@@ -189,6 +213,7 @@ pub fn Groups.swap_remove(edit self, place: Place, weight: Weight) -> K {
   edit group = @by_number.own(place.group)
   key = group.swap_remove(place.position, weight)
   if group.members.is_empty() { @nonempty &= ~(u64(1) << place.group) }
+  proof @by_number.follows_edit(old @by_number, place.group)
   key
 }
 
@@ -203,7 +228,7 @@ pub inline fn Groups.move(
   slot: Size,
   take copy_of_key: K?,
 ) {
-  spec position = (old @by_number).get(group_of(weight)).members.size
+  spec position = (old @by_number).items()[group_of(weight)].members.size
   spec is_sound = (old self).is_valid()
     and (old self).weighs(place, previous)
     and group_of(weight) != place.group
@@ -223,7 +248,16 @@ pub inline fn Groups.move(
   }
 
   @make_room(group_of(weight))
+  spec ready = self
+  prove if is_sound { ready.is_valid() and ready.weighs(place, previous) }
+  prove ready.by_number.items()[group_of(weight)].members.size == position
+  prove ready.last_place(place.group) == (old self).last_place(place.group)
   edit group = @by_number.own(place.group)
+  prove identical(group, ready.by_number.items()[place.group])
+  prove if is_sound {
+    group.has_exact_total() and group.members.get(place.position)?.weight() == previous
+  }
+
   stored = group.swap_remove(place.position, previous)
   key = (take copy_of_key) else stored
   if group.members.size <= group.peak / 4 {
@@ -231,9 +265,45 @@ pub inline fn Groups.move(
     group.release_spare_memory()
   }
 
+  prove if is_sound { group.has_exact_total() }
+  proof @by_number.follows_edit(ready.by_number, place.group)
+  spec between = @by_number
+  prove between.items().sum(each => each.total.value()) == ready.total.value() - previous
+  prove if is_sound {
+    every each in between.items() {
+      each.has_exact_total() and each.members.size <= position_count
+    }
+  }
+
+  prove if is_sound {
+    every other: Place {
+      identical(
+        between.items()[other.group].members.get(other.position),
+        ready.at_after_removal(place, other),
+      )
+    }
+  }
+
+  prove if is_sound {
+    every other: Place {
+      identical(
+        between.items()[other.group].members.get(other.position),
+        (old self).at_after_removal(place, other),
+      )
+    }
+  }
+
+  prove if is_sound { between.items()[group_of(weight)].members.size == position }
   @total.add(weight - previous)
   @nonempty |= u64(1) << group_of(weight)
   @by_number.own(group_of(weight)).push(key, weight, slot)
+  proof @by_number.follows_edit(between, group_of(weight))
+  prove if is_sound { @by_number.get(group_of(weight)).has_exact_total() }
+  prove if is_sound {
+    every each in @by_number.items() {
+      each.has_exact_total() and each.members.size <= position_count
+    }
+  }
 }
 
 pub fn Groups.release_spare_memory(edit self, number: GroupNumber) {
@@ -242,6 +312,7 @@ pub fn Groups.release_spare_memory(edit self, number: GroupNumber) {
   claim every place: Place { identical(@at(place), (old self).at(place)) }
 
   @by_number.own(number).release_spare_memory()
+  proof @by_number.follows_edit(old @by_number, number)
 }
 
 // As in `swap_remove`, the caller gives the weight that the member has.
@@ -267,6 +338,7 @@ pub inline fn Groups.set_weight(
   group.members[place.position].word = pack(weight, slot)
   group.total.add(change)
   @total.add(change)
+  proof @by_number.follows_edit(old @by_number, place.group)
 }
 
 pub fn Groups.set_slot(edit self, place: Place, slot: Size) {
@@ -280,6 +352,7 @@ pub fn Groups.set_slot(edit self, place: Place, slot: Size) {
 
   edit member = @by_number.own(place.group).members[place.position]
   member.word = pack(member.weight(), slot)
+  proof @by_number.follows_edit(old @by_number, place.group)
 }
 
 // Swaps a member with the one at another position in its group.
@@ -288,6 +361,7 @@ pub fn Groups.swap(edit self, place: Place, position: Position) {
   claim @is_swap_of(old self, place, Place { group: place.group, position })
 
   @by_number.own(place.group).members.swap(place.position, position)
+  proof @by_number.follows_edit(old @by_number, place.group)
 }
 
 // Picks a member with a chance of exactly its weight over the total, or none if that total is zero.
@@ -418,8 +492,20 @@ fn Groups.put_back(edit self, place: Place, take member: Member<K>) {
   (weight, slot) = (member.weight(), member.slot() else unknown_slot)
   prove pack(weight, slot) == member.word
   @push(member.key, weight, slot)
+  spec pushed = @by_number
+  prove if (old self).has_exact_totals() { @has_exact_totals() }
+  prove if group_of(weight) == place.group {
+    identical(
+      @layout(),
+      (old self).layout()
+        .with_item_at(place.group, (old self).layout()[place.group] + [old member]),
+    )
+  }
+
   edit members = @by_number.own(place.group).members
   members.swap(place.position, members.size - 1)
+  proof @by_number.follows_edit(pushed, place.group)
+  prove if (old self).has_exact_totals() { @by_number.get(place.group).has_exact_total() }
 }
 
 fn Groups.draw_wide_group(self, edit rng: Rng) -> GroupNumber {

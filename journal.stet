@@ -40,6 +40,7 @@ pub type Journal<K: Key + Hashable + Copy + Owned> {
 }
   // Nothing is recorded outside a trial.
   claim @trials.size > 0 or @undos.size == 0
+  claim if @trials.size > 0 { @trials[0].start == 0 }
 
 // Returns the groups as they were when each open trial began, oldest first.
 pub spec fn Journal.beginnings(self) -> [Groups<K>] { @trials.map(trial => trial.was) }
@@ -56,6 +57,9 @@ pub fn Journal.begin(edit self, now: Groups<K>) {
 
   @trials.push(Trial { start: @undos.size, scale: now.size, saved: none, was: proof_only(now) })
   @peak = max(@peak, @length())
+  prove identical(@trials[..@trials.size - 1], old @trials)
+  prove identical(@undos[..@undos.size], old @undos)
+  prove covers(@undos[@undos.size..], now, now) and retraces(@undos[@undos.size..], now, now)
 }
 
 // Sets a key's weight in a trial, or removes the key if that's none, and returns its old weight.
@@ -93,43 +97,123 @@ fn Journal.is_overgrown(self, size: Size) -> Bool {
 
 // Saves what the map held when the newest trial began, so that it only needs one undo for each key.
 fn Journal.condense(edit self, storage: Storage<K>) {
+  spec is_sound = (old self).is_history_of(storage)
+
+  require @depth() > 0
+  claim if is_sound { @leads_to(storage.groups) }
+  claim identical(@beginnings(), (old self).beginnings())
+
+  prove if is_sound { lead_to(@trials, @undos, storage.groups) }
   edit trial = @trials[@trials.size - 1]
+  prove if is_sound { trial.records(@undos[trial.start..], storage.groups) }
   if trial.saved is none {
     var saved = storage.compact_copy()
-    rewind(edit saved, @undos[trial.start..])
+    proof if is_sound {
+      retraces_too(@undos[trial.start..], trial.was, storage.groups, saved.groups)
+    }
+
+    rewind(edit saved, @undos[trial.start..], trial.was)
     trial.saved = Box.of(saved)
   }
 
   firsts = first_of_each_key(@undos[trial.start..])
   trial.scale = max(trial.scale, firsts.size)
+  prove if is_sound { covers(firsts, trial.was, storage.groups) }
+  prove if is_sound { trial.records(firsts, storage.groups) }
+  spec kept = firsts
   @undos.truncate(trial.start)
   @undos.append(firsts)
+  prove identical(@undos[trial.start..], kept)
+  prove identical(@undos[..trial.start], (old @undos)[..trial.start])
+  prove identical(@trials[..@trials.size - 1], (old @trials)[..@trials.size - 1])
 }
 
 fn first_of_each_key<K: Key + Copy + Owned>(undos: [Undo<K>]) -> List<Undo<K>> {
+  claim every key: K { identical(first_undo(result, key), first_undo(undos, key)) }
+
   var seen = Set<K>(), firsts = List<Undo<K>>()
-  for undo in undos {
+  for at, undo in undos {
+    invariant every key: K {
+      identical(first_undo(firsts, key), first_undo(undos[..at], key))
+    }
+
+    invariant every key: K { seen.has(key) == (first_undo(undos[..at], key) is not none) }
+
+    spec earlier = firsts
+    prove identical(undos[..at + 1][..at], undos[..at])
     if seen.add(undo.key) { firsts.push(undo) }
+    prove identical(firsts[..earlier.size], earlier)
   }
 
   firsts
 }
 
 // Undoes these changes, which have to be all of the latest ones.
-fn rewind<K: Key + Hashable + Copy + Owned>(edit storage: Storage<K>, undos: [Undo<K>]) {
-  for undo in reverse undos { storage.undo(undo.key, undo.standing, undo.was) }
+fn rewind<K: Key + Hashable + Copy + Owned>(
+  edit storage: Storage<K>,
+  undos: [Undo<K>],
+  was: ProofOnly<Groups<K>>,
+) {
+  spec is_sound = (old storage).is_valid() and retraces(undos, was, (old storage).groups)
+
+  claim if is_sound { storage.is_valid() and is_alike(storage.groups, was) }
+
+  for at, undo in reverse undos {
+    invariant if is_sound {
+      storage.is_valid() and retraces(undos[..at], was, storage.groups)
+    }
+
+    prove identical(undos[..at + 1][..at], undos[..at])
+    prove if is_sound {
+      can_undo(storage.groups, undo.key, undo.standing, undo.was)
+        and retraces(undos[..at], was, undo.was)
+    }
+
+    storage.undo(undo.key, undo.standing, undo.was)
+    proof if is_sound { retraces_too(undos[..at], was, undo.was, storage.groups) }
+  }
 }
 
 // Ends the newest trial, or returns false if there's none. Its undos pass to the trial around it.
 pub fn Journal.keep(edit self, storage: Storage<K>) -> Bool {
+  spec is_sound = (old self).is_history_of(storage)
+
   claim result == ((old self).depth() > 0)
   claim identical(@beginnings(), (old self).beginnings()[..max((old self).depth() - 1, 0)])
-  claim if (old self).is_history_of(storage) { @is_history_of(storage) }
+  claim if is_sound { @is_history_of(storage) }
 
+  prove if is_sound { lead_to(@trials, @undos, storage.groups) }
   inner = @trials.pop() else return false
+  prove if is_sound {
+    inner.records(@undos[inner.start..], storage.groups)
+      and lead_to(@trials, @undos[..inner.start], inner.was)
+  }
+
   if edit @trials.last() is some(outer) {
-    outer.take_over(@undos[outer.start..inner.start], inner)
+    prove if is_sound {
+      identical(@undos[..inner.start][outer.start..], @undos[outer.start..inner.start])
+    }
+
+    prove if is_sound {
+      identical(@undos[..inner.start][..outer.start], @undos[..outer.start])
+    }
+
+    prove if is_sound {
+      identical(@undos[outer.start..], @undos[outer.start..inner.start] + @undos[inner.start..])
+    }
+
+    outer.take_over(
+      @undos[outer.start..inner.start],
+      inner,
+      proof_only(@undos[inner.start..]),
+      proof_only(storage.groups),
+    )
+    prove if is_sound { outer.records(@undos[outer.start..], storage.groups) }
+    prove identical(@trials[..@trials.size - 1], (old @trials)[..@trials.size][..@trials.size - 1])
+    prove if is_sound { @leads_to(storage.groups) }
     if @is_overgrown(storage.groups.size) { @condense(storage) }
+  } else {
+    @undos.clear()
   }
 
   @release_spare_memory()
@@ -137,13 +221,39 @@ pub fn Journal.keep(edit self, storage: Storage<K>) -> Bool {
 }
 
 // Takes over from an inner trial that was kept. `undos` are those from before that one began.
-fn Trial.take_over(edit self, undos: [Undo<K>], take inner: Trial<K>) {
+fn Trial.take_over(
+  edit self,
+  undos: [Undo<K>],
+  take inner: Trial<K>,
+  later: ProofOnly<List<Undo<K>>>,
+  now: ProofOnly<Groups<K>>,
+) {
+  spec is_sound = (old self).records(undos, (old inner).was)
+    and (old inner).records(later, now)
+    and now.is_well_formed()
+    and (old self).has_valid_copy()
+    and (old inner).has_valid_copy()
+
+  claim if is_sound { @records(undos + later, now) and @has_valid_copy() }
+  claim @start == old @start and identical(@was, old @was)
+
+  proof if is_sound {
+    covers_both(undos, later, @was, inner.was, now)
+    if @saved is none {
+      if inner.saved is some(saved) {
+        retraces_too(undos, @was, inner.was, saved.groups)
+      } else {
+        retraces_both(undos, later, @was, inner.was, now)
+      }
+    }
+  }
+
   @scale = max(@scale, inner.scale)
 
   // If the inner trial was condensed, its undos can't lead back to the beginning of this one.
   if @saved is none {
     @saved = take inner.saved
-    if edit @saved is some(saved) { rewind(edit saved.value, undos) }
+    if edit @saved is some(saved) { rewind(edit saved.value, undos, @was) }
   }
 }
 
@@ -160,20 +270,35 @@ pub fn Journal.roll_back(edit self, edit storage: Storage<K>) -> Bool {
 
   claim result or identical(storage, old storage)
 
+  prove if is_sound { lead_to(@trials, @undos, storage.groups) }
   trial = @trials.pop() else return false
+  prove if is_sound {
+    trial.records(@undos[trial.start..], storage.groups)
+      and lead_to(@trials, @undos[..trial.start], trial.was)
+  }
+
+  spec began = trial.was
   if take trial.saved is some(saved) {
     storage.restore(saved.groups)
   } else {
-    rewind(edit storage, @undos[trial.start..])
+    rewind(edit storage, @undos[trial.start..], trial.was)
   }
 
   @undos.truncate(trial.start)
   @release_spare_memory()
+  proof if is_sound {
+    prove is_alike(storage.groups, began)
+    storage.groups.same_members_weigh_the_same(began)
+    @still_leads_to(began, storage.groups)
+  }
+
   true
 }
 
 // Otherwise a trial that stays open would hold on to the memory of those that ended inside it.
 fn Journal.release_spare_memory(edit self) {
+  claim identical(@trials, old @trials) and identical(@undos, old @undos)
+
   if @trials.is_empty() {
     // New lists give the memory back, where cleared ones would hold on to it.
     self = Journal.new()
@@ -192,13 +317,15 @@ pub fn Journal.changes(self, storage: Storage<K>) -> List<Change<K>> {
   claim if is_sound { lists_differences(result, was, storage.groups) }
 
   start = @trials.last()?.start else return []
+  prove if is_sound { lead_to(@trials, @undos, storage.groups) }
+  prove if is_sound { covers(@undos[start..], was, storage.groups) }
   var seen = Set<K>(), changes = List<Change<K>>()
   for at in start..@undos.size {
     invariant if is_sound { are_differences(changes, was, storage.groups) }
     invariant every change in changes { seen.has(change.key) }
     invariant if is_sound {
       every key: K {
-        seen.has(key) or @groups_before(at, storage.groups).weight_of(key) == was.weight_of(key)
+        seen.has(key) == (first_undo(@undos[start..at], key) is not none)
       }
     }
 
@@ -211,7 +338,9 @@ pub fn Journal.changes(self, storage: Storage<K>) -> List<Change<K>> {
     }
 
     undo = @undos[at]
-    proof if is_sound { @changed_one_key(storage.groups, at) }
+    prove identical(@undos[start..at + 1][..at - start], @undos[start..at])
+    prove identical(@undos[start..at + 1] + @undos[at + 1..], @undos[start..])
+    proof first_undo_of_both(@undos[start..at + 1], @undos[at + 1..], undo.key)
 
     // Only a key's first undo has the weight that it began with.
     if not seen.add(undo.key) { continue }

@@ -19,7 +19,15 @@ pub type SparseArray<T: Owned + Copy> {
   }
 
 // Returns the array that this stands for.
-pub spec fn SparseArray.items(self) -> [T] { range_list(0, 64).map(number => @get(number)) }
+pub spec fn SparseArray.items(self) -> [T] {
+  opaque
+
+  claim result.size == 64
+
+  @positions.map(position => @stored[position])
+}
+
+pub spec fn SparseArray.blank_item(self) -> T { @stored[blank] }
 
 pub fn SparseArray.filled(take item: T) -> SparseArray<T> {
   claim every each in result.items() { identical(each, item) }
@@ -27,7 +35,11 @@ pub fn SparseArray.filled(take item: T) -> SparseArray<T> {
   SparseArray { positions: [blank; 64], stored: [item], used: 0 }
 }
 
-pub inline fn SparseArray.get(self, number: GroupNumber) -> read T { @stored[@positions[number]] }
+pub inline fn SparseArray.get(self, number: GroupNumber) -> read T {
+  claim identical(result, @items()[number])
+
+  @stored[@positions[number]]
+}
 
 pub inline fn SparseArray.is_in_use(self, number: GroupNumber) -> Bool {
   @positions[number] != blank
@@ -38,6 +50,14 @@ pub inline fn SparseArray.own(self, number: GroupNumber) -> edit T {
   require @is_in_use(number)
 
   @stored[@positions[number]]
+}
+
+// A change that's made through `own` changes no other number's item.
+pub proof fn SparseArray.follows_edit(self, was: SparseArray<T>, number: GroupNumber) {
+  require was.is_in_use(number), @positions == was.positions
+  require identical(@stored, was.stored.with_item_at(@positions[number], @get(number)))
+  claim identical(was.items()[number], was.get(number))
+  claim identical(@items(), was.items().with_item_at(number, @get(number)))
 }
 
 // Gives a number its own copy of the blank item.

@@ -152,7 +152,9 @@ pub fn Storage.restore(edit self, take saved: Groups<K>) {
   }
 
   @reserve(saved.size)
+  proof if (old self).is_valid() { @has_no_entries_when_empty() }
   @groups = saved
+  prove if (old self).is_valid() and @groups.is_well_formed() { @is_indexed_up_to(0, 0) }
   @index_members()
 }
 

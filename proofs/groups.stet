@@ -33,7 +33,7 @@ spec fn Groups.tickets_above(self, number: Int) -> Int {
 spec fn Groups.holds_ticket(self, number: GroupNumber, ticket: Int) -> Bool {
   0
     <= ticket - @tickets_above(number)
-    < @by_number.get(number).members.sum(member => member.weight())
+    < @by_number.items()[number].members.sum(member => member.weight())
 }
 
 // The same, once the member at `avoided` has been taken out of its group's weight.
@@ -46,7 +46,7 @@ spec fn Groups.holds_ticket_without(
   weight = @at(avoided)?.weight() else return false
   first = @tickets_above(number) - if avoided.group > number { weight } else { 0 }
   lost = if avoided.group == number { weight } else { 0 }
-  0 <= ticket - first < @by_number.get(number).members.sum(member => member.weight()) - lost
+  0 <= ticket - first < @by_number.items()[number].members.sum(member => member.weight()) - lost
 }
 
 // All of a group's tickets come before those of any lighter group.
@@ -54,7 +54,7 @@ proof fn Groups.tickets_are_in_order(self) {
   require @is_valid()
   claim every heavier in 0..group_count {
     every lighter in 0..heavier {
-      @tickets_above(heavier) + @by_number.get(heavier).total.value() <= @tickets_above(lighter)
+      @tickets_above(heavier) + @by_number.items()[heavier].total.value() <= @tickets_above(lighter)
     }
   }
 }
@@ -67,7 +67,7 @@ proof fn Groups.each_total_is_narrow(self) {
 pub spec fn Groups.at(self, place: Place) -> Member<K>? {
   opaque
 
-  @by_number.get(place.group).members.get(place.position)
+  @by_number.items()[place.group].members.get(place.position)
 }
 
 pub spec fn Groups.last_place(self, group: GroupNumber) -> Place {
@@ -75,7 +75,7 @@ pub spec fn Groups.last_place(self, group: GroupNumber) -> Place {
 
   claim result.group == group
 
-  Place { group, position: Position.of(@by_number.get(group).members.size - 1) else 0 }
+  Place { group, position: Position.of(@by_number.items()[group].members.size - 1) else 0 }
 }
 
 pub spec fn Groups.weighs(self, place: Place, weight: Int) -> Bool {
@@ -98,7 +98,7 @@ pub spec fn Groups.place_of(self, key: K) -> Place? {
 
   group = try @by_number.items()
     .find_where(each => each.members.any(member => identical(member.key, key)))
-  position = try @by_number.get(group).members.find_where(member => identical(member.key, key))
+  position = try @by_number.items()[group].members.find_where(member => identical(member.key, key))
   Place { group, position: try Position.of(position) }
 }
 
@@ -163,7 +163,7 @@ pub spec fn Groups.has_same_members(self, was: Groups<K>) -> Bool {
   @size == was.size
     and @total.value() == was.total.value()
     and (every n in 0..group_count {
-      @by_number.get(n).members.size == was.by_number.get(n).members.size
+      @by_number.items()[n].members.size == was.by_number.items()[n].members.size
     })
     and every place: Place {
       if was.at(place) is some(member) {
@@ -210,7 +210,7 @@ pub spec fn Groups.occupant_after(self, key: K, weight: Weight?, place: Place) -
     position = if from is some(stays) and stays.group == place.group {
       stays.position
     } else {
-      @by_number.get(place.group).members.size
+      @by_number.items()[place.group].members.size
     }
 
     return if place.position == position { some((key, given)) } else { @occupant(place) }
@@ -282,9 +282,9 @@ pub proof fn Groups.occupants_decide_the_rest(self, was: Groups<K>) {
   claim @has_same_members(was)
 
   prove every n in 0..group_count {
-    @by_number.get(n).members.size == was.by_number.get(n).members.size
+    @by_number.items()[n].members.size == was.by_number.items()[n].members.size
   } by {
-    @has_size(n, was.by_number.get(n).members.size)
+    @has_size(n, was.by_number.items()[n].members.size)
   }
 }
 
@@ -294,7 +294,7 @@ proof fn Groups.has_size(self, group: GroupNumber, size: Int) {
     (@occupant(Place { group, position }) is none) == (position >= size)
   }
 
-  claim @by_number.get(group).members.size == size
+  claim @by_number.items()[group].members.size == size
 }
 
 // Removing a key that has just been added leaves every member where it was at the start.
@@ -317,8 +317,8 @@ pub proof fn Groups.removal_undoes_addition(
       and identical(changed.occupant(added), start.occupant_after(key, weight, added))
     prove changed.place_of(key) is some(added)
       and added.group == group_of(given)
-      and added.position == start.by_number.get(added.group).members.size
-    changed.has_size(group_of(given), start.by_number.get(group_of(given)).members.size + 1)
+      and added.position == start.by_number.items()[added.group].members.size
+    changed.has_size(group_of(given), start.by_number.items()[group_of(given)].members.size + 1)
     prove changed.place_of(key) == changed.last_place(group_of(given))
   }
 
@@ -357,13 +357,13 @@ pub proof fn Groups.is_one_swap_from_start(
         and identical(changed.occupant(added), start.occupant_after(key, weight, added))
       prove changed.place_of(key) is some(added)
         and added.group == group_of(given)
-        and added.position == start.by_number.get(added.group).members.size
-      changed.has_size(group_of(given), start.by_number.get(group_of(given)).members.size + 1)
+        and added.position == start.by_number.items()[added.group].members.size
+      changed.has_size(group_of(given), start.by_number.items()[group_of(given)].members.size + 1)
       prove changed.place_of(key) == changed.last_place(group_of(given))
       prove start.at(changed.last_place(group_of(given))) is none
     }
 
-    changed.has_size(home.group, start.by_number.get(home.group).members.size - 1)
+    changed.has_size(home.group, start.by_number.items()[home.group].members.size - 1)
     prove identical(@occupant(start.last_place(home.group)), some((key, previous)))
     prove back == start.last_place(home.group)
   }
@@ -396,6 +396,16 @@ proof fn Groups.is_left_after_one_more(self, start: Groups<K>, was: Groups<K>, d
 }
 
 spec fn Groups.layout(self) -> [List<Member<K>>] { @by_number.items().map(group => group.members) }
+
+// Nothing differs but where the groups are stored.
+spec fn Groups.holds_the_same_as(self, was: Groups<K>) -> Bool {
+  @size == was.size
+    and @total == was.total
+    and identical(@layout(), was.layout())
+    and (every place: Place { identical(@at(place), was.at(place)) })
+    and (if was.has_exact_totals() { @has_exact_totals() })
+    and if was.is_valid() { @is_valid() }
+}
 
 proof fn Groups.layout_decides_the_rest(self, was: Groups<K>) {
   require identical(@layout(), was.layout())

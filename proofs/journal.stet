@@ -6,23 +6,77 @@ pub spec fn Journal.is_history_of(self, now: Storage<K>) -> Bool {
   now.is_valid() and @leads_to(now.groups)
 }
 
-// Each undo is one change away from the next, and each trial began where its first undo did.
 pub spec fn Journal.leads_to(self, now: Groups<K>) -> Bool {
+  @depth() == 0 or @has_sound_trials(now)
+}
+
+spec fn Journal.has_sound_trials(self, now: Groups<K>) -> Bool {
   opaque
 
-  claim if @depth() == 0 { result }
+  lead_to(@trials, @undos, now) and every trial in @trials { trial.has_valid_copy() }
+}
 
-  (every at, undo in @undos {
-    can_undo(@groups_before(at + 1, now), undo.key, undo.standing, undo.was)
-  })
-    and (every trial in @trials {
-      trial.start <= @undos.size
-        and trial.was.is_well_formed()
-        and is_alike(@groups_before(trial.start, now), trial.was)
-    })
-    and every inner in 0..@trials.size {
-      every outer in 0..inner { @trials[outer].start <= @trials[inner].start }
+spec fn Trial.has_valid_copy(self) -> Bool {
+  if @saved is some(saved) { saved.is_valid() }
+}
+
+// The newest trial records how the groups came to be as they are, and the others how they came to
+// be as they were when it began.
+spec fn lead_to<K: Key + Hashable + Copy + Owned>(
+  trials: [Trial<K>],
+  undos: [Undo<K>],
+  now: Groups<K>,
+) -> Bool {
+  decreases trials.size
+
+  trial = trials.last() else return true
+  trial.start <= undos.size
+    and trial.records(undos[trial.start..], now)
+    and lead_to(trials[..trials.size - 1], undos[..trial.start], trial.was)
+}
+
+// With these undos, a trial can list its changes, and can take the groups back to its beginning.
+spec fn Trial.records(self, undos: [Undo<K>], now: Groups<K>) -> Bool {
+  opaque
+
+  @was.is_well_formed()
+    and covers(undos, @was, now)
+    and if @saved is some(saved) {
+      is_alike(saved.groups, @was)
+    } else {
+      retraces(undos, @was, now)
     }
+}
+
+// A key's first undo has the weight that it began with, and a key that has none hasn't changed.
+spec fn covers<K: Owned + Copy>(undos: [Undo<K>], was: Groups<K>, now: Groups<K>) -> Bool {
+  opaque
+
+  every key: K {
+    was.weight_of(key)
+      == if first_undo(undos, key) is some(undo) {
+        undo.standing?.weight
+      } else {
+        now.weight_of(key)
+      }
+  }
+}
+
+spec fn first_undo<K: Owned + Copy>(undos: [Undo<K>], key: K) -> Undo<K>? {
+  decreases undos.size
+
+  undo = try undos.last()
+  if first_undo(undos[..undos.size - 1], key) is some(earlier) { return earlier }
+  if identical(undo.key, key) { undo } else { none }
+}
+
+// Each undo is one change away from the next, so undoing them all leads from `now` back to `was`.
+spec fn retraces<K: Owned + Copy>(undos: [Undo<K>], was: Groups<K>, now: Groups<K>) -> Bool {
+  decreases undos.size
+
+  undo = undos.last() else return is_alike(now, was)
+  can_undo(now, undo.key, undo.standing, undo.was)
+    and retraces(undos[..undos.size - 1], was, undo.was)
 }
 
 spec fn is_alike<K: Owned + Copy>(a: Groups<K>, b: Groups<K>) -> Bool {
@@ -31,8 +85,101 @@ spec fn is_alike<K: Owned + Copy>(a: Groups<K>, b: Groups<K>) -> Bool {
   a.has_same_members(b)
 }
 
-spec fn Journal.groups_before(self, at: Int, now: Groups<K>) -> Groups<K> {
-  if 0 <= at < @undos.size { @undos[at].was } else { now }
+// The slots that members keep make no difference to `retraces`.
+proof fn retraces_too<K: Owned + Copy>(
+  undos: [Undo<K>],
+  was: Groups<K>,
+  like: Groups<K>,
+  now: Groups<K>,
+) {
+  require retraces(undos, was, like),
+    like.is_well_formed(),
+    now.is_well_formed(),
+    is_alike(now, like)
+  claim retraces(undos, was, now)
+
+  if undos.last() is some(undo) {
+    prove can_undo(like, undo.key, undo.standing, undo.was)
+    now.is_result_too(undo.was, like, undo.was, undo.key, standing_in(like, undo.key)?.weight)
+    prove can_undo(now, undo.key, undo.standing, undo.was)
+  } else {
+    prove is_alike(like, was)
+    prove is_alike(now, was)
+  }
+}
+
+proof fn retraces_both<K: Owned + Copy>(
+  earlier: [Undo<K>],
+  later: [Undo<K>],
+  was: Groups<K>,
+  between: Groups<K>,
+  now: Groups<K>,
+) {
+  require retraces(earlier, was, between), retraces(later, between, now)
+  require between.is_well_formed(), now.is_well_formed()
+  claim retraces(earlier + later, was, now)
+  decreases later.size
+
+  if later.last() is some(undo) {
+    prove can_undo(now, undo.key, undo.standing, undo.was)
+    retraces_both(earlier, later[..later.size - 1], was, between, undo.was)
+    prove identical(
+      (earlier + later)[..earlier.size + later.size - 1],
+      earlier + later[..later.size - 1],
+    )
+  } else {
+    retraces_too(earlier, was, between, now)
+    prove identical(earlier + later, earlier)
+  }
+}
+
+proof fn first_undo_of_both<K: Owned + Copy>(earlier: [Undo<K>], later: [Undo<K>], key: K) {
+  claim identical(
+    first_undo(earlier + later, key),
+    first_undo(earlier, key) else first_undo(later, key),
+  )
+  decreases later.size
+
+  if later.size > 0 {
+    first_undo_of_both(earlier, later[..later.size - 1], key)
+    prove identical(
+      (earlier + later)[..earlier.size + later.size - 1],
+      earlier + later[..later.size - 1],
+    )
+  } else {
+    prove identical(earlier + later, earlier)
+  }
+}
+
+proof fn covers_both<K: Owned + Copy>(
+  earlier: [Undo<K>],
+  later: [Undo<K>],
+  was: Groups<K>,
+  between: Groups<K>,
+  now: Groups<K>,
+) {
+  require covers(earlier, was, between), covers(later, between, now)
+  claim covers(earlier + later, was, now)
+
+  prove every key: K {
+    identical(
+      first_undo(earlier + later, key),
+      first_undo(earlier, key) else first_undo(later, key),
+    )
+  } by {
+    first_undo_of_both(earlier, later, key)
+  }
+}
+
+proof fn Trial.records_one_more(self, undos: [Undo<K>], undo: Undo<K>, now: Groups<K>) {
+  require @records(undos, undo.was), can_undo(now, undo.key, undo.standing, undo.was)
+  claim @records(undos + [undo], now)
+
+  prove covers([undo], undo.was, now)
+
+  covers_both(undos, [undo], @was, undo.was, now)
+  prove identical((undos + [undo])[..undos.size], undos)
+  prove if @saved is none { retraces(undos + [undo], @was, now) }
 }
 
 proof fn Journal.follows_change(self, earlier: Journal<K>, was: Groups<K>, now: Groups<K>) {
@@ -42,30 +189,13 @@ proof fn Journal.follows_change(self, earlier: Journal<K>, was: Groups<K>, now: 
     and identical(undo.was, was)
     and can_undo(now, undo.key, undo.standing, was)
   claim @leads_to(now)
-}
 
-proof fn Journal.changed_one_key(self, now: Groups<K>, at: Size) {
-  require @leads_to(now), at < @undos.size
-  claim @undos[at].standing?.weight == @undos[at].was.weight_of(@undos[at].key)
-  claim every key: K {
-    identical(key, @undos[at].key)
-      or @groups_before(at + 1, now).weight_of(key) == @undos[at].was.weight_of(key)
+  if @trials.last() is some(trial) and @undos.last() is some(undo) {
+    prove lead_to(@trials, earlier.undos, was)
+    trial.records_one_more(earlier.undos[trial.start..], undo, now)
+    prove identical(@undos[trial.start..], earlier.undos[trial.start..] + [undo])
+    prove identical(@undos[..trial.start], earlier.undos[..trial.start])
   }
-
-  prove can_undo(@groups_before(at + 1, now), @undos[at].key, @undos[at].standing, @undos[at].was)
-}
-
-proof fn Journal.can_undo_next(self, latest: Groups<K>, now: Groups<K>, at: Size) {
-  spec then = @groups_before(at + 1, latest)
-
-  require @leads_to(latest), latest.is_well_formed(), at < @undos.size
-  require now.is_well_formed(), now.has_same_members(then)
-
-  claim can_undo(now, @undos[at].key, @undos[at].standing, @undos[at].was)
-
-  undo = @undos[at]
-
-  now.is_result_too(undo.was, then, undo.was, undo.key, standing_in(then, undo.key)?.weight)
 }
 
 // A sample or a new index leaves every member where it was, so the journal needn't record them.
@@ -73,36 +203,13 @@ pub proof fn Journal.still_leads_to(self, was: Groups<K>, now: Groups<K>) {
   require @leads_to(was), was.is_well_formed(), now.is_well_formed(), now.has_same_members(was)
   claim @leads_to(now)
 
-  if @undos.size > 0 { @can_undo_next(was, now, @undos.size - 1) }
-  prove every trial in @trials {
-    if trial.start == @undos.size { is_alike(was, trial.was) }
-  }
-
-  prove every trial in @trials {
-    if trial.start == @undos.size { is_alike(now, trial.was) }
-  }
-}
-
-proof fn Journal.follows_roll_back(self, earlier: Journal<K>, latest: Groups<K>, now: Groups<K>) {
-  require earlier.leads_to(latest), latest.is_well_formed(), identical(@trials, earlier.trials)
-  require @trials.last()?.start == @undos.size,
-    @undos.size <= earlier.undos.size,
-    identical(@undos, earlier.undos[..@undos.size])
-  require now.is_well_formed(), now.has_same_members(earlier.groups_before(@undos.size, latest))
-  claim @leads_to(now)
-  claim @trials.last() is some(trial)
-    and now.has_same_members(trial.was)
-    and now.has_same_weights(trial.was)
-
-  if @undos.size > 0 { earlier.can_undo_next(latest, now, @undos.size - 1) }
-  prove every trial in @trials {
-    if trial.start == @undos.size {
-      is_alike(earlier.groups_before(@undos.size, latest), trial.was)
-    }
-  }
-
-  prove every trial in @trials {
-    if trial.start == @undos.size { is_alike(now, trial.was) }
+  if @trials.last() is some(trial) {
+    prove lead_to(@trials, @undos, was)
+    prove trial.records(@undos[trial.start..], was)
+    now.same_members_weigh_the_same(was)
+    prove covers(@undos[trial.start..], trial.was, now)
+    if trial.saved is none { retraces_too(@undos[trial.start..], trial.was, was, now) }
+    prove trial.records(@undos[trial.start..], now)
   }
 }
 

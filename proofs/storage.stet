@@ -107,6 +107,14 @@ spec fn Storage.is_indexed_up_to(self, group: Int, position: Int) -> Bool {
     }
 }
 
+proof fn Storage.has_no_entries_when_empty(self) {
+  require @is_valid(), @groups.size == 0
+  claim every slot: Size { @index.entry(slot) is none }
+
+  prove every group in @groups.by_number.items() { group.members.size == 0 }
+  prove every place: Place { @groups.at(place) is none }
+}
+
 // The last step of each of these lemmas names the slot that now points at each member.
 proof fn Storage.follows_addition(self, was: Storage<K>, slot: Size, key: K, weight: Weight) {
   spec added = @groups.last_place(group_of(weight))
@@ -116,7 +124,7 @@ proof fn Storage.follows_addition(self, was: Storage<K>, slot: Size, key: K, wei
   require @index.entry(slot) is some(entry)
     and is_fingerprint_of(key, entry.fingerprint)
     and entry.describes(weight, added.position)
-  require added.position == was.groups.by_number.get(added.group).members.size
+  require added.position == was.groups.by_number.items()[added.group].members.size
   require was.groups.at(added) is none, @groups.differs_only_at(was.groups, added)
   require @groups.at(added) is some(member) and member.has(key, weight, slot)
 
@@ -206,7 +214,7 @@ proof fn Storage.follows_move(
   require was.groups.at(last) is some(filler)
     and between.is_update_of(was.index, was.slot_of(last), filler.weight(), removed.position)
   require @index.is_update_of(between, slot, weight, added.position)
-  require added.position == was.groups.by_number.get(added.group).members.size
+  require added.position == was.groups.by_number.items()[added.group].members.size
   require was.groups.at(added) is none
   require was.groups.at(removed) is some(moved)
     and @groups.at(added) is some(member)
