@@ -563,7 +563,6 @@ pub inline fn Groups.heaviest_group(self) -> Int {
   claim if @is_valid() { @tickets_above(result) == 0 }
 
   number = @nonempty.bit_width() - 1
-  prove every above in number + 1..group_count { not has_bit(@nonempty, above) }
   prove every group in @by_number.items()[number + 1..] { group.members.size == 0 }
   number
 }

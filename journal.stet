@@ -118,14 +118,9 @@ fn Journal.condense(edit self, storage: Storage<K>) {
 
   firsts = first_of_each_key(@undos[trial.start..])
   trial.scale = max(trial.scale, firsts.size)
-  prove if is_sound { covers(firsts, trial.was, storage.groups) }
   prove if is_sound { trial.records(firsts, storage.groups) }
-  spec kept = firsts
   @undos.truncate(trial.start)
   @undos.append(firsts)
-  prove identical(@undos[trial.start..], kept)
-  prove identical(@undos[..trial.start], (old @undos)[..trial.start])
-  prove identical(@trials[..@trials.size - 1], (old @trials)[..@trials.size - 1])
 }
 
 fn first_of_each_key<K: Key + Copy + Owned>(undos: [Undo<K>]) -> List<Undo<K>> {
@@ -133,16 +128,11 @@ fn first_of_each_key<K: Key + Copy + Owned>(undos: [Undo<K>]) -> List<Undo<K>> {
 
   var seen = Set<K>(), firsts = List<Undo<K>>()
   for at, undo in undos {
-    invariant every key: K {
-      identical(first_undo(firsts, key), first_undo(undos[..at], key))
-    }
-
+    // So far, each key has the same first undo in both lists.
+    invariant every key: K { identical(first_undo(firsts, key), first_undo(undos[..at], key)) }
     invariant every key: K { seen.has(key) == (first_undo(undos[..at], key) is not none) }
 
-    spec earlier = firsts
-    prove identical(undos[..at + 1][..at], undos[..at])
     if seen.add(undo.key) { firsts.push(undo) }
-    prove identical(firsts[..earlier.size], earlier)
   }
 
   firsts
@@ -161,12 +151,6 @@ fn rewind<K: Key + Hashable + Copy + Owned>(
   for at, undo in reverse undos {
     invariant if is_sound {
       storage.is_valid() and retraces(undos[..at], was, storage.groups)
-    }
-
-    prove identical(undos[..at + 1][..at], undos[..at])
-    prove if is_sound {
-      can_undo(storage.groups, undo.key, undo.standing, undo.was)
-        and retraces(undos[..at], was, undo.was)
     }
 
     storage.undo(undo.key, undo.standing, undo.was)

@@ -309,7 +309,6 @@ fn Storage.index_members(edit self) {
 
       for i in 0..count {
         invariant @index.room() == room - start - i
-        invariant every j in i..count { @is_probe_of(group, start + j, batch[j]) }
         invariant if is_sound { @is_indexed_up_to(group, start + i) }
 
         @index_member(Place { group, position: start + i }, batch[i])

@@ -193,8 +193,6 @@ pub proof fn Groups.removal_loses_one_key(self, was: Groups<K>, removed: Place, 
   require @is_valid(), was.is_valid(), was.has_distinct_keys(), was.has_key_at(removed, key)
   require every place: Place { identical(@at(place), was.at_after_removal(removed, place)) }
   claim @has_distinct_keys(), @is_change_of(was, key, none)
-
-  prove was.at(was.last_place(removed.group)) is not none
 }
 
 // Returns a member's key and weight. Its slot is left out, since no answer depends on that.
@@ -348,9 +346,6 @@ pub proof fn Groups.is_one_swap_from_start(
   @is_in_its_group(back)
   if weight is some(given) and group_of(given) == home.group {
     prove identical(changed.occupant(home), some((key, given)))
-    prove changed.place_of(key) == home
-    prove identical(@occupant(home), some((key, previous)))
-    prove back == home
   } else {
     if weight is some(given) {
       prove changed.place_of(key) is some(added)
@@ -360,7 +355,6 @@ pub proof fn Groups.is_one_swap_from_start(
         and added.position == start.by_number.items()[added.group].members.size
       changed.has_size(group_of(given), start.by_number.items()[group_of(given)].members.size + 1)
       prove changed.place_of(key) == changed.last_place(group_of(given))
-      prove start.at(changed.last_place(group_of(given))) is none
     }
 
     changed.has_size(home.group, start.by_number.items()[home.group].members.size - 1)

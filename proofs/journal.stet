@@ -99,9 +99,7 @@ proof fn retraces_too<K: Owned + Copy>(
   claim retraces(undos, was, now)
 
   if undos.last() is some(undo) {
-    prove can_undo(like, undo.key, undo.standing, undo.was)
     now.is_result_too(undo.was, like, undo.was, undo.key, standing_in(like, undo.key)?.weight)
-    prove can_undo(now, undo.key, undo.standing, undo.was)
   } else {
     prove is_alike(like, was)
     prove is_alike(now, was)
@@ -121,15 +119,9 @@ proof fn retraces_both<K: Owned + Copy>(
   decreases later.size
 
   if later.last() is some(undo) {
-    prove can_undo(now, undo.key, undo.standing, undo.was)
     retraces_both(earlier, later[..later.size - 1], was, between, undo.was)
-    prove identical(
-      (earlier + later)[..earlier.size + later.size - 1],
-      earlier + later[..later.size - 1],
-    )
   } else {
     retraces_too(earlier, was, between, now)
-    prove identical(earlier + later, earlier)
   }
 }
 
@@ -140,15 +132,7 @@ proof fn first_undo_of_both<K: Owned + Copy>(earlier: [Undo<K>], later: [Undo<K>
   )
   decreases later.size
 
-  if later.size > 0 {
-    first_undo_of_both(earlier, later[..later.size - 1], key)
-    prove identical(
-      (earlier + later)[..earlier.size + later.size - 1],
-      earlier + later[..later.size - 1],
-    )
-  } else {
-    prove identical(earlier + later, earlier)
-  }
+  if later.size > 0 { first_undo_of_both(earlier, later[..later.size - 1], key) }
 }
 
 proof fn covers_both<K: Owned + Copy>(
@@ -175,11 +159,7 @@ proof fn Trial.records_one_more(self, undos: [Undo<K>], undo: Undo<K>, now: Grou
   require @records(undos, undo.was), can_undo(now, undo.key, undo.standing, undo.was)
   claim @records(undos + [undo], now)
 
-  prove covers([undo], undo.was, now)
-
   covers_both(undos, [undo], @was, undo.was, now)
-  prove identical((undos + [undo])[..undos.size], undos)
-  prove if @saved is none { retraces(undos + [undo], @was, now) }
 }
 
 proof fn Journal.follows_change(self, earlier: Journal<K>, was: Groups<K>, now: Groups<K>) {
@@ -193,8 +173,6 @@ proof fn Journal.follows_change(self, earlier: Journal<K>, was: Groups<K>, now: 
   if @trials.last() is some(trial) and @undos.last() is some(undo) {
     prove lead_to(@trials, earlier.undos, was)
     trial.records_one_more(earlier.undos[trial.start..], undo, now)
-    prove identical(@undos[trial.start..], earlier.undos[trial.start..] + [undo])
-    prove identical(@undos[..trial.start], earlier.undos[..trial.start])
   }
 }
 
@@ -204,12 +182,10 @@ pub proof fn Journal.still_leads_to(self, was: Groups<K>, now: Groups<K>) {
   claim @leads_to(now)
 
   if @trials.last() is some(trial) {
-    prove lead_to(@trials, @undos, was)
     prove trial.records(@undos[trial.start..], was)
     now.same_members_weigh_the_same(was)
     prove covers(@undos[trial.start..], trial.was, now)
     if trial.saved is none { retraces_too(@undos[trial.start..], trial.was, was, now) }
-    prove trial.records(@undos[trial.start..], now)
   }
 }
 

@@ -110,9 +110,6 @@ spec fn Storage.is_indexed_up_to(self, group: Int, position: Int) -> Bool {
 proof fn Storage.has_no_entries_when_empty(self) {
   require @is_valid(), @groups.size == 0
   claim every slot: Size { @index.entry(slot) is none }
-
-  prove every group in @groups.by_number.items() { group.members.size == 0 }
-  prove every place: Place { @groups.at(place) is none }
 }
 
 // The last step of each of these lemmas names the slot that now points at each member.
