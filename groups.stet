@@ -99,8 +99,8 @@ pub type Groups<K: Owned + Copy> {
   // Bit n is set if group n has members.
   pub readonly nonempty: u64,
 }
-  claim @total.value() == @by_number.items().sum(group => group.total.value())
   claim @by_number.blank_item().members.size == 0
+  claim @total.value() == @by_number.items().sum(group => group.total.value())
   claim @size == @by_number.items().sum(group => group.members.size)
   claim every number, group in @by_number.items() {
     every member in group.members { member.weight().bit_width() == number }
@@ -169,13 +169,7 @@ pub fn Groups.push(edit self, take key: K, weight: Weight, slot: Size) {
 
   claim @size == old @size + 1 and @total.value() == old @total.value() + weight
   claim if (old self).has_exact_totals() { @has_exact_totals() }
-  claim identical(
-    @layout(),
-    (old self).layout().with_item_at(
-      group_of(weight),
-      (old self).layout()[group_of(weight)] + [Member.new(key, weight, slot)],
-    ),
-  )
+  claim identical(@layout(), (old self).layout_after_push(Member.new(key, weight, slot)))
   claim if (old self).is_valid() and position < position_count {
     added = @last_place(group_of(weight))
     @is_valid()
@@ -250,14 +244,9 @@ pub inline fn Groups.move(
   @make_room(group_of(weight))
   spec ready = self
   prove if is_sound { ready.is_valid() and ready.weighs(place, previous) }
-  prove ready.by_number.items()[group_of(weight)].members.size == position
   prove ready.last_place(place.group) == (old self).last_place(place.group)
   edit group = @by_number.own(place.group)
   prove identical(group, ready.by_number.items()[place.group])
-  prove if is_sound {
-    group.has_exact_total() and group.members.get(place.position)?.weight() == previous
-  }
-
   stored = group.swap_remove(place.position, previous)
   key = (take copy_of_key) else stored
   if group.members.size <= group.peak / 4 {
@@ -269,41 +258,17 @@ pub inline fn Groups.move(
   proof @by_number.follows_edit(ready.by_number, place.group)
   spec between = @by_number
   prove between.items().sum(each => each.total.value()) == ready.total.value() - previous
-  prove if is_sound {
-    every each in between.items() {
-      each.has_exact_total() and each.members.size <= position_count
-    }
-  }
-
-  prove if is_sound {
-    every other: Place {
-      identical(
-        between.items()[other.group].members.get(other.position),
-        ready.at_after_removal(place, other),
-      )
-    }
-  }
-
-  prove if is_sound {
-    every other: Place {
-      identical(
-        between.items()[other.group].members.get(other.position),
-        (old self).at_after_removal(place, other),
-      )
-    }
-  }
-
+  prove if is_sound { are_valid(between.items()) }
+  prove if is_sound { ready.removal_leaves(place, between.items()) }
+  prove if is_sound { (old self).removal_leaves(place, between.items()) }
   prove if is_sound { between.items()[group_of(weight)].members.size == position }
+
   @total.add(weight - previous)
   @nonempty |= u64(1) << group_of(weight)
   @by_number.own(group_of(weight)).push(key, weight, slot)
   proof @by_number.follows_edit(between, group_of(weight))
   prove if is_sound { @by_number.get(group_of(weight)).has_exact_total() }
-  prove if is_sound {
-    every each in @by_number.items() {
-      each.has_exact_total() and each.members.size <= position_count
-    }
-  }
+  prove if is_sound { are_valid(@by_number.items()) }
 }
 
 pub fn Groups.release_spare_memory(edit self, number: GroupNumber) {
@@ -493,15 +458,7 @@ fn Groups.put_back(edit self, place: Place, take member: Member<K>) {
   prove pack(weight, slot) == member.word
   @push(member.key, weight, slot)
   spec pushed = @by_number
-  prove if (old self).has_exact_totals() { @has_exact_totals() }
-  prove if group_of(weight) == place.group {
-    identical(
-      @layout(),
-      (old self).layout()
-        .with_item_at(place.group, (old self).layout()[place.group] + [old member]),
-    )
-  }
-
+  prove identical(@layout(), (old self).layout_after_push(old member))
   edit members = @by_number.own(place.group).members
   members.swap(place.position, members.size - 1)
   proof @by_number.follows_edit(pushed, place.group)

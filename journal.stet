@@ -57,9 +57,7 @@ pub fn Journal.begin(edit self, now: Groups<K>) {
 
   @trials.push(Trial { start: @undos.size, scale: now.size, saved: none, was: proof_only(now) })
   @peak = max(@peak, @length())
-  prove identical(@trials[..@trials.size - 1], old @trials)
-  prove identical(@undos[..@undos.size], old @undos)
-  prove covers(@undos[@undos.size..], now, now) and retraces(@undos[@undos.size..], now, now)
+  proof if now.is_well_formed() and (old self).leads_to(now) { @follows_begin(old self, now) }
 }
 
 // Sets a key's weight in a trial, or removes the key if that's none, and returns its old weight.
@@ -129,7 +127,10 @@ fn first_of_each_key<K: Key + Copy + Owned>(undos: [Undo<K>]) -> List<Undo<K>> {
   var seen = Set<K>(), firsts = List<Undo<K>>()
   for at, undo in undos {
     // So far, each key has the same first undo in both lists.
-    invariant every key: K { identical(first_undo(firsts, key), first_undo(undos[..at], key)) }
+    invariant every key: K {
+      identical(first_undo(firsts, key), first_undo(undos[..at], key))
+    }
+
     invariant every key: K { seen.has(key) == (first_undo(undos[..at], key) is not none) }
 
     if seen.add(undo.key) { firsts.push(undo) }
@@ -166,35 +167,11 @@ pub fn Journal.keep(edit self, storage: Storage<K>) -> Bool {
   claim identical(@beginnings(), (old self).beginnings()[..max((old self).depth() - 1, 0)])
   claim if is_sound { @is_history_of(storage) }
 
-  prove if is_sound { lead_to(@trials, @undos, storage.groups) }
+  proof if is_sound and @depth() > 1 { @has_two_sound_trials(storage.groups) }
   inner = @trials.pop() else return false
-  prove if is_sound {
-    inner.records(@undos[inner.start..], storage.groups)
-      and lead_to(@trials, @undos[..inner.start], inner.was)
-  }
-
   if edit @trials.last() is some(outer) {
-    prove if is_sound {
-      identical(@undos[..inner.start][outer.start..], @undos[outer.start..inner.start])
-    }
-
-    prove if is_sound {
-      identical(@undos[..inner.start][..outer.start], @undos[..outer.start])
-    }
-
-    prove if is_sound {
-      identical(@undos[outer.start..], @undos[outer.start..inner.start] + @undos[inner.start..])
-    }
-
-    outer.take_over(
-      @undos[outer.start..inner.start],
-      inner,
-      proof_only(@undos[inner.start..]),
-      proof_only(storage.groups),
-    )
-    prove if is_sound { outer.records(@undos[outer.start..], storage.groups) }
-    prove identical(@trials[..@trials.size - 1], (old @trials)[..@trials.size][..@trials.size - 1])
-    prove if is_sound { @leads_to(storage.groups) }
+    outer.take_over(@undos[outer.start..inner.start], inner)
+    proof if is_sound { @follows_keep(old self, storage.groups) }
     if @is_overgrown(storage.groups.size) { @condense(storage) }
   } else {
     @undos.clear()
@@ -205,39 +182,21 @@ pub fn Journal.keep(edit self, storage: Storage<K>) -> Bool {
 }
 
 // Takes over from an inner trial that was kept. `undos` are those from before that one began.
-fn Trial.take_over(
-  edit self,
-  undos: [Undo<K>],
-  take inner: Trial<K>,
-  later: ProofOnly<List<Undo<K>>>,
-  now: ProofOnly<Groups<K>>,
-) {
-  spec is_sound = (old self).records(undos, (old inner).was)
-    and (old inner).records(later, now)
-    and now.is_well_formed()
-    and (old self).has_valid_copy()
-    and (old inner).has_valid_copy()
+fn Trial.take_over(edit self, undos: [Undo<K>], take inner: Trial<K>) {
+  spec is_sound = (old self).comes_before(undos, old inner)
 
-  claim if is_sound { @records(undos + later, now) and @has_valid_copy() }
+  claim if is_sound { @has_true_copy() }
+  claim (@saved is none) == ((old self).saved is none and (old inner).saved is none)
   claim @start == old @start and identical(@was, old @was)
-
-  proof if is_sound {
-    covers_both(undos, later, @was, inner.was, now)
-    if @saved is none {
-      if inner.saved is some(saved) {
-        retraces_too(undos, @was, inner.was, saved.groups)
-      } else {
-        retraces_both(undos, later, @was, inner.was, now)
-      }
-    }
-  }
 
   @scale = max(@scale, inner.scale)
 
   // If the inner trial was condensed, its undos can't lead back to the beginning of this one.
-  if @saved is none {
-    @saved = take inner.saved
-    if edit @saved is some(saved) { rewind(edit saved.value, undos, @was) }
+  if @saved is none and take inner.saved is some(copied) {
+    var saved = copied
+    proof if is_sound { retraces_too(undos, @was, (old inner).was, saved.groups) }
+    rewind(edit saved.value, undos, @was)
+    @saved = saved
   }
 }
 

@@ -13,6 +13,13 @@ spec fn Groups.has_exact_totals(self) -> Bool {
   every group in @by_number.items() { group.has_exact_total() }
 }
 
+// This is `is_valid` for groups that are partway through a change.
+spec fn are_valid<K: Owned + Copy>(all: [Group<K>]) -> Bool {
+  every group in all {
+    group.has_exact_total() and group.members.size <= position_count
+  }
+}
+
 pub spec fn Group.has_exact_total(self) -> Bool {
   @total.value() == @members.sum(member => member.weight())
 }
@@ -187,6 +194,13 @@ pub spec fn Groups.at_after_removal(self, removed: Place, place: Place) -> Membe
   last = @last_place(removed.group)
   if place == last { return none }
   if place == removed { @at(last) } else { @at(place) }
+}
+
+// These are the groups that are left once the member at `removed` has gone.
+spec fn Groups.removal_leaves(self, removed: Place, left: [Group<K>]) -> Bool {
+  left.size == group_count and every place: Place {
+    identical(left[place.group].members.get(place.position), @at_after_removal(removed, place))
+  }
 }
 
 pub proof fn Groups.removal_loses_one_key(self, was: Groups<K>, removed: Place, key: K) {
@@ -390,6 +404,11 @@ proof fn Groups.is_left_after_one_more(self, start: Groups<K>, was: Groups<K>, d
 }
 
 spec fn Groups.layout(self) -> [List<Member<K>>] { @by_number.items().map(group => group.members) }
+
+spec fn Groups.layout_after_push(self, member: Member<K>) -> [List<Member<K>>] {
+  number = group_of(member.weight())
+  @layout().with_item_at(number, @layout()[number] + [member])
+}
 
 // Nothing differs but where the groups are stored.
 spec fn Groups.holds_the_same_as(self, was: Groups<K>) -> Bool {

@@ -13,11 +13,12 @@ pub spec fn Journal.leads_to(self, now: Groups<K>) -> Bool {
 spec fn Journal.has_sound_trials(self, now: Groups<K>) -> Bool {
   opaque
 
-  lead_to(@trials, @undos, now) and every trial in @trials { trial.has_valid_copy() }
+  lead_to(@trials, @undos, now) and every trial in @trials { trial.has_true_copy() }
 }
 
-spec fn Trial.has_valid_copy(self) -> Bool {
-  if @saved is some(saved) { saved.is_valid() }
+// If a trial has saved a copy of the storage, that's of the storage as it was when it began.
+spec fn Trial.has_true_copy(self) -> Bool {
+  if @saved is some(saved) { saved.is_valid() and is_alike(saved.groups, @was) }
 }
 
 // The newest trial records how the groups came to be as they are, and the others how they came to
@@ -41,11 +42,15 @@ spec fn Trial.records(self, undos: [Undo<K>], now: Groups<K>) -> Bool {
 
   @was.is_well_formed()
     and covers(undos, @was, now)
-    and if @saved is some(saved) {
-      is_alike(saved.groups, @was)
-    } else {
-      retraces(undos, @was, now)
-    }
+    and (@saved is not none or retraces(undos, @was, now))
+}
+
+// This trial is sound, and these undos of its own lead to where a sound inner one began.
+spec fn Trial.comes_before(self, undos: [Undo<K>], inner: Trial<K>) -> Bool {
+  @records(undos, inner.was)
+    and @has_true_copy()
+    and inner.was.is_well_formed()
+    and inner.has_true_copy()
 }
 
 // A key's first undo has the weight that it began with, and a key that has none hasn't changed.
@@ -160,6 +165,58 @@ proof fn Trial.records_one_more(self, undos: [Undo<K>], undo: Undo<K>, now: Grou
   claim @records(undos + [undo], now)
 
   covers_both(undos, [undo], @was, undo.was, now)
+}
+
+proof fn Journal.follows_begin(self, earlier: Journal<K>, now: Groups<K>) {
+  require earlier.leads_to(now), now.is_well_formed(), identical(@undos, earlier.undos)
+  require @trials.last() is some(trial)
+    and identical(@trials, earlier.trials + [trial])
+    and identical(trial.was, now)
+    and trial.start == @undos.size
+    and trial.saved is none
+  claim @leads_to(now)
+
+  prove identical(@trials[..@trials.size - 1], earlier.trials)
+  prove identical(@undos[..@undos.size], earlier.undos)
+  prove covers(@undos[@undos.size..], now, now) and retraces(@undos[@undos.size..], now, now)
+}
+
+proof fn Journal.has_two_sound_trials(self, now: Groups<K>) {
+  spec (outer, inner) = (@trials[@trials.size - 2], @trials[@trials.size - 1])
+
+  require @leads_to(now), @trials.size > 1
+
+  claim outer.start <= inner.start <= @undos.size
+  claim outer.comes_before(@undos[outer.start..inner.start], inner)
+  claim inner.records(@undos[inner.start..], now)
+  claim lead_to(@trials[..@trials.size - 2], @undos[..outer.start], outer.was)
+
+  prove lead_to(@trials, @undos, now)
+  prove lead_to(@trials[..@trials.size - 1], @undos[..inner.start], inner.was)
+  prove identical(@undos[..inner.start][outer.start..], @undos[outer.start..inner.start])
+  prove identical(@undos[..inner.start][..outer.start], @undos[..outer.start])
+  prove identical(@trials[..@trials.size - 1][..@trials.size - 2], @trials[..@trials.size - 2])
+}
+
+// The two newest trials have become one, which has a copy if either of them had.
+proof fn Journal.follows_keep(self, earlier: Journal<K>, now: Groups<K>) {
+  spec last = @trials.size - 1
+  spec (merged, outer, inner) = (@trials[last], earlier.trials[last], earlier.trials[last + 1])
+
+  require last >= 0, earlier.trials.size == last + 2, earlier.leads_to(now), now.is_well_formed()
+  require identical(@undos, earlier.undos), identical(@trials[..last], earlier.trials[..last])
+  require merged.start == outer.start, identical(merged.was, outer.was), merged.has_true_copy()
+  require (merged.saved is none) == (outer.saved is none and inner.saved is none)
+
+  claim @leads_to(now)
+
+  earlier.has_two_sound_trials(now)
+  (own, kept) = (@undos[outer.start..inner.start], @undos[inner.start..])
+  covers_both(own, kept, outer.was, inner.was, now)
+  if merged.saved is none { retraces_both(own, kept, outer.was, inner.was, now) }
+  prove identical(@undos[outer.start..], own + kept)
+  prove merged.records(@undos[outer.start..], now)
+  prove every trial in @trials[..last] { trial.has_true_copy() }
 }
 
 proof fn Journal.follows_change(self, earlier: Journal<K>, was: Groups<K>, now: Groups<K>) {
