@@ -35,7 +35,7 @@ pub type Journal<K: Key + Hashable + Copy + Owned> {
   trials: List<Trial<K>>,
   undos: List<Undo<K>>,
 
-  // The greatest length that it has had since it last released its spare memory.
+  // The greatest length at which a trial has ended, since it last released its spare memory.
   peak: Size,
 }
   // Nothing is recorded outside a trial.
@@ -56,7 +56,6 @@ pub fn Journal.begin(edit self, now: Groups<K>) {
   claim identical(@beginnings(), (old self).beginnings() + [now])
 
   @trials.push(Trial { start: @undos.size, scale: now.size, saved: none, was: proof_only(now) })
-  @peak = max(@peak, @length())
   proof if now.is_well_formed() and (old self).leads_to(now) { @follows_begin(old self, now) }
 }
 
@@ -77,7 +76,6 @@ pub fn Journal.change(edit self, edit storage: Storage<K>, key: K, weight: Weigh
   if standing?.weight == weight { return weight }
 
   @undos.push(Undo { key, standing, was: proof_only(storage.groups) })
-  @peak = max(@peak, @length())
   previous = if weight is some(given) { storage.set(key, given) } else { storage.remove(key) }
   proof if is_sound {
     @follows_change(old self, (old storage).groups, storage.groups)
@@ -90,7 +88,9 @@ pub fn Journal.change(edit self, edit storage: Storage<K>, key: K, weight: Weigh
 // Whether the newest trial has enough undos to pay for condensing them. A trial that's short beside
 // its map never has, and one that was just condensed has to double first.
 fn Journal.is_overgrown(self, size: Size) -> Bool {
-  @trials.last() is some(trial) and @undos.size - trial.start > 2 * max(trial.scale, size) + few
+  @undos.size > few
+    and @trials.last() is some(trial)
+    and @undos.size - trial.start > 2 * max(trial.scale, size) + few
 }
 
 // Saves what the map held when the newest trial began, so that it only needs one undo for each key.
@@ -168,6 +168,7 @@ pub fn Journal.keep(edit self, storage: Storage<K>) -> Bool {
   claim if is_sound { @is_history_of(storage) }
 
   proof if is_sound and @depth() > 1 { @has_two_sound_trials(storage.groups) }
+  length = @length()
   inner = @trials.pop() else return false
   if edit @trials.last() is some(outer) {
     outer.take_over(@undos[outer.start..inner.start], inner)
@@ -177,7 +178,7 @@ pub fn Journal.keep(edit self, storage: Storage<K>) -> Bool {
     @undos.clear()
   }
 
-  @release_spare_memory()
+  @release_spare_memory(length)
   true
 }
 
@@ -214,6 +215,7 @@ pub fn Journal.roll_back(edit self, edit storage: Storage<K>) -> Bool {
   claim result or identical(storage, old storage)
 
   prove if is_sound { lead_to(@trials, @undos, storage.groups) }
+  length = @length()
   trial = @trials.pop() else return false
   prove if is_sound {
     trial.records(@undos[trial.start..], storage.groups)
@@ -228,7 +230,7 @@ pub fn Journal.roll_back(edit self, edit storage: Storage<K>) -> Bool {
   }
 
   @undos.truncate(trial.start)
-  @release_spare_memory()
+  @release_spare_memory(length)
   proof if is_sound {
     prove is_alike(storage.groups, began)
     storage.groups.same_members_weigh_the_same(began)
@@ -239,9 +241,10 @@ pub fn Journal.roll_back(edit self, edit storage: Storage<K>) -> Bool {
 }
 
 // Otherwise a trial that stays open would hold on to the memory of those that ended inside it.
-fn Journal.release_spare_memory(edit self) {
+fn Journal.release_spare_memory(edit self, earlier_length: Size) {
   claim identical(@trials, old @trials) and identical(@undos, old @undos)
 
+  @peak = max(@peak, earlier_length)
   if @trials.is_empty() {
     // New lists give the memory back, where cleared ones would hold on to it.
     self = Journal.new()
