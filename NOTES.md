@@ -23,5 +23,6 @@ In all of these, a change that was rolled back counts as never made.
 - A seed draws the same keys as it did in earlier versions of the package, so a saved simulation can be repeated.
 - If the avoided key is the only one with weight, `draw_avoiding` gives it, and leaves the generator as `draw` would.
 - A group releases its spare memory once three quarters of its members have left, whether by removals, changes of weight or a roll back. The index is only resized when new keys need room.
-- A million maps of four numbers fit in 1.3 GB, whatever their weights.
+- A million maps of four numbers fit in 1.3 GB, whatever weights they have or once had.
+- An open trial doesn't hold on to the memory of inner trials that have ended, and its memory doesn't depend on the room in the index.
 - A program that opens no trial pays for none, in speed or in memory.

@@ -93,7 +93,9 @@ Inside a trial, every other call works as usual. After a roll back, the map answ
 
 `changes` gives keys in the order in which they first changed, and leaves out any that are back as they were. Setting a key to the weight that it has, removing a missing key, and whatever an inner trial rolled back don't count towards that order.
 
-`begin` and `depth` take constant time. Ending a trial or listing its changes takes at most time in proportion to the changes made in it, however large the map is. Those times are expected and amortized. In a map of a million names, a trial that changes six weights, lists them and rolls back takes about 3 µs. Each change keeps a copy of its key, and all of that memory is given back when the outermost trial ends.
+`begin` and `depth` take constant time. Ending a trial or listing its changes takes at most time in proportion to the changes made in it, however large the map is. Those times are expected and amortized. In a map of a million names, a trial that changes six weights, lists them and rolls back takes about 3 µs.
+
+A trial can stay open as a checkpoint for as long as you like. Its memory is at most in proportion to the size that the map has had during it, plus the number of different keys changed in it, however often they change. Each change keeps a copy of its key, until the trial has about twice as many of those as the map has keys. It's then condensed, to one copy of the map as it began and one entry for each key that changed. So a program that makes 100 million changes to ten keys in one trial stays under 2 MB, and one that makes 24 million to a million numbers peaks at 250 MB, against 50 MB with no trial. The `set`, `remove` or `keep` that condenses a trial takes time in proportion to that trial's changes. All of the trials' memory is given back when the outermost one ends.
 
 ## Saving and resuming
 To save a map, write out each key and its weight in the order that `each` visits them, including those whose weight is zero. To resume, set them in a new map **in that same order**:
@@ -168,6 +170,15 @@ Most of the time goes on cache misses, so the index also keeps a copy of each we
 
 The index doesn't shrink after removals. A map that once had a million names keeps 84 MB until it's dropped.
 
+A small map's memory depends on its type of key, on how many keys it has had, and on how many different groups its weights have been in at one time. It doesn't depend on how large the weights are, and a group that's left empty is reused for the next one that's needed. These are bytes for each map, with a million of them in a list. The first six keys fit in the index that a map starts with.
+
+| Weights | Int keys | Short Text keys |
+|-|-:|-:|
+| No keys | 400 | 610 |
+| 1, 1, 1, 1, in one group | 510 | 860 |
+| 1, 2, 3, 4, or a billion times those, in three groups | 740 | 1,020 |
+| 1, 2, 4, 8, in four groups | 1,020 | 1,310 |
+
 bench/simulation.stet fills a map with a million events, and then takes five million steps. Each draws an event and changes four weights, and some remove, add or sample events. To repeat it, run `stet build bench/simulation.stet && tmp/simulation names`, or `numbers`. All of these times are from a shared AMD EPYC, and vary by a third with its load.
 
 | Keys | Time | Peak memory, with the caller's list of keys |
@@ -197,7 +208,7 @@ Proved, by the claims in drawmap.stet and proved.stet and those that they rest o
 - `draw_avoiding` never returns the avoided key while another has a weight above zero. Where `draw` would give another key, it gives that same key and leaves the generator in the same state.
 - A key that's removed or given a weight of zero is never drawn or sampled, whatever calls follow, until it's given a weight again or that change is rolled back.
 - A sample has no repeats and no key without weight, and leaves every weight, the size and the total as they were. It has `count` keys, or else all of those that have weight.
-- A roll back leaves just the keys that were there when the trial began, each with the same weight and the same position in its group, whatever calls and inner trials came between. The size and the total are back too.
+- A roll back leaves just the keys that were there when the trial began, each with the same weight and the same position in its group, however many calls and inner trials came between. The size and the total are back too.
 - `begin` and `keep` change no key, weight or position. `depth()` counts the open trials. `keep` and `roll_back` return whether one was open, and change nothing if none was.
 - `changes` has exactly the keys that differ from when the newest trial began, each once, with both of its weights right.
 - Two different keys are never taken for each other, even if they have the same hash.
@@ -211,6 +222,7 @@ Only tested:
 - That samples and draws, with or without a key to avoid, come up in the right proportions, which is tested statistically.
 - That a seed draws the same keys as it does in the slow, plain version in plain.tests, even after a sample.
 - That draws, samples and the order of `each` depend on nothing but the generator and the keys' weights and positions, and so are the same after a roll back. The plain version copies the whole map for each trial.
+- That a new map that's filled in the order visited goes on exactly as the first one does.
 - The order of the list of changes.
 - That the built-in hashes spread keys out, by every one of their parts.
 - That `each` visits every key once.
@@ -218,6 +230,8 @@ Only tested:
 - That avoiding a key with nearly all of the weight takes the work of about two draws, among a thousand keys or a million.
 - That trials stay quick among a million keys, and when a million of them are nested.
 - That drifting weights, removed keys and roll backs leave no memory behind in the groups, and that trials give theirs back.
+- That an open trial doesn't keep growing, and that long trials stay quick.
+- That a map of four numbers takes at most 1,300 bytes, whatever their weights.
 
 The tests also compare the map with a plain Map, and with a plain array at a million keys.
 
