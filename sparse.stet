@@ -5,16 +5,21 @@ import ./slots { GroupNumber }
 // Every number that isn't in use shares the blank item, which comes first.
 const blank = 0
 
+// The `where` saves a guard on every access. If it were on SparseArray, a development build would
+// test it after every change that's made through `own`.
+type Table<T: Owned + Copy> { positions: [u8; 64], stored: List<T> }
+  where stored.size > blank and every number in 0..64 { positions[number] < stored.size }
+
 pub type SparseArray<T: Owned + Copy> {
-  positions: [u8; 64],
-  stored: List<T>,
+  table: Table<T>,
 
   // Bit n is set if number n is in use.
   pub readonly used: u64,
-} where stored.size > blank and every number in 0..64 { positions[number] < stored.size }
+}
+  // No other item is shared.
   claim every a in 0..64 {
     every b in 0..64 {
-      a == b or @positions[a] == blank or @positions[a] != @positions[b]
+      a == b or @table.positions[a] == blank or @table.positions[a] != @table.positions[b]
     }
   }
 
@@ -24,38 +29,41 @@ pub spec fn SparseArray.items(self) -> [T] {
 
   claim result.size == 64
 
-  @positions.map(position => @stored[position])
+  @table.positions.map(position => @table.stored[position])
 }
 
-pub spec fn SparseArray.blank_item(self) -> T { @stored[blank] }
+pub spec fn SparseArray.blank_item(self) -> T { @table.stored[blank] }
 
 pub fn SparseArray.filled(take item: T) -> SparseArray<T> {
   claim every each in result.items() { identical(each, item) }
 
-  SparseArray { positions: [blank; 64], stored: [item], used: 0 }
+  SparseArray { table: Table { positions: [blank; 64], stored: [item] }, used: 0 }
 }
 
 pub inline fn SparseArray.get(self, number: GroupNumber) -> read T {
   claim identical(result, @items()[number])
 
-  @stored[@positions[number]]
+  @table.stored[@table.positions[number]]
 }
 
 pub inline fn SparseArray.is_in_use(self, number: GroupNumber) -> Bool {
-  @positions[number] != blank
+  @table.positions[number] != blank
 }
 
 // This is `get` for a caller that will change the item.
 pub inline fn SparseArray.own(self, number: GroupNumber) -> edit T {
   require @is_in_use(number)
 
-  @stored[@positions[number]]
+  @table.stored[@table.positions[number]]
 }
 
 // A change that's made through `own` changes no other number's item.
 pub proof fn SparseArray.follows_edit(self, was: SparseArray<T>, number: GroupNumber) {
-  require was.is_in_use(number), @positions == was.positions
-  require identical(@stored, was.stored.with_item_at(@positions[number], @get(number)))
+  require was.is_in_use(number), @table.positions == was.table.positions
+  require identical(
+    @table.stored,
+    was.table.stored.with_item_at(@table.positions[number], @get(number)),
+  )
   claim identical(was.items()[number], was.get(number))
   claim identical(@items(), was.items().with_item_at(number, @get(number)))
 }
@@ -65,8 +73,8 @@ pub fn SparseArray.start_using(edit self, number: GroupNumber) {
   require not @is_in_use(number)
   claim identical(@items(), (old self).items())
 
-  @positions[number] = u8(@stored.size)
-  @stored.push(@stored[blank])
+  @table.stored.push(@table.stored[blank])
+  @table.positions[number] = u8(@table.stored.size - 1)
   @used |= u64(1) << number
 }
 
@@ -77,6 +85,6 @@ pub inline fn SparseArray.hand_over(edit self, from: GroupNumber, to: GroupNumbe
   require @is_in_use(from), not @is_in_use(to)
   claim identical(@items(), was.with_item_at(from, was[to]).with_item_at(to, was[from]))
 
-  @positions.swap(from, to)
+  @table.positions.swap(from, to)
   @used ^= (u64(1) << from) | (u64(1) << to)
 }
