@@ -218,6 +218,8 @@ Where the proofs stop:
 - The proofs cover the calls that return. That a call ends, and doesn't panic, is only tested.
 - The map is proved for keys of Int, Text and `(Int, Bool)`, which are the three ways that the index recognizes a key. If a claim of your own relies on the map, your build proves it again for your type. Such a claim can write `map.weight_of(key)` for what `get` returns, and `map.has_weight(key)` if that's above zero. `map.weight_before(key)` is its weight when the newest trial began.
 
+`stet prove` prints "Not proved, since this program doesn't build their code", and a list of lines. That isn't a gap. The map is generic, so its claims are proved for each program that uses it, and a program that never calls `sample` or `roll_back` doesn't build them. proved.stet makes every call, so `stet prove proved.stet` proves those lines.
+
 Only tested:
 - That samples and draws, with or without a key to avoid, come up in the right proportions, which is tested statistically.
 - That a seed draws the same keys as it does in the slow, plain version in plain.tests, even after a sample.
@@ -231,7 +233,7 @@ Only tested:
 - That trials stay quick among a million keys, and when a million of them are nested.
 - That drifting weights, removed keys and roll backs leave no memory behind in the groups, and that trials give theirs back.
 - That an open trial doesn't keep growing, and that long trials stay quick.
-- That a map of four numbers takes at most 1,300 bytes, whatever their weights.
+- That a map of four numbers takes at most 1,300 bytes, whatever weights they have or once had.
 
 The tests also compare the map with a plain Map, and with a plain array at a million keys.
 
