@@ -1,6 +1,8 @@
-import tasks
 import ./plain { PlainMap }
 import ./slots { Place }
+import ./test/helpers {
+  any_weight, draw_alike, listed, map_of, name_of, numbered, visited, within_memory,
+}
 
 const heaviest = Int.max_value()
 
@@ -110,9 +112,6 @@ test "it agrees with a plain Map" (steps: List<Step>, seed: Int) {
   }
 }
 
-// Every group is about as likely as any other, including the zeros'.
-fn any_weight(edit rng: Rng) -> Weight { Int(rng.next() >> 1) >> rng.below(64) }
-
 // Generated steps are too few to crowd a large index, so this makes thousands, in waves that fill
 // the map and then drain it.
 fn expect_agreement_in_waves<K: Key + Hashable + Copy + Owned>(keys: [K], seed: Int) {
@@ -140,7 +139,7 @@ fn expect_agreement_in_waves<K: Key + Hashable + Copy + Owned>(keys: [K], seed: 
 }
 
 test "it agrees with a plain Map over long runs" {
-  expect_agreement_in_waves(List.filled_by(each(30, 3_000), n => "event {n}"), each(0..3))
+  expect_agreement_in_waves(List.filled_by(each(30, 3_000), name_of), each(0..3))
 }
 
 type Colliding { id: Int }
@@ -225,21 +224,14 @@ test "generated keys give the same draws too" (names: List<Text>, width: Width, 
   expect_same_as_plain(names, width, seed)
 }
 
-// Returns a map whose keys are the positions of these weights.
-fn map_of(weights: [Int]) -> DrawMap<Int> {
-  var map = DrawMap<Int>.new()
-  for key, weight in weights { map.set(key, weight) }
-  map
-}
-
 test "nothing is drawn when nothing has weight" {
   var rng = random.new(1)
-  expect map_of([]).draw(edit rng) is none
-  expect map_of([0, 0]).draw(edit rng) is none
+  expect numbered([]).draw(edit rng) is none
+  expect numbered([0, 0]).draw(edit rng) is none
 }
 
 test "a heavy key isn't drawn once it's removed or its weight is zero" {
-  var rng = random.new(1), map = map_of([heaviest, heaviest, 1])
+  var rng = random.new(1), map = numbered([heaviest, heaviest, 1])
   map.remove(0)
   map.set(1, 0)
   for _ in 0..1_000 { expect map.draw(edit rng) == 2 }
@@ -267,7 +259,7 @@ const weight_mixes: List<List<Int>> = [
 
 test "keys are drawn in proportion to their latest weights" {
   weights = weight_mixes[each(0..weight_mixes.size)]
-  var rng = random.new(1), map = map_of(List.filled_by(20, key => 1 << key))
+  var rng = random.new(1), map = numbered(List.filled_by(20, key => 1 << key))
   for key, weight in weights { map.set(key, weight) }
   for key in weights.size..20 { map.remove(key) }
 
@@ -278,14 +270,14 @@ test "keys are drawn in proportion to their latest weights" {
 }
 
 test "a sample that asks for too many gets every key that has weight" {
-  var rng = random.new(1), map = map_of([1, 0, heaviest, 1 << 30])
+  var rng = random.new(1), map = numbered([1, 0, heaviest, 1 << 30])
   expect map.sample(edit rng, 1 << 56) == [2, 3, 0]
   expect map.sample(edit rng, 0).is_empty()
 }
 
 test "each draw of a sample is in proportion to the weights that are left" {
   weights = [1, 4, 5, 7]
-  var rng = random.new(1), map = map_of(weights), counts = Map<List<Int>, Int>()
+  var rng = random.new(1), map = numbered(weights), counts = Map<List<Int>, Int>()
   for _ in 0..trials { counts.increment(map.sample(edit rng, 3)) }
 
   expect counts.size == 4 * 3 * 2
@@ -302,7 +294,7 @@ test "each draw of a sample is in proportion to the weights that are left" {
 
 // One full array of these members takes about 100 KB, so one in every group would take 6 MB.
 test "weights that drift through every group leave no memory behind" {
-  tasks.isolated(limits: tasks.Limits { memory: 1_000_000 }, () => {
+  within_memory(1_000_000, () => {
     var map = DrawMap<Int>.new()
     for bit in 0..63 {
       for key in 0..4_000 { map.set(key, 1 << bit) }
@@ -313,7 +305,7 @@ test "weights that drift through every group leave no memory behind" {
 }
 
 test "removed keys leave no memory behind in their groups" {
-  tasks.isolated(limits: tasks.Limits { memory: 1_000_000 }, () => {
+  within_memory(1_000_000, () => {
     var map = DrawMap<Int>.new()
     for bit in 0..63 {
       for key in 0..4_000 { map.set(key, 1 << bit) }
@@ -328,8 +320,8 @@ type Bit = Int where 0 <= it < 63
 test "a map of four keys takes at most 1,300 bytes, whatever weights they have or once had" (
   rounds: [[(Weight, Bit); 4]; 3],
 ) {
-  tasks.isolated(limits: tasks.Limits { memory: 1_300 * 1_024 }, () => {
-    var maps = List.filled_by(1_024, _ => map_of([1, 2, 3, 4]))
+  within_memory(1_300 * 1_024, () => {
+    var maps = List.filled_by(1_024, _ => numbered([1, 2, 3, 4]))
     for edit map in maps {
       for round in rounds {
         for key, (weight, shift) in round { map.set(key, weight >> shift) }
@@ -354,7 +346,7 @@ test "a map that starts small takes any weight" {
 
 test "reserve makes room beside the keys that are there, and removals don't take it away" {
   (present, more) = (each(0, 6, 700), each(1, 7, 100, 5_000))
-  var map = map_of(List.filled(present, 1))
+  var map = numbered(List.filled(present, 1))
   map.reserve(more)
   expect map.storage.index.has_room(more)
   for key in 0..present { map.remove(key) }
@@ -362,7 +354,7 @@ test "reserve makes room beside the keys that are there, and removals don't take
 }
 
 test "a steady turnover of keys doesn't grow the index" {
-  var map = map_of(List.filled(1_000, 1))
+  var map = numbered(List.filled(1_000, 1))
   for key in 1_000..50_000 {
     expect map.remove(key - 1_000) == 1
     map.set(key, 1)
@@ -370,18 +362,6 @@ test "a steady turnover of keys doesn't grow the index" {
 
   expect not map.storage.index.has_room(2_048)
   expect_sound(map)
-}
-
-fn visited<K: Key + Hashable + Copy + Owned>(map: DrawMap<K>) -> List<(K, Int)> {
-  var entries = List<(K, Int)>()
-  map.each((key, weight) => entries.push((key, weight)))
-  entries
-}
-
-fn listed<K: Key + Hashable + Copy + Owned>(map: DrawMap<K>) -> List<(K, Int?, Int?)> {
-  var changes = List<(K, Int?, Int?)>()
-  for change in map.changes() { changes.push((change.key, change.before, change.after)) }
-  changes
 }
 
 // Makes the same calls on a map and on the plain version, in trials that nest and end at random.
@@ -489,7 +469,7 @@ test "long trials do with each kind of key" {
 }
 
 test "a roll back decides which keys can be drawn" {
-  var rng = random.new(1), map = map_of([1])
+  var rng = random.new(1), map = numbered([1])
   map.begin()
   map.remove(0)
   map.set(1, heaviest)
@@ -499,21 +479,15 @@ test "a roll back decides which keys can be drawn" {
 }
 
 test "room that the index gained during a trial stays" {
-  var map = map_of([1, 2, 3])
+  var map = numbered([1, 2, 3])
   map.begin()
   map.reserve(5_000)
   map.roll_back()
   expect map.storage.index.has_room(5_000)
 }
 
-fn map_of_names(entries: [(Text, Int)]) -> DrawMap<Text> {
-  var map = DrawMap<Text>.new()
-  for (name, weight) in entries { map.set(name, weight) }
-  map
-}
-
 fn weather() -> DrawMap<Text> {
-  map_of_names([("sun", 70), ("rain", 25), ("hail", 5), ("snow", 0)])
+  map_of<Text>([("sun", 70), ("rain", 25), ("hail", 5), ("snow", 0)])
 }
 
 test "a trial's changes are seen and listed until it's rolled back" {
@@ -578,8 +552,8 @@ test "with no trial open, there's nothing to end or to list" {
 }
 
 fn expect_same_answers(edit map: DrawMap<Text>, edit other: DrawMap<Text>) {
+  expect draw_alike(map, other)
   var rng = random.new(7), other_rng = random.new(7)
-  for _ in 0..1_000 { expect map.draw(edit rng) == other.draw(edit other_rng) }
   for count in 0..6 {
     expect map.sample(edit rng, count) == other.sample(edit other_rng, count)
   }
@@ -588,7 +562,7 @@ fn expect_same_answers(edit map: DrawMap<Text>, edit other: DrawMap<Text>) {
 }
 
 test "a roll back restores the order of keys, even if their weights were already back" {
-  var rng = random.new(1), untouched = map_of_names([("a", 4), ("b", 5), ("c", 6), ("d", 7)])
+  var rng = random.new(1), untouched = map_of<Text>([("a", 4), ("b", 5), ("c", 6), ("d", 7)])
   var map = copy untouched
   map.begin()
   map.remove("a")
@@ -625,8 +599,8 @@ test "a copy has the same open trials, and ends them by itself" {
 // Each map's trials take over 300 KB while they're open, and all forty maps are still there.
 test "trials leave no memory behind once the outermost one ends" {
   is_kept = each(true, false)
-  tasks.isolated(limits: tasks.Limits { memory: 2_000_000 }, () => {
-    var maps = List.filled(40, map_of([1]))
+  within_memory(2_000_000, () => {
+    var maps = List.filled(40, numbered([1]))
     for edit map in maps {
       for weight in 0..10_000 {
         map.begin()
@@ -643,8 +617,8 @@ test "trials leave no memory behind once the outermost one ends" {
 }
 
 test "a trial doesn't grow with calls that change nothing, or that were rolled back" {
-  tasks.isolated(limits: tasks.Limits { memory: 1_000_000 }, () => {
-    var map = map_of([1])
+  within_memory(1_000_000, () => {
+    var map = numbered([1])
     map.begin()
     for _ in 0..100_000 {
       map.set(0, 1)
@@ -680,20 +654,20 @@ test "no round of calls makes an open trial keep growing, however often it's rep
   weights: [Weight; 6],
   round: List<TrialStep>,
 ) {
-  tasks.isolated(limits: tasks.Limits { memory: 100_000 }, () => {
-    var map = map_of(weights)
+  within_memory(100_000, () => {
+    var map = numbered(weights)
     map.begin()
     for _ in 0..20_000 / (round.size + 1) { play_round(edit map, round) }
 
-    expect map.roll_back() and visited(map) == visited(map_of(weights))
+    expect map.roll_back() and visited(map) == visited(numbered(weights))
   })
 }
 
 // Each map's inner trials take at least 80 KB while they're open, and its outer one stays open.
 test "an open trial doesn't hold on to the memory of those that ended inside it" {
   (is_kept, changes_in_each) = (each(true, false), each(0, 1))
-  tasks.isolated(limits: tasks.Limits { memory: 2_000_000 }, () => {
-    var maps = List.filled(40, map_of([1]))
+  within_memory(2_000_000, () => {
+    var maps = List.filled(40, numbered([1]))
     for edit map in maps {
       map.begin()
       for weight in 0..10_000 {
@@ -712,8 +686,8 @@ test "an open trial doesn't hold on to the memory of those that ended inside it"
 
 // The index takes 2 MB, so there's no room for a copy of it, or for a change for each of its slots.
 test "an open trial's memory doesn't depend on the room in the index" {
-  tasks.isolated(limits: tasks.Limits { memory: 3_000_000 }, () => {
-    var map = map_of([1, 2, 3])
+  within_memory(3_000_000, () => {
+    var map = numbered([1, 2, 3])
     map.reserve(60_000)
     map.begin()
     for weight in 0..200_000 { map.set(0, weight) }
@@ -724,8 +698,8 @@ test "an open trial's memory doesn't depend on the room in the index" {
 
 test "groups that a roll back drains leave no memory behind" {
   present = each(0, 4_000)
-  tasks.isolated(limits: tasks.Limits { memory: 1_000_000 }, () => {
-    var map = map_of(List.filled(present, 0))
+  within_memory(1_000_000, () => {
+    var map = numbered(List.filled(present, 0))
     for bit in 0..63 {
       map.begin()
       for key in 0..4_000 { map.set(key, 1 << bit) }
@@ -736,7 +710,7 @@ test "groups that a roll back drains leave no memory behind" {
   })
 }
 
-fn three_weathers() -> DrawMap<Text> { map_of_names([("sun", 70), ("rain", 25), ("hail", 5)]) }
+fn three_weathers() -> DrawMap<Text> { map_of<Text>([("sun", 70), ("rain", 25), ("hail", 5)]) }
 
 // Makes as many draws as the counts add up to. No other key may come up.
 fn expect_counts_avoiding<K: Key + Hashable + Copy + Owned>(
@@ -799,7 +773,7 @@ test "a draw that avoids a key sees a trial's changes until they're rolled back"
 }
 
 test "the avoided key may share its group with the others" {
-  map = map_of_names([("a", 4), ("b", 5), ("c", 6), ("d", 7)])
+  map = map_of<Text>([("a", 4), ("b", 5), ("c", 6), ("d", 7)])
   expect_counts_avoiding(map, "b", [("a", 40_000), ("c", 60_000), ("d", 70_000)])
 }
 
@@ -811,7 +785,7 @@ test "a key can be avoided among the heaviest weights" {
 
 // Drawing until another key came up would take some 2^61 tries here.
 test "a key that has nearly all of the weight can be avoided" {
-  map = map_of([each(heaviest - 4, heaviest), 1, 3])
+  map = numbered([each(heaviest - 4, heaviest), 1, 3])
   expect_counts_avoiding(map, 0, [(1, 25_000), (2, 75_000)])
 }
 
@@ -828,19 +802,19 @@ test "the avoided key is drawn if it's the only one with weight" {
 }
 
 test "an avoided key that's removed or has no weight isn't drawn, even if there's no other" {
-  var rng = random.new(1), map = map_of([0, 0, 5])
+  var rng = random.new(1), map = numbered([0, 0, 5])
   map.remove(2)
   for avoided in 0..4 { expect map.draw_avoiding(edit rng, avoided) is none }
 }
 
 test "where no key has any weight, a draw that avoids a key gives nothing" {
-  var rng = random.new(1), map = map_of_names([("sun", 0)])
+  var rng = random.new(1), map = map_of<Text>([("sun", 0)])
   expect map.draw_avoiding(edit rng, each("sun", "fog")) is none
 }
 
 test "whichever key is avoided, the others are drawn in proportion to their weights" {
   weights = weight_mixes[each(0..weight_mixes.size)]
-  map = map_of(weights)
+  map = numbered(weights)
   for avoided in 0..weights.size {
     var rng = random.new(1), counts = List.filled(weights.size, 0), others = copy weights
     for _ in 0..trials { counts[try map.draw_avoiding(edit rng, avoided)] += 1 }
@@ -851,7 +825,7 @@ test "whichever key is avoided, the others are drawn in proportion to their weig
 }
 
 test "a walker can replace the key that it avoided with the one that it drew" {
-  map = map_of_names([("here", 1_000), ("there", 1)])
+  map = map_of<Text>([("here", 1_000), ("there", 1)])
   var rng = random.new(1), site: Text = "here"
   for expected in ["there", "here", "there"] {
     next = try map.draw_avoiding(edit rng, site)
@@ -867,7 +841,7 @@ fn refilled<K: Key + Hashable + Copy + Owned>(map: DrawMap<K>) -> DrawMap<K> {
 }
 
 test "a map that's refilled in the order visited goes on as the first one does" {
-  var map = map_of_names([("a", 4), ("b", 5), ("c", 6), ("d", 7), ("e", 0), ("f", 100)])
+  var map = map_of<Text>([("a", 4), ("b", 5), ("c", 6), ("d", 7), ("e", 0), ("f", 100)])
   map.remove("a")
   expect visited(map) == [("e", 0), ("d", 7), ("b", 5), ("c", 6), ("f", 100)]
 
@@ -950,8 +924,7 @@ test "a refilled map has the weights as they stood in an open trial, and no tria
 }
 
 test "a map that's filled in another order may draw differently" {
-  map = map_of_names([("b", 5), ("a", 4)])
-  other = map_of_names(visited(map).sorted())
-  var rng = random.new(1), other_rng = random.new(1)
-  expect List.filled_by(20, _ => map.draw(edit rng) == other.draw(edit other_rng)).has(false)
+  map = map_of<Text>([("b", 5), ("a", 4)])
+  other = map_of<Text>(visited(map).sorted())
+  expect not draw_alike(map, other, 20)
 }

@@ -2,15 +2,7 @@
 
 import drawmap { DrawMap }
 import random { Rng }
-import tasks
-
-const million = 1_000_000
-
-fn check(holds: Bool, rule: Str) {
-  if not holds { panic("it isn't true that {rule}") }
-}
-
-fn name_of(number: Int) -> Text { "event {number}" }
+import ./helpers { any_weight, check, million, name_of, within_time }
 
 fn number_of(name: Str) -> Int {
   name.trim_prefix("event ").to_int() else panic("a key was drawn that was never added")
@@ -49,8 +41,6 @@ fn check_simulation() {
   check(map.total() == present.sum(weight => i128(weight)), "the total is exact")
 }
 
-fn any_weight(edit rng: Rng) -> Int { Int(rng.next() >> 1) >> rng.below(64) }
-
 fn has_weight(weight: Int?) -> Bool { weight is some(amount) and amount > 0 }
 
 // Counts the random numbers that draws use, since a clock would be noisy. Powers of two are the
@@ -72,7 +62,7 @@ fn check_work_of_draws(key_count: Size) {
 // third.
 fn check_work_of_avoiding(key_count: Size) {
   draws = 1_000_000
-  tasks.isolated(limits: tasks.Limits { cpu: :total(30s) }, () => {
+  within_time(30s, () => {
     var rng = random.new(1), map = DrawMap<Int>.new()
     for key in 1..key_count { map.set(key, 1) }
     map.set(0, 1 << 62)
@@ -95,7 +85,7 @@ fn numbers_used(edit rng: Rng) -> Int {
 // One group holds every key here. This takes about a second, and would take many minutes if each
 // call copied that group or rebuilt the index.
 fn check_work_of_changes() {
-  tasks.isolated(limits: tasks.Limits { cpu: :total(30s) }, () => {
+  within_time(30s, () => {
     var map = DrawMap<Int>.new()
     for key in 0..million {
       map.reserve(1)

@@ -1,9 +1,7 @@
 // Checks that a million maps of four keys fit in 1.3 GB, whether their weights are small or large.
 
 import drawmap { DrawMap }
-import tasks
-
-const million = 1_000_000
+import ./helpers { check, million, within_memory }
 
 fn hold_a_million_maps(unit: Int) {
   var maps = List<DrawMap<Int>>()
@@ -13,14 +11,11 @@ fn hold_a_million_maps(unit: Int) {
     maps.push(map)
   }
 
-  if not maps.all(map => map.total() == 10 * unit) { panic("a map has the wrong total") }
+  check(maps.all(map => map.total() == 10 * unit), "each map has the right total")
 }
 
 fn main() {
   for unit in [1, 1_000_000_000] {
-    tasks.isolated(
-      limits: tasks.Limits { memory: 1_300 * million },
-      () => hold_a_million_maps(unit),
-    )
+    within_memory(1_300 * million, () => hold_a_million_maps(unit))
   }
 }
