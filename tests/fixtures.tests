@@ -8,8 +8,6 @@ pub const heaviest = Int.max_value()
 
 pub type SmallKey = Int where 0 <= it < 12
 
-pub type Width = Int where 1 <= it <= 63
-
 pub type Colliding { pub id: Int }
 
 pub Colliding is Hashable {

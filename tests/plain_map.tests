@@ -4,6 +4,7 @@ import drawmap { DrawMap, Hashable, Weight, expect_sound, is_stored_as }
 import random { Rng }
 import /test/helpers { any_weight, name_of }
 import ./fixtures { Colliding, SmallKey }
+import ./steps { Step }
 
 fn contents<K: Key + Hashable + Copy + Owned>(map: DrawMap<K>) -> Map<K, Weight> {
   var found = Map<K, Weight>()
@@ -38,10 +39,12 @@ fn expect_allowed_sample<K: Key + Hashable + Copy + Owned>(
   expect map.depth() == before.depth() and map.changes() == before.changes()
 }
 
-type Step = set(SmallKey, Weight) | remove(SmallKey) | reserve(u8) | draw | sample(SmallKey)
-
-test "it agrees with a plain Map" (steps: List<Step>, seed: Int) {
+test "any few steps leave the map with the same weights as a plain Map" (
+  steps: List<Step<SmallKey>>,
+  seed: Int,
+) {
   var rng = random.new(seed), map = DrawMap<Text>.new(), model = Map<Text, Weight>()
+  var beginnings = List<Map<Text, Weight>>()
   for step in steps {
     match step {
       :set(key, weight) => {
@@ -49,10 +52,19 @@ test "it agrees with a plain Map" (steps: List<Step>, seed: Int) {
       }
       :remove(key) => { expect map.remove("{key}") == model.swap_remove("{key}") }
       :reserve(more) => map.reserve(more)
-      :draw => expect_allowed_draw(map, model, edit rng)
-      :sample(count) => expect_allowed_sample(edit map, model, edit rng, count)
+      :begin => {
+        map.begin()
+        beginnings.push(model)
+      }
+      :keep => { expect map.keep() == (beginnings.pop() is not none) }
+      :roll_back => {
+        expect map.roll_back() == (beginnings.size > 0)
+        if beginnings.pop() is some(beginning) { model = beginning }
+      }
     }
 
+    expect_allowed_draw(map, model, edit rng)
+    expect_allowed_sample(edit map, model, edit rng, rng.below(12))
     for key in 0..12 { expect map.get("{key}") == model.get("{key}") }
     expect contents(map) == model
     expect_sound(map)
@@ -85,7 +97,7 @@ fn expect_agreement_in_waves<K: Key + Hashable + Copy + Owned>(keys: [K], seed: 
   }
 }
 
-test "it agrees with a plain Map over long runs" {
+test "waves of additions and removals leave the map with the same weights as a plain Map" {
   expect_agreement_in_waves(List.filled_by(each(30, 3_000), name_of), each(0..3))
 }
 

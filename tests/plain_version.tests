@@ -4,7 +4,99 @@ import drawmap { DrawMap, Hashable, expect_sound }
 import random { Rng }
 import /plain { PlainMap }
 import /test/helpers { listed, visited }
-import ./fixtures { Colliding, SmallKey, Width }
+import ./fixtures { Colliding, SmallKey }
+import ./steps { Answer, Odds, Step, Width, play, random_step }
+
+// What a run is made of. Long trials have enough changes to be condensed.
+type Run = no_trials | short_trials | long_trials
+
+// Returns a run's steps, in the bursts between which the two maps are compared.
+fn bursts_of<K: Copy + Owned>(
+  edit rng: Rng,
+  run: Run,
+  keys: [K],
+  width: Width,
+) -> List<List<Step<K>>> {
+  match run {
+    :no_trials => {
+      odds = Odds { set: 3, remove: 1 }
+      List.filled_by(8 * keys.size, _ => [random_step(edit rng, odds, keys, width)])
+    }
+    :short_trials => {
+      most_room = u8(keys.size)
+      odds = Odds { set: 23, remove: 7, reserve: 1, begin: 4, keep: 2, roll_back: 3, most_room }
+      List.filled_by(20 * keys.size, _ => [random_step(edit rng, odds, keys, width)])
+    }
+    :long_trials => List.filled_by(60, _ => long_burst(edit rng, keys, width))
+  }
+}
+
+// Most often begins or ends a trial, and then makes up to 511 changes to just a part of the keys.
+fn long_burst<K: Copy + Owned>(edit rng: Rng, keys: [K], width: Width) -> List<Step<K>> {
+  opening = Odds { reserve: 1, begin: 4, keep: 2, roll_back: 2, most_room: 200 }
+  var burst: List<Step<K>> = [random_step(edit rng, opening, keys, width)]
+  used = keys[rng.below(keys.size)..].first_items(1 + rng.below(keys.size))
+  for _ in 0..rng.below(1 << rng.below(10)) {
+    burst.push(random_step(edit rng, Odds { set: 7, remove: 3 }, used, width))
+  }
+
+  burst
+}
+
+// Makes the same random calls on a map and on the plain version, and then rolls back every trial.
+fn expect_same_as_plain<K: Key + Hashable + Copy + Owned>(
+  run: Run,
+  keys: [K],
+  width: Width,
+  seed: Int,
+) {
+  var map = DrawMap<K>.new(), plain = PlainMap<K>.new(), rng = random.new(seed)
+  expect_same_contents(map, plain)
+  for burst in bursts_of(edit rng, run, keys, width) {
+    for step in burst { expect play(edit map, step) == play_plain(edit plain, step) }
+    expect_same_draws(edit map, plain, edit rng, keys)
+    expect_same_contents(map, plain)
+  }
+
+  while plain.roll_back() {
+    expect map.roll_back()
+    expect_same_contents(map, plain)
+  }
+}
+
+fn play_plain<K: Equal + Copy + Owned>(edit plain: PlainMap<K>, step: Step<K>) -> Answer {
+  match step {
+    :set(key, weight) => return :previous(plain.set(key, weight))
+    :remove(key) => return :previous(plain.remove(key))
+    :reserve(_) => {}
+    :begin => plain.begin()
+    :keep => return :ended(plain.keep())
+    :roll_back => return :ended(plain.roll_back())
+  }
+
+  :nothing
+}
+
+fn expect_same_contents<K: Key + Hashable + Copy + Owned>(map: DrawMap<K>, plain: PlainMap<K>) {
+  expect visited(map) == plain.entries()
+  expect map.depth() == plain.depth() and listed(map) == plain.changes()
+  expect_sound(map)
+}
+
+fn expect_same_draws<K: Key + Hashable + Copy + Owned>(
+  edit map: DrawMap<K>,
+  plain: PlainMap<K>,
+  edit rng: Rng,
+  keys: [K],
+) {
+  (avoided, count) = (keys[rng.below(keys.size)], rng.below(10))
+  expect_same_avoiding_draws(map, plain, rng, avoided)
+
+  var plain_rng = copy rng
+  expect map.draw(edit rng) == plain.draw(edit plain_rng)
+  expect map.sample(edit rng, count) == plain.sample(edit plain_rng, count)
+  expect rng.next() == plain_rng.next()
+}
 
 // Avoids the given key, and then the one that an ordinary draw would give, which forces a new draw.
 fn expect_same_avoiding_draws<K: Key + Hashable + Copy + Owned>(
@@ -21,144 +113,47 @@ fn expect_same_avoiding_draws<K: Key + Hashable + Copy + Owned>(
   }
 }
 
-// Makes the same calls on a map and on the plain version, with weights of up to `width` bits.
-fn expect_same_as_plain<K: Key + Hashable + Copy + Owned>(keys: [K], width: Int, seed: Int) {
-  var map = DrawMap<K>.new(), plain = PlainMap<K>.new(), rng = random.new(seed)
-  for _ in 0..8 * keys.size {
-    key = keys[rng.below(keys.size)]
-    if rng.chance(0.25) {
-      expect map.remove(key) == plain.remove(key)
-    } else {
-      weight = Int(rng.next() >> (64 - width)) >> rng.below(5)
-      expect map.set(key, weight) == plain.set(key, weight)
-    }
-
-    var plain_rng = copy rng
-    expect map.draw(edit rng) == plain.draw(edit plain_rng)
-    expect_same_avoiding_draws(map, plain, rng, key)
-    if key == keys[0] {
-      expect map.sample(edit rng, 9) == plain.sample(edit plain_rng, 9)
-    }
-
-    expect rng.next() == plain_rng.next()
-  }
-
-  expect visited(map) == plain.entries()
-  expect_sound(map)
-}
-
-test "a seed gives the same draws as in the plain version" {
+test "a seed gives the same draws as in the plain version, with each kind of key" {
   width = each(1, 4, 20, 33, 58, 63)
-  expect_same_as_plain(List.filled_by(80, n => n - 40), width, 1)
-  expect_same_as_plain(List.filled_by(80, n => "x".repeat(n)), width, 2)
-  expect_same_as_plain(List.filled_by(80, n => (n / 9, n % 9)), width, 3)
-  expect_same_as_plain(List.filled_by(20, id => Colliding { id }), width, 4)
+  expect_same_as_plain(:no_trials, List.filled_by(80, n => n - 40), width, 1)
+  expect_same_as_plain(:no_trials, List.filled_by(80, n => "x".repeat(n)), width, 2)
+  expect_same_as_plain(:no_trials, List.filled_by(80, n => (n / 9, n % 9)), width, 3)
+  expect_same_as_plain(:no_trials, List.filled_by(20, id => Colliding { id }), width, 4)
 }
 
-test "generated keys give the same draws too" (names: List<Text>, width: Width, seed: Int) {
-  expect_same_as_plain(names, width, seed)
-}
-
-// Makes the same calls on a map and on the plain version, in trials that nest and end at random.
-fn expect_same_trials_as_plain<K: Key + Hashable + Copy + Owned>(keys: [K], width: Int, seed: Int) {
-  var map = DrawMap<K>.new(), plain = PlainMap<K>.new(), rng = random.new(seed)
-  for _ in 0..20 * keys.size {
-    key = keys[rng.below(keys.size)]
-    match rng.below(40) {
-      0..=3 => {
-        map.begin()
-        plain.begin()
-      }
-      4..=5 => { expect map.keep() == plain.keep() }
-      6..=8 => { expect map.roll_back() == plain.roll_back() }
-      9 => map.reserve(rng.below(keys.size))
-      10..=16 => { expect map.remove(key) == plain.remove(key) }
-      else => {
-        weight = Int(rng.next() >> (64 - width)) >> rng.below(5)
-        expect map.set(key, weight) == plain.set(key, weight)
-      }
-    }
-
-    var plain_rng = copy rng
-    expect map.draw(edit rng) == plain.draw(edit plain_rng)
-    expect_same_avoiding_draws(map, plain, rng, key)
-    if key == keys[0] {
-      expect map.sample(edit rng, 9) == plain.sample(edit plain_rng, 9)
-    }
-
-    expect map.depth() == plain.depth() and visited(map) == plain.entries()
-    expect listed(map) == plain.changes()
-    expect_sound(map)
-  }
-
-  while plain.roll_back() {
-    expect map.roll_back() and visited(map) == plain.entries()
-    expect listed(map) == plain.changes()
-    expect_sound(map)
-  }
-}
-
-test "trials give the same answers as in the plain version" {
-  width = each(1, 4, 33, 63)
-  expect_same_trials_as_plain(List.filled_by(40, n => n - 20), width, 1)
-  expect_same_trials_as_plain(List.filled_by(20, n => "x".repeat(3 * n)), width, 2)
-  expect_same_trials_as_plain(List.filled_by(20, n => (n / 9, n % 9)), width, 3)
-  expect_same_trials_as_plain(List.filled_by(20, id => Colliding { id }), width, 4)
-}
-
-test "generated trials on a few keys do too" (key_count: SmallKey, width: Width, seed: Int) {
-  expect_same_trials_as_plain(List.filled_by(key_count, n => "{n}"), width, seed)
-}
-
-// Makes bursts of changes in trials that nest and end at random. Some bursts are long enough for a
-// trial to be condensed, and they each use a different part of the keys.
-fn expect_same_long_trials_as_plain<K: Key + Hashable + Copy + Owned>(
-  keys: [K],
-  width: Int,
+test "any seed gives the same draws as in the plain version, with any names" (
+  names: List<Text>,
+  width: Width,
   seed: Int,
 ) {
-  var map = DrawMap<K>.new(), plain = PlainMap<K>.new(), rng = random.new(seed)
-  for _ in 0..60 {
-    match rng.below(9) {
-      0..=3 => {
-        map.begin()
-        plain.begin()
-      }
-      4..=5 => { expect map.keep() == plain.keep() }
-      6..=7 => { expect map.roll_back() == plain.roll_back() }
-      else => map.reserve(rng.below(200))
-    }
-
-    used = keys[rng.below(keys.size)..].first_items(1 + rng.below(keys.size))
-    for _ in 0..rng.below(1 << rng.below(10)) {
-      key = used[rng.below(used.size)]
-      weight = Int(rng.next() >> (64 - width)) >> rng.below(3)
-      if rng.chance(0.3) {
-        expect map.remove(key) == plain.remove(key)
-      } else {
-        expect map.set(key, weight) == plain.set(key, weight)
-      }
-    }
-
-    var plain_rng = copy rng
-    expect map.sample(edit rng, 3) == plain.sample(edit plain_rng, 3)
-    expect visited(map) == plain.entries() and listed(map) == plain.changes()
-    expect_sound(map)
-  }
-
-  while plain.roll_back() {
-    expect map.roll_back() and visited(map) == plain.entries()
-    expect listed(map) == plain.changes()
-    expect_sound(map)
-  }
+  expect_same_as_plain(:no_trials, names, width, seed)
 }
 
-test "long trials give the same answers as in the plain version" (width: Width, seed: Int) {
-  expect_same_long_trials_as_plain(List.filled_by(12, n => n), width, seed)
+test "short trials give the same answers as in the plain version, with each kind of key" {
+  width = each(1, 4, 33, 63)
+  expect_same_as_plain(:short_trials, List.filled_by(40, n => n - 20), width, 1)
+  expect_same_as_plain(:short_trials, List.filled_by(20, n => "x".repeat(3 * n)), width, 2)
+  expect_same_as_plain(:short_trials, List.filled_by(20, n => (n / 9, n % 9)), width, 3)
+  expect_same_as_plain(:short_trials, List.filled_by(20, id => Colliding { id }), width, 4)
 }
 
-test "long trials do with each kind of key" {
+test "any short trials on a few keys give the same answers as in the plain version" (
+  key_count: SmallKey,
+  width: Width,
+  seed: Int,
+) {
+  expect_same_as_plain(:short_trials, List.filled_by(key_count, n => "{n}"), width, seed)
+}
+
+test "long trials give the same answers as in the plain version, with names or colliding keys" {
   (width, seed) = (each(3, 63), each(0..3))
-  expect_same_long_trials_as_plain(List.filled_by(40, n => "x".repeat(n)), width, seed)
-  expect_same_long_trials_as_plain(List.filled_by(20, id => Colliding { id }), width, seed)
+  expect_same_as_plain(:long_trials, List.filled_by(40, n => "x".repeat(n)), width, seed)
+  expect_same_as_plain(:long_trials, List.filled_by(20, id => Colliding { id }), width, seed)
+}
+
+test "any long trials on a few keys give the same answers as in the plain version" (
+  width: Width,
+  seed: Int,
+) {
+  expect_same_as_plain(:long_trials, List.filled_by(12, n => n), width, seed)
 }

@@ -3,7 +3,8 @@
 import drawmap { DrawMap, Hashable }
 import random
 import /test/helpers { draw_alike, listed, map_of, visited }
-import ./fixtures { Colliding, SmallKey, Width, expect_same_answers, three_weathers }
+import ./fixtures { Colliding, SmallKey, expect_same_answers, three_weathers }
+import ./steps { Answer, Odds, Width, play_inside, random_step }
 
 fn refilled<K: Key + Hashable + Copy + Owned>(map: DrawMap<K>) -> DrawMap<K> {
   var other = DrawMap<K>.new()
@@ -45,44 +46,54 @@ test "a map that's filled in another order may draw differently" {
   expect not draw_alike(map, other, 20)
 }
 
-// Makes calls of every kind, and returns their answers. It leaves alone the trials that were open
-// before it, and may leave more open.
-fn answers_to_calls<K: Key + Hashable + Copy + Owned>(
+// What a map answered to one step, and to the calls that read it afterward.
+data Reply<K: Owned> {
+  answer: Answer,
+  weight: Int?,
+  drawn: List<K>,
+  entries: List<(K, Int)>,
+  changes: List<(K, Int?, Int?)>,
+  total: i128,
+  next_number: u64,
+}
+
+// Makes calls of every kind. It neither ends nor lists the trials that were open before it, and may
+// leave more open.
+fn replies_to_calls<K: Key + Hashable + Copy + Owned>(
   edit map: DrawMap<K>,
   keys: [K],
-  width: Int,
+  width: Width,
   seed: Int,
-) -> List<(List<K>, List<(K, Int)>, List<(K, Int?, Int?)>, Int?, i128, u64)> {
+) -> List<Reply<K>> {
   var rng = random.new(seed)
+  odds = Odds { set: 11, remove: 5, reserve: 1, begin: 1, keep: 1, roll_back: 1, most_room: 100 }
   outer = map.depth()
   List.filled_by(10 * keys.size, _ => {
-    (key, is_in_trial) = (keys[rng.below(keys.size)], map.depth() > outer)
-    changes = if is_in_trial { listed(map) } else { [] }
-    var previous = map.get(key)
-    match rng.below(20) {
-      0 => map.begin()
-      1 => if is_in_trial { map.keep() }
-      2 => if is_in_trial { map.roll_back() }
-      3 => map.reserve(rng.below(100))
-      4..=8 => previous = map.remove(key)
-      else => previous = map.set(key, Int(rng.next() >> (64 - width)) >> rng.below(5))
-    }
-
+    answer = play_inside(edit map, random_step(edit rng, odds, keys, width), outer)
+    key = keys[rng.below(keys.size)]
     var drawn = map.sample(edit rng, 3)
     if map.draw(edit rng) is some(one) { drawn.push(one) }
     if map.draw_avoiding(edit rng, key) is some(one) { drawn.push(one) }
-    (drawn, visited(map), changes, previous, map.total(), rng.next())
+    Reply {
+      answer,
+      weight: map.get(key),
+      drawn,
+      entries: visited(map),
+      changes: if map.depth() > outer { listed(map) } else { [] },
+      total: map.total(),
+      next_number: rng.next(),
+    }
   })
 }
 
-fn expect_resumes<K: Key + Hashable + Copy + Owned>(keys: [K], width: Int, seeds: (Int, Int)) {
+fn expect_resumes<K: Key + Hashable + Copy + Owned>(keys: [K], width: Width, seeds: (Int, Int)) {
   var map = DrawMap<K>.new()
-  _ = answers_to_calls(edit map, keys, width, seeds.0)
+  _ = replies_to_calls(edit map, keys, width, seeds.0)
 
   var other = refilled(map)
   expect other.depth() == 0 and other.size() == map.size()
-  expect answers_to_calls(edit other, keys, width, seeds.1)
-    == answers_to_calls(edit map, keys, width, seeds.1)
+  expect replies_to_calls(edit other, keys, width, seeds.1)
+    == replies_to_calls(edit map, keys, width, seeds.1)
 }
 
 test "a refilled map gives the same answers, whatever calls came before and after" (
@@ -93,7 +104,7 @@ test "a refilled map gives the same answers, whatever calls came before and afte
   expect_resumes(List.filled_by(key_count, n => n), width, seeds)
 }
 
-test "a refilled map does with each kind of key" {
+test "a refilled map gives the same answers, with each kind of key" {
   width = each(1, 4, 33, 63)
   expect_resumes(List.filled_by(60, n => "x".repeat(n)), width, (1, 2))
   expect_resumes(List.filled_by(60, n => (n / 9, n % 9)), width, (3, 4))

@@ -3,6 +3,7 @@
 import drawmap { DrawMap, Weight, has_room }
 import /test/helpers { numbered, visited, within_memory }
 import ./fixtures { SmallKey }
+import ./steps { Step, play_inside, with_key }
 
 test "a trial doesn't grow with calls that change nothing, or that were rolled back" {
   within_memory(1_000_000, () => {
@@ -20,27 +21,19 @@ test "a trial doesn't grow with calls that change nothing, or that were rolled b
   })
 }
 
-type TrialStep = set(SmallKey, Weight) | remove(SmallKey) | begin | keep | roll_back
-
 // Makes the calls inside the trials that are open, and then keeps any inner ones that are left.
-fn play_round(edit map: DrawMap<Int>, round: [TrialStep]) {
-  depth = map.depth()
+fn play_round(edit map: DrawMap<Int>, round: [Step<SmallKey>]) {
+  outer = map.depth()
   for step in round {
-    match step {
-      :set(key, weight) => _ = map.set(key, weight)
-      :remove(key) => _ = map.remove(key)
-      :begin => map.begin()
-      :keep => if map.depth() > depth { map.keep() }
-      :roll_back => if map.depth() > depth { map.roll_back() }
-    }
+    play_inside(edit map, with_key(step, key => Int(key)), outer)
   }
 
-  while map.depth() > depth { map.keep() }
+  while map.depth() > outer { map.keep() }
 }
 
 test "no round of calls makes an open trial keep growing, however often it's repeated" (
   weights: [Weight; 6],
-  round: List<TrialStep>,
+  round: List<Step<SmallKey>>,
 ) {
   within_memory(100_000, () => {
     var map = numbered(weights)
