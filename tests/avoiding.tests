@@ -3,25 +3,22 @@
 import drawmap { DrawMap, Hashable }
 import random
 import /test/helpers { listed, map_of, numbered }
-import ./fixtures { expect_frequency, heaviest, three_weathers, trials, weather, weight_mixes }
+import ./fixtures { heaviest, letters, weather }
+import ./frequencies { expect_shares, many_draws, weight_mixes }
 
-// Makes as many draws as the counts add up to. No other key may come up.
+// Makes as many draws as the counts add up to, and expects about that many of each key.
 fn expect_counts_avoiding<K: Key + Hashable + Copy + Owned>(
   map: DrawMap<K>,
   avoided: K,
   expected: [(K, Int)],
 ) {
-  var rng = random.new(1), counts = Map<K, Int>()
-  for _ in 0..expected.sum(((_, count)) => count) {
-    counts.increment(map.draw_avoiding(edit rng, avoided) else panic("nothing was drawn"))
-  }
-
-  expect counts.size == expected.size
-  for (key, count) in expected { expect (counts[key] - count).abs() <= 1_500 }
+  var rng = random.new(1)
+  draws = expected.sum(((_, count)) => count)
+  expect_shares(expected, draws, () => map.draw_avoiding(edit rng, avoided))
 }
 
 test "a draw that avoids a key chooses among the others by weight" {
-  map = three_weathers()
+  map = weather()
   expect_counts_avoiding(map, "sun", [("rain", 250_000), ("hail", 50_000)])
   expect_counts_avoiding(map, "rain", [("sun", 280_000), ("hail", 20_000)])
   expect map.size() == 3 and map.total() == 100
@@ -31,16 +28,14 @@ test "whichever key is avoided, the others are drawn in proportion to their weig
   weights = weight_mixes[each(0..weight_mixes.size)]
   map = numbered(weights)
   for avoided in 0..weights.size {
-    var rng = random.new(1), counts = List.filled(weights.size, 0), others = copy weights
-    for _ in 0..trials { counts[try map.draw_avoiding(edit rng, avoided)] += 1 }
-    others[avoided] = 0
-    total = others.sum(weight => F64(weight))
-    for key, weight in others { expect_frequency(counts[key], F64(weight) / total) }
+    var rng = random.new(1), shares = List.filled_by(weights.size, key => (key, weights[key]))
+    shares[avoided].1 = 0
+    expect_shares(shares, many_draws, () => map.draw_avoiding(edit rng, avoided))
   }
 }
 
 test "the avoided key may share its group with the others" {
-  map = map_of<Text>([("a", 4), ("b", 5), ("c", 6), ("d", 7)])
+  map = letters()
   expect_counts_avoiding(map, "b", [("a", 40_000), ("c", 60_000), ("d", 70_000)])
 }
 
@@ -57,15 +52,16 @@ test "a key that has nearly all of the weight can be avoided" {
 }
 
 test "avoiding a key that's absent or has no weight gives the ordinary draws" {
-  (map, avoided) = if each(true, false) { (three_weathers(), "fog") } else { (weather(), "snow") }
+  var map = weather()
+  if each(true, false) { map.set("snow", 0) }
   var rng = random.new(1), other_rng = random.new(1)
   for _ in 0..1_000 {
-    expect map.draw_avoiding(edit rng, avoided) == map.draw(edit other_rng)
+    expect map.draw_avoiding(edit rng, "snow") == map.draw(edit other_rng)
   }
 }
 
 test "a draw that avoids a key only differs from an ordinary one that gives that key" {
-  map = three_weathers()
+  map = weather()
   for seed in 1..=1_000 {
     var rng = random.new(seed), other_rng = random.new(seed)
     ordinary = try map.draw(edit rng)
@@ -102,7 +98,7 @@ test "where no key has any weight, a draw that avoids a key gives nothing" {
 }
 
 test "a draw that avoids a key sees a trial's changes until they're rolled back" {
-  var map = three_weathers()
+  var map = weather()
   map.begin()
   map.remove("rain")
   map.set("fog", 15)
@@ -110,7 +106,7 @@ test "a draw that avoids a key sees a trial's changes until they're rolled back"
   expect listed(map) == [("rain", 25, none), ("fog", none, 15)]
 
   map.roll_back()
-  untouched = three_weathers()
+  untouched = weather()
   var rng = random.new(1), other_rng = random.new(1)
   for _ in 0..1_000 {
     expect map.draw_avoiding(edit rng, "sun") == untouched.draw_avoiding(edit other_rng, "sun")

@@ -2,7 +2,8 @@
 
 import random
 import /test/helpers { numbered }
-import ./fixtures { expect_frequency, heaviest, trials, weight_mixes }
+import ./fixtures { heaviest }
+import ./frequencies { expect_shares, many_draws, weight_mixes }
 
 test "nothing is drawn when nothing has weight" {
   var rng = random.new(1)
@@ -23,8 +24,6 @@ test "keys are drawn in proportion to their latest weights" {
   for key, weight in weights { map.set(key, weight) }
   for key in weights.size..20 { map.remove(key) }
 
-  var counts = List.filled(weights.size, 0)
-  for _ in 0..trials { counts[try map.draw(edit rng)] += 1 }
-  total = weights.sum(weight => F64(weight))
-  for key, weight in weights { expect_frequency(counts[key], F64(weight) / total) }
+  shares = List.filled_by(weights.size, key => (key, weights[key]))
+  expect_shares(shares, many_draws, () => map.draw(edit rng))
 }

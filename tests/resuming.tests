@@ -3,7 +3,7 @@
 import drawmap { DrawMap, Hashable }
 import random
 import /test/helpers { draw_alike, listed, map_of, visited }
-import ./fixtures { Colliding, SmallKey, expect_same_answers, three_weathers }
+import ./fixtures { Colliding, SmallKey, expect_same_answers, weather }
 import ./steps { Answer, Odds, Width, play_inside, random_step }
 
 fn refilled<K: Key + Hashable + Copy + Owned>(map: DrawMap<K>) -> DrawMap<K> {
@@ -30,7 +30,7 @@ test "a map that's refilled in the order visited goes on as the first one does" 
 }
 
 test "a refilled map has the weights as they stood in an open trial, and no trial" {
-  var map = three_weathers()
+  var map = weather()
   map.begin()
   map.remove("sun")
   map.set("fog", 8)

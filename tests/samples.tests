@@ -2,7 +2,8 @@
 
 import random
 import /test/helpers { numbered }
-import ./fixtures { expect_frequency, heaviest, trials }
+import ./fixtures { heaviest }
+import ./frequencies { expect_frequency, many_draws }
 
 test "a sample that asks for too many gets every key that has weight" {
   var rng = random.new(1), map = numbered([1, 0, heaviest, 1 << 30])
@@ -13,7 +14,7 @@ test "a sample that asks for too many gets every key that has weight" {
 test "each draw of a sample is in proportion to the weights that are left" {
   weights = [1, 4, 5, 7]
   var rng = random.new(1), map = numbered(weights), counts = Map<List<Int>, Int>()
-  for _ in 0..trials { counts.increment(map.sample(edit rng, 3)) }
+  for _ in 0..many_draws { counts.increment(map.sample(edit rng, 3)) }
 
   expect counts.size == 4 * 3 * 2
   for keys, count in counts {
@@ -23,6 +24,6 @@ test "each draw of a sample is in proportion to the weights that are left" {
       left -= weights[key]
     }
 
-    expect_frequency(count, chance)
+    expect_frequency(count, many_draws, chance)
   }
 }

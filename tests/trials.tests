@@ -2,11 +2,12 @@
 
 import drawmap { DrawMap }
 import random
-import /test/helpers { listed, map_of, numbered }
-import ./fixtures { expect_same_answers, heaviest, weather }
+import /test/helpers { listed, numbered }
+import ./fixtures { expect_same_answers, heaviest, letters, weather }
 
 test "a trial's changes are seen and listed until it's rolled back" {
   var rng = random.new(1), map = weather()
+  map.set("snow", 0)
   map.begin()
   map.set("rain", 300)
   map.remove("sun")
@@ -23,6 +24,7 @@ test "a trial's changes are seen and listed until it's rolled back" {
 
 test "a key that's back as it was isn't listed, and a call that changes nothing has no turn" {
   var map = weather()
+  map.set("snow", 0)
   map.begin()
   map.set("hail", 5)
   map.remove("fog")
@@ -77,7 +79,7 @@ test "a roll back decides which keys can be drawn" {
 }
 
 test "a roll back restores the order of keys, even if their weights were already back" {
-  var rng = random.new(1), untouched = map_of<Text>([("a", 4), ("b", 5), ("c", 6), ("d", 7)])
+  var rng = random.new(1), untouched = letters()
   var map = copy untouched
   map.begin()
   map.remove("a")

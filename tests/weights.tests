@@ -38,7 +38,7 @@ test "a map that starts small takes any weight" {
 
 data Found { key: Int }
 
-test "each stops at its closure's failure" {
+test "a visit to each key stops at its closure's failure" {
   var map = DrawMap<Int>.new()
   map.set(7, 1)
   expect map.each((key, _) => { fail Found { key } }) fails Found { key: 7 }
