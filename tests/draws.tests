@@ -1,7 +1,7 @@
 // A draw only gives a key that has weight, with a chance of that weight over the total.
 
 import random
-import /test/helpers { numbered }
+import /test/helpers { map_of, numbered }
 import ./fixtures { heaviest }
 import ./frequencies { expect_shares, many_draws, weight_mixes }
 
@@ -9,6 +9,17 @@ test "nothing is drawn when nothing has weight" {
   var rng = random.new(1)
   expect numbered([]).draw(edit rng) is none
   expect numbered([0, 0]).draw(edit rng) is none
+}
+
+test "a draw or a sample that gives nothing leaves the generator alone" {
+  var rng = random.new(1), untouched = random.new(1), map = map_of<Text>([("sun", 0)])
+  expect map.draw(edit rng) is none
+  expect map.draw_avoiding(edit rng, "sun") is none
+  expect map.sample(edit rng, 3).is_empty()
+
+  map.set("sun", 70)
+  expect map.sample(edit rng, 0).is_empty()
+  expect rng.next() == untouched.next()
 }
 
 test "a heavy key isn't drawn once it's removed or its weight is zero" {

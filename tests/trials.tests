@@ -2,7 +2,7 @@
 
 import drawmap { DrawMap }
 import random
-import /test/helpers { listed, numbered }
+import /test/helpers { listed, numbered, visited }
 import ./fixtures { expect_same_answers, heaviest, letters, weather }
 
 test "a trial's changes are seen and listed until it's rolled back" {
@@ -111,4 +111,35 @@ test "a copy has the same open trials, and ends them by itself" {
 
   expect other.roll_back()
   expect other.size() == 0 and other.draw(edit rng) is none
+}
+
+// Here and below, a thousand changes are enough for a trial to be condensed.
+test "a short trial that keeps a long one lists the changes of both, and rolls both back" {
+  var map = letters()
+  map.begin()
+  map.remove("a")
+  map.begin()
+  for weight in 1..=1_000 { map.set("c", weight) }
+  map.set("a", 9)
+  expect listed(map) == [("c", 6, 1_000), ("a", none, 9)]
+
+  expect map.keep()
+  expect listed(map) == [("a", 4, 9), ("c", 6, 1_000)] and map.total() == 1_021
+
+  expect map.roll_back()
+  expect visited(map) == [("a", 4), ("b", 5), ("c", 6), ("d", 7)]
+}
+
+test "a copy that's made during a long trial rolls it back by itself" {
+  var map = letters()
+  map.begin()
+  for weight in 1..=1_000 { map.set("b", weight) }
+
+  var other = copy map
+  expect map.roll_back() and map.get("b") == 5
+  expect listed(other) == [("b", 5, 1_000)]
+
+  other.remove("a")
+  expect other.roll_back() and other.depth() == 0
+  expect visited(other) == [("a", 4), ("b", 5), ("c", 6), ("d", 7)]
 }

@@ -2,6 +2,7 @@
 
 import drawmap { DrawMap }
 import random
+import /test/helpers { map_of, visited }
 import ./fixtures { heaviest }
 
 test "a key has its latest weight until it's removed" {
@@ -42,4 +43,26 @@ test "a visit to each key stops at its closure's failure" {
   var map = DrawMap<Int>.new()
   map.set(7, 1)
   expect map.each((key, _) => { fail Found { key } }) fails Found { key: 7 }
+}
+
+test "a map can have a key in every group, and visits the lightest first" {
+  var rng = random.new(1), map = DrawMap<Int>.new()
+  powers = List.filled_by(63, n => (n, 1 << n))
+  for (key, weight) in powers { map.set(key, weight) }
+  map.set(63, 0)
+  expect map.size() == 64 and map.total() == 9_223_372_036_854_775_807
+  expect visited(map)[0] == (63, 0) and visited(map)[1..] == powers
+
+  for key in 0..=62 { map.remove(key) }
+  expect map.size() == 1 and map.draw(edit rng) is none
+  map.set(63, 5)
+  expect map.draw(edit rng) == 63
+}
+
+test "the least and the greatest numbers are keys like any other" {
+  (least, greatest) = (Int.min_value(), Int.max_value())
+  var map = map_of([(least, 1), (-1, 2), (0, 3), (greatest, 4)])
+  expect map.size() == 4 and map.total() == 10
+  expect map.remove(0) == 3
+  expect visited(map) == [(least, 1), (-1, 2), (greatest, 4)] and map.total() == 7
 }
