@@ -3,14 +3,14 @@
 pub module
 
 import random { Rng }
-import ./groups { Groups, group_count }
+import ./groups { Groups }
 import ./hashing
 import ./journal { Journal }
-import ./slots
+import ./places { Place, group_count }
 import ./storage { Storage }
 
 // Any Int that isn't negative. A key whose weight is zero stays in the map, but is never drawn.
-pub type Weight = slots.Weight
+pub type Weight = places.Weight
 
 // What a key's type has to meet. Text and integers do, and so do the tuples, lists, variants,
 // `data` records and distinct types that are made of them.
@@ -137,7 +137,7 @@ pub fn DrawMap.draw_avoiding(self, edit rng: Rng, avoided: K) -> read K? {
   @drawn_key(@storage.groups.draw_other(edit rng, first) else first)
 }
 
-inline fn DrawMap.drawn_key(self, place: slots.Place) -> read K {
+inline fn DrawMap.drawn_key(self, place: Place) -> read K {
   member = @storage.groups.member(place)
 
   // A simulation's next step is usually to change or remove this key.

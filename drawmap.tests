@@ -1,8 +1,6 @@
 // The map's tests are in tests/, with a file for each rule. They see only what a user does, and
 // these are their ways of looking inside.
 
-import ./slots { Place }
-
 // Works out again, from the members alone, everything that the map keeps beside them.
 pub fn expect_sound<K: Key + Hashable + Copy + Owned>(map: DrawMap<K>) {
   var size = 0, total: i128 = 0

@@ -5,11 +5,9 @@ part proofs/groups
 
 import random { Rng }
 import ./packed { Packed }
-import ./slots { GroupNumber, Place, Position, Weight, group_of, position_count }
+import ./places { GroupNumber, Place, Position, Weight, group_count, group_of, position_count }
 import ./sparse { SparseArray }
 import ./total { Total, zero_total }
-
-pub const group_count = 64
 
 // A group this small keeps its memory, so that a few keys coming and going don't allocate.
 const small_group = 64
@@ -91,7 +89,6 @@ fn Group.release_spare_memory(edit self) {
 }
 
 pub type Groups<K: Owned + Copy> {
-  // Group 0 has the weights of zero, and group n has those from 2^(n - 1) to 2^n - 1.
   pub readonly by_number: SparseArray<Group<K>>,
   pub readonly size: Size,
   pub readonly total: Total,

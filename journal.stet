@@ -4,7 +4,7 @@ part proofs/journal
 
 import ./groups { Groups }
 import ./hashing { Hashable }
-import ./slots { Weight }
+import ./places { Weight }
 import ./storage { Standing, Storage, can_undo, standing_in }
 
 // This many undos or trials are too few to be worth condensing, or giving memory back for.

@@ -3,20 +3,10 @@
 
 import ./fingerprints { Fingerprint, Probe }
 import ./packed { Packed }
+import ./places { Place, Position, Weight, group_count, group_of, position_bits, position_count }
 
-// The 2^42 members that would overflow a position need over 100 TB.
-const position_bits = 42
-pub const position_count = 1 << position_bits
 const empty = Packed.of_single(Int.max_value())
-
 const min_slots = 8
-
-pub type Weight = Int where it >= 0
-pub type GroupNumber = Int where 0 <= it < 64
-pub type Position = Int where 0 <= it < position_count
-pub data Place { group: GroupNumber, position: Position }
-
-pub fn group_of(weight: Weight) -> GroupNumber { weight.bit_width() }
 
 // `word` has a copy of the key's weight and its position, or just its place if those don't fit.
 data Slot<F: Fingerprint> { fingerprint: F, word: Packed }
@@ -56,7 +46,10 @@ spec fn place_in(word: Packed) -> Place {
     return Place { group: group_of(word.first()), position: word.second() }
   }
 
-  Place { group: word.single() / position_count % 64, position: word.single() % position_count }
+  Place {
+    group: word.single() / position_count % group_count,
+    position: word.single() % position_count,
+  }
 }
 
 spec fn weight_in(word: Packed) -> Int? {

@@ -1,14 +1,14 @@
 // An array with an item for each group number, which only takes memory for the items in use.
 
-import ./slots { GroupNumber }
+import ./places { GroupNumber, group_count }
 
 // Every number that isn't in use shares the blank item, which comes first.
 const blank = 0
 
 // The `where` saves a guard on every access. If it were on SparseArray, a development build would
 // test it after every change that's made through `own`.
-type Table<T: Owned + Copy> { positions: [u8; 64], stored: List<T> }
-  where stored.size > blank and every number in 0..64 { positions[number] < stored.size }
+type Table<T: Owned + Copy> { positions: [u8; group_count], stored: List<T> }
+  where stored.size > blank and every number in 0..group_count { positions[number] < stored.size }
 
 pub type SparseArray<T: Owned + Copy> {
   table: Table<T>,
@@ -17,8 +17,8 @@ pub type SparseArray<T: Owned + Copy> {
   pub readonly used: u64,
 }
   // No other item is shared.
-  claim every a in 0..64 {
-    every b in 0..64 {
+  claim every a in 0..group_count {
+    every b in 0..group_count {
       a == b or @table.positions[a] == blank or @table.positions[a] != @table.positions[b]
     }
   }
@@ -27,7 +27,7 @@ pub type SparseArray<T: Owned + Copy> {
 pub spec fn SparseArray.items(self) -> [T] {
   opaque
 
-  claim result.size == 64
+  claim result.size == group_count
 
   @table.positions.map(position => @table.stored[position])
 }
@@ -37,7 +37,7 @@ pub spec fn SparseArray.blank_item(self) -> T { @table.stored[blank] }
 pub fn SparseArray.filled(take item: T) -> SparseArray<T> {
   claim every each in result.items() { identical(each, item) }
 
-  SparseArray { table: Table { positions: [blank; 64], stored: [item] }, used: 0 }
+  SparseArray { table: Table { positions: [blank; group_count], stored: [item] }, used: 0 }
 }
 
 pub inline fn SparseArray.get(self, number: GroupNumber) -> read T {

@@ -3,10 +3,11 @@
 part proofs/storage
 
 import ./fingerprints { Probe }
-import ./groups { Groups, Member, group_count }
+import ./groups { Groups, Member }
 import ./hashing { Hashable, is_never_mistaken }
 import ./packed { largest_small }
-import ./slots { GroupNumber, Place, Position, Slots, Weight, group_of, position_count }
+import ./places { GroupNumber, Place, Position, Weight, group_count, group_of, position_count }
+import ./slots { Slots }
 
 const rebuild_batch = 32
 
