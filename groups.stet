@@ -1,7 +1,8 @@
 // Keeps members in dense arrays, one for each power of two of weight, along with their totals.
 // Members are known only by their places here, and finding one by its key is the index's job.
+// This file stores them. Its parts drawing.stet and sampling.stet pick them at random.
 
-part proofs/groups
+part drawing, sampling, proofs/groups, proofs/drawing, proofs/sampling
 
 import random { Rng }
 import ./packed { Packed }
@@ -11,9 +12,6 @@ import ./total { Total, zero_total }
 
 // A group this small keeps its memory, so that a few keys coming and going don't allocate.
 const small_group = 64
-
-// This is too large for a member to keep.
-const unknown_slot = 1 << 32
 
 // `word` has the weight and the slot of the hash index that points at this member, or just the
 // weight if those don't fit.
@@ -324,219 +322,4 @@ pub fn Groups.swap(edit self, place: Place, position: Position) {
 
   @by_number.own(place.group).members.swap(place.position, position)
   proof @by_number.follows_edit(old @by_number, place.group)
-}
-
-// Picks a member with a chance of exactly its weight over the total, or none if that total is zero.
-pub inline fn Groups.draw(self, edit rng: Rng) -> Place? {
-  claim (result is none) == (@total.value() == 0)
-  claim if result is some(place) { @at(place) is some(member) and member.weight() > 0 }
-  claim if result is none and @is_valid() {
-    every key: K { not @has_weight(key) }
-  }
-
-  if @total == zero_total { return none }
-  number = if @total.is_narrow() {
-    @narrow_group_holding(rng.below(@total.low))
-  } else {
-    @draw_wide_group(edit rng)
-  }
-
-  @draw_member(edit rng, number)
-}
-
-// Draws as if the member at `avoided` had no weight, or returns none if no other member has any.
-// Repeating `draw` wouldn't do, since that member may have nearly all of the total.
-pub fn Groups.draw_other(self, edit rng: Rng, avoided: Place) -> Place? {
-  claim if @is_valid() and result is some(place) {
-    place != avoided and @at(place) is some(member) and member.weight() > 0
-  }
-
-  claim if @is_valid() and result is none {
-    every place: Place { place == avoided or @at(place) is none or @weighs(place, 0) }
-  }
-
-  others_total = @total.value() - @member(avoided).weight()
-  if others_total == 0 { return none }
-  number = @group_holding_without(avoided, ticket_below(edit rng, others_total))
-
-  // If this is the avoided member's group, it has another member of over half that weight. So more
-  // than a third of these tries succeed.
-  loop {
-    place = @draw_member(edit rng, number)
-    if place != avoided { return place }
-  }
-}
-
-// Picks one of a group's members, with a chance of exactly its weight over the group's total.
-inline fn Groups.draw_member(self, edit rng: Rng, number: GroupNumber) -> Place {
-  members = @by_number.get(number).members
-
-  // Each try accepts its member with a chance of weight / 2^number, which is at least a half.
-  loop {
-    position = rng.below(members.size)
-    bar = rng.next() >> (64 - number)
-
-    // This loads the member for the next try now, so that its cache miss overlaps this one's.
-    members.prefetch(likely_next_below(rng, members.size))
-    if bar < u64(members[position].weight()) { return Place { group: number, position } }
-  }
-}
-
-// Draws up to `count` keys without replacement. It removes each member that it draws, and then
-// undoes the removals in reverse. Every member ends up where it was, so the index needn't be told.
-pub fn Groups.sample(edit self, edit rng: Rng, count: Size) -> List<K> {
-  spec is_sound = (old self).is_valid() and (old self).has_distinct_keys()
-
-  claim if (old self).is_valid() { @is_valid() and @has_same_members(old self) }
-  claim every place: Place { identical(@at(place), (old self).at(place)) }
-  claim result.size <= count
-  claim if is_sound {
-    (old self).are_drawable(result)
-      and (result.size == count or every key: K {
-        if (old self).has_weight(key) {
-          any drawn in result { identical(drawn, key) }
-        }
-      })
-  }
-
-  var removed = List<(Place, Member<K>)>()
-  for done in 0..count {
-    // The second loop keeps this true too, until there's nothing left to put back.
-    invariant @can_restore(old self, removed)
-    invariant removed.size == done
-    invariant if is_sound {
-      @is_left_after(old self, removed.map(((_, member)) => member.key))
-    }
-
-    place = @draw(edit rng) else break
-    spec (was, drawn) = (self, removed.map(((_, member)) => member.key))
-    removed.push((place, @take_out(place)))
-    proof if is_sound {
-      @is_left_after_one_more(old self, was, drawn, removed[done].1.key)
-    }
-  }
-
-  keys = removed.map(((_, member)) => member.key)
-  while removed.pop() is some((place, member)) {
-    invariant @can_restore(old self, removed)
-
-    @put_back(place, member)
-  }
-
-  proof @layout_decides_the_rest(old self)
-  keys
-}
-
-inline fn Groups.take_out(edit self, place: Place) -> Member<K> {
-  spec is_sound = (old self).is_valid() and (old self).has_distinct_keys()
-
-  claim group_of(result.weight()) == place.group and identical((old self).at(place), some(result))
-  claim if is_sound {
-    @is_valid() and @has_distinct_keys() and @is_change_of(old self, result.key, none)
-  }
-
-  claim if (old self).has_exact_totals() { @has_exact_totals() }
-  claim identical(with_member(@layout(), place, result), (old self).layout())
-
-  (weight, word) = (@member(place).weight(), @member(place).word)
-  key = @swap_remove(place, weight)
-  proof if is_sound { @removal_loses_one_key(old self, place, key) }
-  Member { key, word }
-}
-
-// Undoes the latest `take_out`.
-fn Groups.put_back(edit self, place: Place, take member: Member<K>) {
-  claim if (old self).has_exact_totals() { @has_exact_totals() }
-  claim if group_of(member.weight()) == place.group {
-    identical(@layout(), with_member((old self).layout(), place, member))
-  }
-
-  (weight, slot) = (member.weight(), member.slot() else unknown_slot)
-  prove pack(weight, slot) == member.word
-  @push(member.key, weight, slot)
-  spec pushed = @by_number
-  prove identical(@layout(), (old self).layout_after_push(old member))
-  edit members = @by_number.own(place.group).members
-  members.swap(place.position, members.size - 1)
-  proof @by_number.follows_edit(pushed, place.group)
-  prove if (old self).has_exact_totals() { @by_number.get(place.group).has_exact_total() }
-}
-
-fn Groups.draw_wide_group(self, edit rng: Rng) -> GroupNumber {
-  @group_holding(ticket_below(edit rng, @total.value()))
-}
-
-// Each group holds as many tickets as its total. The heaviest come first, as they usually hold
-// most.
-inline fn Groups.group_holding(self, ticket: i128) -> GroupNumber {
-  claim if @is_valid() and ticket >= 0 { @holds_ticket(result, ticket) }
-
-  var number = @heaviest_group(), rest = ticket
-  while rest >= @by_number.get(number).total.value() {
-    invariant if @is_valid() and ticket >= 0 {
-      rest >= 0 and rest + @tickets_above(number) == ticket
-    }
-
-    rest -= @by_number.get(number).total.value()
-    number -= 1
-  }
-
-  number
-}
-
-// This is `group_holding` once the member at `avoided` has given up its tickets, which are taken to
-// be the first of its group's.
-fn Groups.group_holding_without(self, avoided: Place, ticket: i128) -> GroupNumber {
-  claim if @is_valid() and ticket >= 0 { @holds_ticket_without(avoided, result, ticket) }
-
-  (number, skipped) = (@group_holding(ticket), @member(avoided).weight())
-  proof if @is_valid() { @tickets_are_in_order() }
-  if number > avoided.group { number } else { @group_holding(ticket + skipped) }
-}
-
-// This is `group_holding` in 64 bits, for when the total is narrow.
-inline fn Groups.narrow_group_holding(self, ticket: Int) -> GroupNumber {
-  spec is_sound = @is_valid() and @total.is_narrow() and ticket >= 0
-
-  claim if is_sound { @holds_ticket(result, ticket) }
-
-  proof if is_sound { @each_total_is_narrow() }
-  var number = @heaviest_group(), rest = ticket
-  while rest >= @by_number.get(number).total.low {
-    invariant if is_sound { rest >= 0 and rest + @tickets_above(number) == ticket }
-
-    rest -= @by_number.get(number).total.low
-    number -= 1
-  }
-
-  number
-}
-
-// Returns the last group that has members, or -1 if none does.
-pub inline fn Groups.heaviest_group(self) -> Int {
-  claim if @is_valid() { @tickets_above(result) == 0 }
-
-  number = @nonempty.bit_width() - 1
-  prove every group in @by_number.items()[number + 1..] { group.members.size == 0 }
-  number
-}
-
-// Guesses the next `rng.below(size)`. It's almost always right, and is only used for a prefetch.
-inline fn likely_next_below(rng: Rng, size: Size) -> Int {
-  var ahead = copy rng
-  Int(ahead.next().mul_high(u64(size)))
-}
-
-// Returns a number from 0 to `total - 1`, each equally likely.
-fn ticket_below(edit rng: Rng, total: i128) -> i128 {
-  claim 0 <= result < total
-
-  if Int.of(total) is some(narrow) { return rng.below(narrow) }
-
-  // At least half of these tries are in range.
-  blocks = Int(total >> 63) + 1
-  loop {
-    ticket = (i128(rng.below(blocks)) << 63) + (rng.next() >> 1)
-    if ticket < total { return ticket }
-  }
 }

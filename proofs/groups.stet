@@ -30,47 +30,6 @@ pub spec fn Groups.size_below(self, number: Int) -> Int {
   @by_number.items()[..number].sum(group => group.members.size)
 }
 
-spec fn Groups.tickets_above(self, number: Int) -> Int {
-  require -1 <= number < group_count
-
-  @by_number.items()[number + 1..].sum(group => group.total.value())
-}
-
-// A group's tickets follow those of the heavier groups, and it has as many as its members weigh.
-spec fn Groups.holds_ticket(self, number: GroupNumber, ticket: Int) -> Bool {
-  0
-    <= ticket - @tickets_above(number)
-    < @by_number.items()[number].members.sum(member => member.weight())
-}
-
-// The same, once the member at `avoided` has been taken out of its group's weight.
-spec fn Groups.holds_ticket_without(
-  self,
-  avoided: Place,
-  number: GroupNumber,
-  ticket: Int,
-) -> Bool {
-  weight = @at(avoided)?.weight() else return false
-  first = @tickets_above(number) - if avoided.group > number { weight } else { 0 }
-  lost = if avoided.group == number { weight } else { 0 }
-  0 <= ticket - first < @by_number.items()[number].members.sum(member => member.weight()) - lost
-}
-
-// All of a group's tickets come before those of any lighter group.
-proof fn Groups.tickets_are_in_order(self) {
-  require @is_valid()
-  claim every heavier in 0..group_count {
-    every lighter in 0..heavier {
-      @tickets_above(heavier) + @by_number.items()[heavier].total.value() <= @tickets_above(lighter)
-    }
-  }
-}
-
-proof fn Groups.each_total_is_narrow(self) {
-  require @is_valid(), @total.is_narrow()
-  claim every group in @by_number.items() { group.total.low == group.total.value() }
-}
-
 pub spec fn Groups.at(self, place: Place) -> Member<K>? {
   opaque
 
@@ -377,32 +336,6 @@ pub proof fn Groups.is_one_swap_from_start(
   }
 }
 
-// These keys all differ, and each has a weight above zero.
-pub spec fn Groups.are_drawable(self, keys: [K]) -> Bool {
-  every i in 0..keys.size {
-    @has_weight(keys[i]) and every j in 0..i { not identical(keys[i], keys[j]) }
-  }
-}
-
-// Partway through a sample, the groups have lost just the keys that it has drawn.
-spec fn Groups.is_left_after(self, start: Groups<K>, drawn: [K]) -> Bool {
-  opaque
-
-  @is_valid()
-    and @has_distinct_keys()
-    and start.are_drawable(drawn)
-    and (every key in drawn { @weight_of(key) is none })
-    and every key: K {
-      @weight_of(key) == start.weight_of(key) or any other in drawn { identical(other, key) }
-    }
-}
-
-proof fn Groups.is_left_after_one_more(self, start: Groups<K>, was: Groups<K>, drawn: [K], key: K) {
-  require was.is_left_after(start, drawn), was.has_weight(key)
-  require @is_valid(), @has_distinct_keys(), @is_change_of(was, key, none)
-  claim @is_left_after(start, drawn + [key])
-}
-
 spec fn Groups.layout(self) -> [List<Member<K>>] { @by_number.items().map(group => group.members) }
 
 spec fn Groups.layout_after_push(self, member: Member<K>) -> [List<Member<K>>] {
@@ -418,41 +351,4 @@ spec fn Groups.holds_the_same_as(self, was: Groups<K>) -> Bool {
     and (every place: Place { identical(@at(place), was.at(place)) })
     and (if was.has_exact_totals() { @has_exact_totals() })
     and if was.is_valid() { @is_valid() }
-}
-
-proof fn Groups.layout_decides_the_rest(self, was: Groups<K>) {
-  require identical(@layout(), was.layout())
-  claim every place: Place { identical(@at(place), was.at(place)) }
-  claim if was.is_valid() and @has_exact_totals() { @is_valid() and @has_same_members(was) }
-}
-
-// Putting back the members that a sample has taken out would give the groups that it began with.
-spec fn Groups.can_restore(self, was: Groups<K>, removed: [(Place, Member<K>)]) -> Bool {
-  identical(restored(@layout(), removed), was.layout())
-    and (every (place, member) in removed { group_of(member.weight()) == place.group })
-    and if was.has_exact_totals() { @has_exact_totals() }
-}
-
-spec fn restored<K: Owned + Copy>(
-  layout: [List<Member<K>>],
-  removed: [(Place, Member<K>)],
-) -> [List<Member<K>>] {
-  decreases removed.size
-
-  (place, member) = removed.last() else return layout
-  restored(with_member(layout, place, member), removed[..removed.size - 1])
-}
-
-// Puts a member at a place, and moves the one that was there to the end of the group.
-spec fn with_member<K: Owned + Copy>(
-  layout: [List<Member<K>>],
-  place: Place,
-  member: Member<K>,
-) -> [List<Member<K>>] {
-  opaque
-
-  members = layout.get(place.group) else return layout
-  displaced =
-    members.get(place.position) else return layout.with_item_at(place.group, members + [member])
-  layout.with_item_at(place.group, members.with_item_at(place.position, member) + [displaced])
 }
