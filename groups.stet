@@ -172,9 +172,7 @@ pub fn Groups.push(edit self, take key: K, weight: Weight, slot: Size) {
       and (old self).at(added) is none
       and @at(added) is some(member)
       and member.has(key, weight, slot)
-      and every other: Place {
-        other == added or identical(@at(other), (old self).at(other))
-      }
+      and @differs_only_at(old self, added)
   }
 
   @make_room(group_of(weight))
@@ -289,9 +287,7 @@ pub inline fn Groups.set_weight(
   claim (old self).at(place) is some(was)
     and @at(place) is some(now)
     and now.has(was.key, weight, slot)
-  claim every other: Place {
-    other == place or identical(@at(other), (old self).at(other))
-  }
+  claim @differs_only_at(old self, place)
 
   edit group = @by_number.own(place.group)
   change = weight - previous
@@ -306,9 +302,7 @@ pub fn Groups.set_slot(edit self, place: Place, slot: Size) {
   claim (old self).at(place) is some(was)
     and @at(place) is some(now)
     and now.has(was.key, was.weight(), slot)
-  claim every other: Place {
-    other == place or identical(@at(other), (old self).at(other))
-  }
+  claim @differs_only_at(old self, place)
 
   edit member = @by_number.own(place.group).members[place.position]
   member.word = pack(member.weight(), slot)

@@ -67,6 +67,7 @@ pub fn Journal.change(edit self, edit storage: Storage<K>, key: K, weight: Weigh
   claim if is_sound {
     @is_history_of(storage)
       and storage.groups.has_weights_after((old storage).groups, key, weight)
+      and storage.groups.has_totals_after((old storage).groups, key, weight)
       and result == (old storage).groups.weight_of(key)
   }
 

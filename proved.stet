@@ -120,6 +120,10 @@ pub fn use_each_kind_of_key(edit rng: Rng, number: Int, name: Text) -> Bool {
 }
 
 // A key that has just been added is found, and is drawn if it's the only one.
+//
+// That claim doesn't need `comes_back` or `follows_ordinary_draw`. Like `stays_out`, they're called
+// because a generic function is only proved for the types of key that it's called with. Each is
+// then proved for any arguments, and not just these, as are the map's methods that it calls.
 fn use_map<K: Key + Hashable + Copy + Owned>(edit rng: Rng, key: K) -> Bool {
   claim result
 

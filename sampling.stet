@@ -55,7 +55,7 @@ inline fn Groups.take_out(edit self, place: Place) -> Member<K> {
 
   claim group_of(result.weight()) == place.group and identical((old self).at(place), some(result))
   claim if is_sound {
-    @is_valid() and @has_distinct_keys() and @is_change_of(old self, result.key, none)
+    @is_valid() and @has_distinct_keys() and @has_weights_after(old self, result.key, none)
   }
 
   claim if (old self).has_exact_totals() { @has_exact_totals() }

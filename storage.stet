@@ -20,8 +20,8 @@ pub data Standing { weight: Weight, position: Position }
 
 pub spec fn Storage.is_valid(self) -> Bool { @is_valid_but_for(no_gap) }
 
-// The key now has this weight, or is gone if that's none, and nothing else has changed.
-spec fn Storage.is_change_of(self, was: Storage<K>, key: K, weight: Weight?) -> Bool {
+// The index is in step again, and the groups are the result of this one change.
+spec fn Storage.is_valid_result_of(self, was: Storage<K>, key: K, weight: Weight?) -> Bool {
   @is_valid() and @groups.is_result_of(was.groups, key, weight)
 }
 
@@ -67,7 +67,7 @@ pub fn Storage.standing(self, key: K) -> Standing? {
 
 pub inline fn Storage.set(edit self, key: K, weight: Weight) -> Weight? {
   claim if (old self).is_valid() {
-    @is_change_of(old self, key, weight) and result == (old @groups).weight_of(key)
+    @is_valid_result_of(old self, key, weight) and result == (old @groups).weight_of(key)
   }
 
   slot = @find(key) else {
@@ -84,7 +84,7 @@ pub inline fn Storage.set(edit self, key: K, weight: Weight) -> Weight? {
 
 pub fn Storage.remove(edit self, key: K) -> Weight? {
   claim if (old self).is_valid() {
-    @is_change_of(old self, key, none) and result == (old @groups).weight_of(key)
+    @is_valid_result_of(old self, key, none) and result == (old @groups).weight_of(key)
   }
 
   slot = try @find(key)
@@ -227,7 +227,7 @@ pub fn Storage.reserve(edit self, more: Size) {
 fn Storage.add(edit self, key: K, weight: Weight) {
   spec is_sound = (old self).is_valid() and (old @groups).weight_of(key) is none
 
-  claim if is_sound { @is_change_of(old self, key, weight) }
+  claim if is_sound { @is_valid_result_of(old self, key, weight) }
 
   @reserve(1)
   spec was = self
@@ -244,7 +244,7 @@ inline fn Storage.change_weight(edit self, key: K, slot: Size, weight: Weight) -
   spec is_sound = (old self).is_valid() and (old self).is_slot_of(slot, key)
 
   claim if is_sound {
-    @is_change_of(old self, key, weight) and result == (old @groups).weight_of(key)
+    @is_valid_result_of(old self, key, weight) and result == (old @groups).weight_of(key)
   }
 
   (place, previous) = (@index.place(slot), @weight_at(slot))

@@ -98,13 +98,6 @@ pub spec fn Groups.has_same_weights(self, was: Groups<K>) -> Bool {
     and every key: K { @weight_of(key) == was.weight_of(key) }
 }
 
-// This key now has this weight, or is gone if that's none, and every other key is as it was.
-pub spec fn Groups.is_change_of(self, was: Groups<K>, key: K, weight: Int?) -> Bool {
-  every other: K {
-    @weight_of(other) == if identical(other, key) { weight } else { was.weight_of(other) }
-  }
-}
-
 pub proof fn Groups.same_members_weigh_the_same(self, was: Groups<K>) {
   require @is_valid(),
     @has_distinct_keys(),
@@ -165,7 +158,7 @@ spec fn Groups.removal_leaves(self, removed: Place, left: [Group<K>]) -> Bool {
 pub proof fn Groups.removal_loses_one_key(self, was: Groups<K>, removed: Place, key: K) {
   require @is_valid(), was.is_valid(), was.has_distinct_keys(), was.has_key_at(removed, key)
   require every place: Place { identical(@at(place), was.at_after_removal(removed, place)) }
-  claim @has_distinct_keys(), @is_change_of(was, key, none)
+  claim @has_distinct_keys(), @has_weights_after(was, key, none)
 }
 
 // Returns a member's key and weight. Its slot is left out, since no answer depends on that.
@@ -195,24 +188,35 @@ pub spec fn Groups.occupant_after(self, key: K, weight: Weight?, place: Place) -
   @occupant(place)
 }
 
-pub spec fn Groups.is_arranged_after(self, was: Groups<K>, key: K, weight: Weight?) -> Bool {
+// Giving `key` this weight in `was`, or removing it if that's none, would give these groups. The
+// three functions below each say one part of that.
+pub spec fn Groups.is_result_of(self, was: Groups<K>, key: K, weight: Weight?) -> Bool {
+  @has_weights_after(was, key, weight)
+    and @has_totals_after(was, key, weight)
+    and @has_places_after(was, key, weight)
+}
+
+// This key now has this weight, or is gone if that's none, and every other key is as it was.
+pub spec fn Groups.has_weights_after(self, was: Groups<K>, key: K, weight: Int?) -> Bool {
+  every other: K {
+    @weight_of(other) == if identical(other, key) { weight } else { was.weight_of(other) }
+  }
+}
+
+// The size and the total have changed by just as much as that key did.
+pub spec fn Groups.has_totals_after(self, was: Groups<K>, key: K, weight: Weight?) -> Bool {
+  previous = was.weight_of(key)
+  @size == was.size + Int(weight is not none) - Int(previous is not none)
+    and @total.value() == was.total.value() + (weight else 0) - (previous else 0)
+}
+
+// Every member is at the position where that change leaves it.
+pub spec fn Groups.has_places_after(self, was: Groups<K>, key: K, weight: Weight?) -> Bool {
   opaque
 
   every place: Place {
     identical(@occupant(place), was.occupant_after(key, weight, place))
   }
-}
-
-// Giving `key` this weight in `was`, or removing it if that's none, would give these groups.
-pub spec fn Groups.is_result_of(self, was: Groups<K>, key: K, weight: Weight?) -> Bool {
-  @has_weights_after(was, key, weight) and @is_arranged_after(was, key, weight)
-}
-
-pub spec fn Groups.has_weights_after(self, was: Groups<K>, key: K, weight: Weight?) -> Bool {
-  previous = was.weight_of(key)
-  @is_change_of(was, key, weight)
-    and @size == was.size + Int(weight is not none) - Int(previous is not none)
-    and @total.value() == was.total.value() + (weight else 0) - (previous else 0)
 }
 
 // The slots that members keep make no difference to `is_result_of`, on either side.

@@ -24,7 +24,7 @@ spec fn Groups.is_left_after(self, start: Groups<K>, drawn: [K]) -> Bool {
 
 proof fn Groups.is_left_after_one_more(self, start: Groups<K>, was: Groups<K>, drawn: [K], key: K) {
   require was.is_left_after(start, drawn), was.has_weight(key)
-  require @is_valid(), @has_distinct_keys(), @is_change_of(was, key, none)
+  require @is_valid(), @has_distinct_keys(), @has_weights_after(was, key, none)
   claim @is_left_after(start, drawn + [key])
 }
 

@@ -126,8 +126,8 @@ proof fn Storage.follows_addition(self, was: Storage<K>, slot: Size, key: K, wei
   require @groups.at(added) is some(member) and member.has(key, weight, slot)
 
   claim @is_valid()
-  claim @groups.is_change_of(was.groups, key, weight)
-  claim @groups.is_arranged_after(was.groups, key, weight)
+  claim @groups.has_weights_after(was.groups, key, weight)
+  claim @groups.has_places_after(was.groups, key, weight)
 
   prove @points_at(slot, added)
   prove @groups.has_distinct_keys()
@@ -155,8 +155,8 @@ proof fn Storage.follows_change(
     and member.has(previous.key, weight, slot)
   require was.groups.has_key_at(changed, key)
   claim @is_valid()
-  claim @groups.is_change_of(was.groups, key, weight)
-  claim @groups.is_arranged_after(was.groups, key, weight)
+  claim @groups.has_weights_after(was.groups, key, weight)
+  claim @groups.has_places_after(was.groups, key, weight)
 
   prove @groups.has_distinct_keys()
   prove @entries_match_members(no_gap)
@@ -179,8 +179,8 @@ proof fn Storage.follows_removal(self, was: Storage<K>, key: K, gap: Size, remov
   require was.groups.has_key_at(removed, key)
 
   claim @is_valid_but_for(gap), @index.entry(gap) is not none
-  claim @groups.is_change_of(was.groups, key, none)
-  claim @groups.is_arranged_after(was.groups, key, none)
+  claim @groups.has_weights_after(was.groups, key, none)
+  claim @groups.has_places_after(was.groups, key, none)
 
   was.groups.is_in_its_group(last)
   prove was.points_at(was.slot_of(last), last)
@@ -223,8 +223,8 @@ proof fn Storage.follows_move(
   require was.groups.has_key_at(removed, key)
 
   claim @is_valid()
-  claim @groups.is_change_of(was.groups, key, weight)
-  claim @groups.is_arranged_after(was.groups, key, weight)
+  claim @groups.has_weights_after(was.groups, key, weight)
+  claim @groups.has_places_after(was.groups, key, weight)
 
   was.groups.is_in_its_group(last)
   prove was.points_at(was.slot_of(last), last)
