@@ -26,7 +26,7 @@ pub type DrawMap<K: Key + Hashable + Copy + Owned> { storage: Storage<K>, journa
   // Each group's total is the exact sum of its members' weights.
   claim every group in @storage.groups.by_number.items() { group.has_exact_total() }
   // The journal can take the map back to where each open trial began.
-  claim @journal.leads_to(@storage.groups)
+  claim @journal.is_history_of(@storage.groups)
 
 // What `get` returns, for claims to use. It's found among the members, without the index.
 pub spec fn DrawMap.weight_of(self, key: K) -> Int? { @storage.groups.weight_of(key) }
@@ -164,7 +164,7 @@ pub fn DrawMap.sample(edit self, edit rng: Rng, count: Size) -> List<K> {
 
   keys = @storage.groups.sample(edit rng, count)
   proof @storage.groups.same_members_weigh_the_same(old @storage.groups)
-  proof @journal.still_leads_to(old @storage.groups, @storage.groups)
+  proof @journal.is_still_history_of(old @storage.groups, @storage.groups)
   keys
 }
 
@@ -187,7 +187,7 @@ pub fn DrawMap.reserve(edit self, more: Size) {
   claim identical(@journal, old @journal)
 
   @storage.reserve(more)
-  proof @journal.still_leads_to(old @storage.groups, @storage.groups)
+  proof @journal.is_still_history_of(old @storage.groups, @storage.groups)
 }
 
 // Returns the number of open trials.

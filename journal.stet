@@ -52,20 +52,20 @@ pub fn Journal.depth(self) -> Size { @trials.size }
 fn Journal.length(self) -> Size { @trials.size + @undos.size }
 
 pub fn Journal.begin(edit self, now: Groups<K>) {
-  claim if now.is_well_formed() and (old self).leads_to(now) { @leads_to(now) }
+  claim if now.is_well_formed() and (old self).is_history_of(now) { @is_history_of(now) }
   claim identical(@beginnings(), (old self).beginnings() + [now])
 
   @trials.push(Trial { start: @undos.size, scale: now.size, saved: none, was: proof_only(now) })
-  proof if now.is_well_formed() and (old self).leads_to(now) { @follows_begin(old self, now) }
+  proof if now.is_well_formed() and (old self).is_history_of(now) { @follows_begin(old self, now) }
 }
 
 // Sets a key's weight in a trial, or removes the key if that's none, and returns its old weight.
 pub fn Journal.change(edit self, edit storage: Storage<K>, key: K, weight: Weight?) -> Weight? {
-  spec is_sound = (old self).is_history_of(old storage)
+  spec is_sound = (old self).is_sound_with(old storage)
 
   require @depth() > 0
   claim if is_sound {
-    @is_history_of(storage)
+    @is_sound_with(storage)
       and storage.groups.has_weights_after((old storage).groups, key, weight)
       and storage.groups.has_totals_after((old storage).groups, key, weight)
       and result == (old storage).groups.weight_of(key)
@@ -96,13 +96,13 @@ fn Journal.is_overgrown(self, size: Size) -> Bool {
 
 // Saves what the map held when the newest trial began, so that it only needs one undo for each key.
 fn Journal.condense(edit self, storage: Storage<K>) {
-  spec is_sound = (old self).is_history_of(storage)
+  spec is_sound = (old self).is_sound_with(storage)
 
   require @depth() > 0
-  claim if is_sound { @leads_to(storage.groups) }
+  claim if is_sound { @is_history_of(storage.groups) }
   claim identical(@beginnings(), (old self).beginnings())
 
-  prove if is_sound { lead_to(@trials, @undos, storage.groups) }
+  prove if is_sound { are_chained(@trials, @undos, storage.groups) }
   edit trial = @trials[@trials.size - 1]
   prove if is_sound { trial.records(@undos[trial.start..], storage.groups) }
   if trial.saved is none {
@@ -148,7 +148,7 @@ fn rewind<K: Key + Hashable + Copy + Owned>(
 ) {
   spec is_sound = (old storage).is_valid() and retraces(undos, was, (old storage).groups)
 
-  claim if is_sound { storage.is_valid() and is_alike(storage.groups, was) }
+  claim if is_sound { storage.is_valid() and storage.groups.has_same_members(was) }
 
   for at, undo in reverse undos {
     invariant if is_sound {
@@ -162,13 +162,13 @@ fn rewind<K: Key + Hashable + Copy + Owned>(
 
 // Ends the newest trial, or returns false if there's none. Its undos pass to the trial around it.
 pub fn Journal.keep(edit self, storage: Storage<K>) -> Bool {
-  spec is_sound = (old self).is_history_of(storage)
+  spec is_sound = (old self).is_sound_with(storage)
 
   claim result == ((old self).depth() > 0)
   claim identical(@beginnings(), (old self).beginnings()[..max((old self).depth() - 1, 0)])
-  claim if is_sound { @is_history_of(storage) }
+  claim if is_sound { @is_sound_with(storage) }
 
-  proof if is_sound and @depth() > 1 { @has_two_sound_trials(storage.groups) }
+  proof if is_sound and @depth() > 1 { @newest_two_are_chained(storage.groups) }
   length = @length()
   inner = @trials.pop() else return false
   if edit @trials.last() is some(outer) {
@@ -204,23 +204,23 @@ fn Trial.take_over(edit self, undos: [Undo<K>], take inner: Trial<K>) {
 
 // Undoes the newest trial and ends it, or returns false if there's none.
 pub fn Journal.roll_back(edit self, edit storage: Storage<K>) -> Bool {
-  spec is_sound = (old self).is_history_of(old storage)
+  spec is_sound = (old self).is_sound_with(old storage)
 
   claim result == ((old self).depth() > 0)
   claim identical(@beginnings(), (old self).beginnings()[..max((old self).depth() - 1, 0)])
-  claim if is_sound { @is_history_of(storage) }
+  claim if is_sound { @is_sound_with(storage) }
   claim if is_sound and (old self).beginnings().last() is some(was) {
     storage.groups.has_same_members(was) and storage.groups.has_same_weights(was)
   }
 
   claim result or identical(storage, old storage)
 
-  prove if is_sound { lead_to(@trials, @undos, storage.groups) }
+  prove if is_sound { are_chained(@trials, @undos, storage.groups) }
   length = @length()
   trial = @trials.pop() else return false
   prove if is_sound {
     trial.records(@undos[trial.start..], storage.groups)
-      and lead_to(@trials, @undos[..trial.start], trial.was)
+      and are_chained(@trials, @undos[..trial.start], trial.was)
   }
 
   spec began = trial.was
@@ -233,9 +233,9 @@ pub fn Journal.roll_back(edit self, edit storage: Storage<K>) -> Bool {
   @undos.truncate(trial.start)
   @release_spare_memory(length)
   proof if is_sound {
-    prove is_alike(storage.groups, began)
+    prove storage.groups.has_same_members(began)
     storage.groups.same_members_weigh_the_same(began)
-    @still_leads_to(began, storage.groups)
+    @is_still_history_of(began, storage.groups)
   }
 
   true
@@ -258,13 +258,13 @@ fn Journal.release_spare_memory(edit self, earlier_length: Size) {
 
 // Lists the keys that differ from when the newest trial began, in order of their first changes.
 pub fn Journal.changes(self, storage: Storage<K>) -> List<Change<K>> {
-  spec is_sound = @is_history_of(storage)
+  spec is_sound = @is_sound_with(storage)
   spec was = @beginnings().last() else storage.groups
 
   claim if is_sound { lists_differences(result, was, storage.groups) }
 
   start = @trials.last()?.start else return []
-  prove if is_sound { lead_to(@trials, @undos, storage.groups) }
+  prove if is_sound { are_chained(@trials, @undos, storage.groups) }
   prove if is_sound { covers(@undos[start..], was, storage.groups) }
   var seen = Set<K>(), changes = List<Change<K>>()
   for at in start..@undos.size {

@@ -2,28 +2,26 @@
 
 part of journal
 
-pub spec fn Journal.is_history_of(self, now: Storage<K>) -> Bool {
-  now.is_valid() and @leads_to(now.groups)
-}
-
-pub spec fn Journal.leads_to(self, now: Groups<K>) -> Bool {
-  @depth() == 0 or @has_sound_trials(now)
-}
-
-spec fn Journal.has_sound_trials(self, now: Groups<K>) -> Bool {
+// Each open trial can list its changes, and can take these groups back to where it began.
+pub spec fn Journal.is_history_of(self, now: Groups<K>) -> Bool {
   opaque
 
-  lead_to(@trials, @undos, now) and every trial in @trials { trial.has_true_copy() }
+  are_chained(@trials, @undos, now) and every trial in @trials { trial.has_true_copy() }
+}
+
+// What the journal's methods rely on and keep, given the whole storage and not just its groups.
+pub spec fn Journal.is_sound_with(self, now: Storage<K>) -> Bool {
+  now.is_valid() and @is_history_of(now.groups)
 }
 
 // If a trial has saved a copy of the storage, that's of the storage as it was when it began.
 spec fn Trial.has_true_copy(self) -> Bool {
-  if @saved is some(saved) { saved.is_valid() and is_alike(saved.groups, @was) }
+  if @saved is some(saved) { saved.is_valid() and saved.groups.has_same_members(@was) }
 }
 
 // The newest trial records how the groups came to be as they are, and the others how they came to
 // be as they were when it began.
-spec fn lead_to<K: Key + Hashable + Copy + Owned>(
+spec fn are_chained<K: Key + Hashable + Copy + Owned>(
   trials: [Trial<K>],
   undos: [Undo<K>],
   now: Groups<K>,
@@ -33,7 +31,7 @@ spec fn lead_to<K: Key + Hashable + Copy + Owned>(
   trial = trials.last() else return true
   trial.start <= undos.size
     and trial.records(undos[trial.start..], now)
-    and lead_to(trials[..trials.size - 1], undos[..trial.start], trial.was)
+    and are_chained(trials[..trials.size - 1], undos[..trial.start], trial.was)
 }
 
 // With these undos, a trial can list its changes, and can take the groups back to its beginning.
@@ -79,15 +77,9 @@ spec fn first_undo<K: Owned + Copy>(undos: [Undo<K>], key: K) -> Undo<K>? {
 spec fn retraces<K: Owned + Copy>(undos: [Undo<K>], was: Groups<K>, now: Groups<K>) -> Bool {
   decreases undos.size
 
-  undo = undos.last() else return is_alike(now, was)
+  undo = undos.last() else return now.has_same_members(was)
   can_undo(now, undo.key, undo.standing, undo.was)
     and retraces(undos[..undos.size - 1], was, undo.was)
-}
-
-spec fn is_alike<K: Owned + Copy>(a: Groups<K>, b: Groups<K>) -> Bool {
-  opaque
-
-  a.has_same_members(b)
 }
 
 // The slots that members keep make no difference to `retraces`.
@@ -100,14 +92,14 @@ proof fn retraces_too<K: Owned + Copy>(
   require retraces(undos, was, like),
     like.is_well_formed(),
     now.is_well_formed(),
-    is_alike(now, like)
+    now.has_same_members(like)
   claim retraces(undos, was, now)
 
   if undos.last() is some(undo) {
     now.is_result_too(undo.was, like, undo.was, undo.key, standing_in(like, undo.key)?.weight)
   } else {
-    prove is_alike(like, was)
-    prove is_alike(now, was)
+    prove like.has_same_members(was)
+    prove now.has_same_members(was)
   }
 }
 
@@ -168,31 +160,31 @@ proof fn Trial.records_one_more(self, undos: [Undo<K>], undo: Undo<K>, now: Grou
 }
 
 proof fn Journal.follows_begin(self, earlier: Journal<K>, now: Groups<K>) {
-  require earlier.leads_to(now), now.is_well_formed(), identical(@undos, earlier.undos)
+  require earlier.is_history_of(now), now.is_well_formed(), identical(@undos, earlier.undos)
   require @trials.last() is some(trial)
     and identical(@trials, earlier.trials + [trial])
     and identical(trial.was, now)
     and trial.start == @undos.size
     and trial.saved is none
-  claim @leads_to(now)
+  claim @is_history_of(now)
 
   prove identical(@trials[..@trials.size - 1], earlier.trials)
   prove identical(@undos[..@undos.size], earlier.undos)
   prove covers(@undos[@undos.size..], now, now) and retraces(@undos[@undos.size..], now, now)
 }
 
-proof fn Journal.has_two_sound_trials(self, now: Groups<K>) {
+proof fn Journal.newest_two_are_chained(self, now: Groups<K>) {
   spec (outer, inner) = (@trials[@trials.size - 2], @trials[@trials.size - 1])
 
-  require @leads_to(now), @trials.size > 1
+  require @is_history_of(now), @trials.size > 1
 
   claim outer.start <= inner.start <= @undos.size
   claim outer.comes_before(@undos[outer.start..inner.start], inner)
   claim inner.records(@undos[inner.start..], now)
-  claim lead_to(@trials[..@trials.size - 2], @undos[..outer.start], outer.was)
+  claim are_chained(@trials[..@trials.size - 2], @undos[..outer.start], outer.was)
 
-  prove lead_to(@trials, @undos, now)
-  prove lead_to(@trials[..@trials.size - 1], @undos[..inner.start], inner.was)
+  prove are_chained(@trials, @undos, now)
+  prove are_chained(@trials[..@trials.size - 1], @undos[..inner.start], inner.was)
   prove identical(@undos[..inner.start][outer.start..], @undos[outer.start..inner.start])
   prove identical(@undos[..inner.start][..outer.start], @undos[..outer.start])
   prove identical(@trials[..@trials.size - 1][..@trials.size - 2], @trials[..@trials.size - 2])
@@ -203,14 +195,17 @@ proof fn Journal.follows_keep(self, earlier: Journal<K>, now: Groups<K>) {
   spec last = @trials.size - 1
   spec (merged, outer, inner) = (@trials[last], earlier.trials[last], earlier.trials[last + 1])
 
-  require last >= 0, earlier.trials.size == last + 2, earlier.leads_to(now), now.is_well_formed()
+  require last >= 0,
+    earlier.trials.size == last + 2,
+    earlier.is_history_of(now),
+    now.is_well_formed()
   require identical(@undos, earlier.undos), identical(@trials[..last], earlier.trials[..last])
   require merged.start == outer.start, identical(merged.was, outer.was), merged.has_true_copy()
   require (merged.saved is none) == (outer.saved is none and inner.saved is none)
 
-  claim @leads_to(now)
+  claim @is_history_of(now)
 
-  earlier.has_two_sound_trials(now)
+  earlier.newest_two_are_chained(now)
   (own, kept) = (@undos[outer.start..inner.start], @undos[inner.start..])
   covers_both(own, kept, outer.was, inner.was, now)
   if merged.saved is none { retraces_both(own, kept, outer.was, inner.was, now) }
@@ -220,23 +215,23 @@ proof fn Journal.follows_keep(self, earlier: Journal<K>, now: Groups<K>) {
 }
 
 proof fn Journal.follows_change(self, earlier: Journal<K>, was: Groups<K>, now: Groups<K>) {
-  require earlier.leads_to(was), identical(@trials, earlier.trials)
+  require earlier.is_history_of(was), identical(@trials, earlier.trials)
   require @undos.last() is some(undo)
     and identical(@undos, earlier.undos + [undo])
     and identical(undo.was, was)
     and can_undo(now, undo.key, undo.standing, was)
-  claim @leads_to(now)
+  claim @is_history_of(now)
 
   if @trials.last() is some(trial) and @undos.last() is some(undo) {
-    prove lead_to(@trials, earlier.undos, was)
+    prove are_chained(@trials, earlier.undos, was)
     trial.records_one_more(earlier.undos[trial.start..], undo, now)
   }
 }
 
 // A sample or a new index leaves every member where it was, so the journal needn't record them.
-pub proof fn Journal.still_leads_to(self, was: Groups<K>, now: Groups<K>) {
-  require @leads_to(was), was.is_well_formed(), now.is_well_formed(), now.has_same_members(was)
-  claim @leads_to(now)
+pub proof fn Journal.is_still_history_of(self, was: Groups<K>, now: Groups<K>) {
+  require @is_history_of(was), was.is_well_formed(), now.is_well_formed(), now.has_same_members(was)
+  claim @is_history_of(now)
 
   if @trials.last() is some(trial) {
     prove trial.records(@undos[trial.start..], was)
