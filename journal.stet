@@ -1,4 +1,13 @@
 // Records the changes that are made during trials, so that they can be undone or listed.
+//
+// A trial has one of two forms:
+// - It starts with an entry for every change. It rolls back by undoing those, from last to first.
+// - Once those far outnumber the map's keys, it's *condensed*, so that it can't grow without end.
+//   It takes a snapshot of what the map held when it began, and rolls back by restoring that. Its
+//   entries are no longer undone, so it can drop all but the first of each key, and does so again
+//   whenever they pile up. If it's kept, the trial around it becomes condensed too.
+//
+// In both forms, the first entry of each key is what the list of changes is made from.
 
 part proofs/journal
 
@@ -7,55 +16,68 @@ import ./hashing { Hashable }
 import ./places { Weight }
 import ./storage { Standing, Storage, can_undo, standing_in }
 
-// This many undos or trials are too few to be worth condensing, or giving memory back for.
-const few = 64
+// A trial may always have this many entries, so that a tiny map isn't condensed every few changes.
+const spare_entries = 64
+
+// A journal this short keeps its memory, so that a few trials coming and going don't allocate.
+const small_journal = 64
 
 // A key's weight when a trial began, and its weight now. Each is none if the key was absent.
 pub data Change<K: Owned> { key: K, before: Weight?, after: Weight? }
 
 // A key that was changed, and the standing that it had just before. Here and in a Trial, `was` is
 // what the groups held at that moment, which only proofs keep.
-type Undo<K: Owned + Copy> { key: K, standing: Standing?, was: ProofOnly<Groups<K>> }
+type Entry<K: Owned + Copy> { key: K, standing: Standing?, was: ProofOnly<Groups<K>> }
 
 type Trial<K: Key + Hashable + Copy + Owned> {
-  // The position of its first undo.
+  // The position of its first entry.
   start: Size,
 
-  // A size that the map has had during it, or a number of different keys that have changed in it.
-  scale: Size,
+  // Condensing it takes work for about this many keys, so `is_overgrown` waits until it has enough
+  // entries to pay for that. This starts as the map's size, and rises to the number of entries that
+  // condensing leaves, or to the count of an inner trial that's kept.
+  keys_to_condense: Size,
 
-  // What the map held when it began, if it has been condensed. Its undos then only serve to list
-  // its changes.
-  saved: Box<Storage<K>>?,
+  // What the map held when it began, if it has been condensed. A roll back only needs the groups.
+  // The index is for `take_over`, which finds keys by it as it rewinds the snapshot further.
+  snapshot: Box<Storage<K>>?,
   was: ProofOnly<Groups<K>>,
 }
 
-// Both lists are oldest first. The trials share one list of undos, so keeping one copies nothing.
+fn Trial.is_condensed(self) -> Bool { @snapshot is not none }
+
+// Both lists are oldest first. The trials share one list of entries, so keeping one copies nothing.
 pub type Journal<K: Key + Hashable + Copy + Owned> {
   trials: List<Trial<K>>,
-  undos: List<Undo<K>>,
+  entries: List<Entry<K>>,
 
   // The greatest length at which a trial has ended, since it last released its spare memory.
   peak: Size,
 }
   // Nothing is recorded outside a trial.
-  claim @trials.size > 0 or @undos.size == 0
+  claim @trials.size > 0 or @entries.size == 0
   claim if @trials.size > 0 { @trials[0].start == 0 }
 
 // Returns the groups as they were when each open trial began, oldest first.
 pub spec fn Journal.beginnings(self) -> [Groups<K>] { @trials.map(trial => trial.was) }
 
-pub fn Journal.new() -> Journal<K> { Journal { trials: [], undos: [], peak: 0 } }
+pub fn Journal.new() -> Journal<K> { Journal { trials: [], entries: [], peak: 0 } }
 
 pub fn Journal.depth(self) -> Size { @trials.size }
 
-fn Journal.length(self) -> Size { @trials.size + @undos.size }
+fn Journal.length(self) -> Size { @trials.size + @entries.size }
 
 pub fn Journal.begin(edit self, now: Groups<K>) {
   claim if now.is_well_formed() and (old self).is_history_of(now) { @is_history_of(now) }
   claim identical(@beginnings(), (old self).beginnings() + [now])
 
-  @trials.push(Trial { start: @undos.size, scale: now.size, saved: none, was: proof_only(now) })
+  @trials.push(Trial {
+    start: @entries.size,
+    keys_to_condense: now.size,
+    snapshot: none,
+    was: proof_only(now),
+  })
+
   proof if now.is_well_formed() and (old self).is_history_of(now) { @follows_begin(old self, now) }
 }
 
@@ -76,7 +98,7 @@ pub fn Journal.change(edit self, edit storage: Storage<K>, key: K, weight: Weigh
   standing = storage.standing(key)
   if standing?.weight == weight { return weight }
 
-  @undos.push(Undo { key, standing, was: proof_only(storage.groups) })
+  @entries.push(Entry { key, standing, was: proof_only(storage.groups) })
   previous = if weight is some(given) { storage.set(key, given) } else { storage.remove(key) }
   proof if is_sound {
     @follows_change(old self, (old storage).groups, storage.groups)
@@ -86,15 +108,16 @@ pub fn Journal.change(edit self, edit storage: Storage<K>, key: K, weight: Weigh
   previous
 }
 
-// Whether the newest trial has enough undos to pay for condensing them. A trial that's short beside
-// its map never has, and one that was just condensed has to double first.
+// Whether the newest trial has enough entries to pay for condensing them. A trial that's short
+// beside its map never has, and one that was just condensed has to double first.
 fn Journal.is_overgrown(self, size: Size) -> Bool {
-  @undos.size > few
+  // The first test follows from the last, and is only there to be quick for a short trial.
+  @entries.size > spare_entries
     and @trials.last() is some(trial)
-    and @undos.size - trial.start > 2 * max(trial.scale, size) + few
+    and @entries.size - trial.start > 2 * max(trial.keys_to_condense, size) + spare_entries
 }
 
-// Saves what the map held when the newest trial began, so that it only needs one undo for each key.
+// Gives the newest trial a snapshot if it has none, and leaves it just one entry for each key.
 fn Journal.condense(edit self, storage: Storage<K>) {
   spec is_sound = (old self).is_sound_with(storage)
 
@@ -102,39 +125,43 @@ fn Journal.condense(edit self, storage: Storage<K>) {
   claim if is_sound { @is_history_of(storage.groups) }
   claim identical(@beginnings(), (old self).beginnings())
 
-  prove if is_sound { are_chained(@trials, @undos, storage.groups) }
+  prove if is_sound { are_chained(@trials, @entries, storage.groups) }
   edit trial = @trials[@trials.size - 1]
-  prove if is_sound { trial.records(@undos[trial.start..], storage.groups) }
-  if trial.saved is none {
-    var saved = storage.compact_copy()
+  prove if is_sound { trial.records(@entries[trial.start..], storage.groups) }
+  if not trial.is_condensed() {
+    var snapshot = storage.compact_copy()
     proof if is_sound {
-      retraces_too(@undos[trial.start..], trial.was, storage.groups, saved.groups)
+      retraces_too(@entries[trial.start..], trial.was, storage.groups, snapshot.groups)
     }
 
-    rewind(edit saved, @undos[trial.start..], trial.was)
-    trial.saved = Box.of(saved)
+    rewind(edit snapshot, @entries[trial.start..], trial.was)
+    trial.snapshot = Box.of(snapshot)
   }
 
-  firsts = first_of_each_key(@undos[trial.start..])
-  trial.scale = max(trial.scale, firsts.size)
+  firsts = first_of_each_key(@entries[trial.start..])
+  trial.keys_to_condense = max(trial.keys_to_condense, firsts.size)
   prove if is_sound { trial.records(firsts, storage.groups) }
-  @undos.truncate(trial.start)
-  @undos.append(firsts)
+  @entries.truncate(trial.start)
+  @entries.append(firsts)
 }
 
-fn first_of_each_key<K: Key + Copy + Owned>(undos: [Undo<K>]) -> List<Undo<K>> {
-  claim every key: K { identical(first_undo(result, key), first_undo(undos, key)) }
+fn first_of_each_key<K: Key + Copy + Owned>(entries: [Entry<K>]) -> List<Entry<K>> {
+  claim every key: K {
+    identical(first_entry(result, key), first_entry(entries, key))
+  }
 
-  var seen = Set<K>(), firsts = List<Undo<K>>()
-  for at, undo in undos {
-    // So far, each key has the same first undo in both lists.
+  var seen = Set<K>(), firsts = List<Entry<K>>()
+  for at, entry in entries {
+    // So far, each key has the same first entry in both lists.
     invariant every key: K {
-      identical(first_undo(firsts, key), first_undo(undos[..at], key))
+      identical(first_entry(firsts, key), first_entry(entries[..at], key))
     }
 
-    invariant every key: K { seen.has(key) == (first_undo(undos[..at], key) is not none) }
+    invariant every key: K {
+      seen.has(key) == (first_entry(entries[..at], key) is not none)
+    }
 
-    if seen.add(undo.key) { firsts.push(undo) }
+    if seen.add(entry.key) { firsts.push(entry) }
   }
 
   firsts
@@ -143,24 +170,24 @@ fn first_of_each_key<K: Key + Copy + Owned>(undos: [Undo<K>]) -> List<Undo<K>> {
 // Undoes these changes, which have to be all of the latest ones.
 fn rewind<K: Key + Hashable + Copy + Owned>(
   edit storage: Storage<K>,
-  undos: [Undo<K>],
+  entries: [Entry<K>],
   was: ProofOnly<Groups<K>>,
 ) {
-  spec is_sound = (old storage).is_valid() and retraces(undos, was, (old storage).groups)
+  spec is_sound = (old storage).is_valid() and retraces(entries, was, (old storage).groups)
 
   claim if is_sound { storage.is_valid() and storage.groups.has_same_members(was) }
 
-  for at, undo in reverse undos {
+  for at, entry in reverse entries {
     invariant if is_sound {
-      storage.is_valid() and retraces(undos[..at], was, storage.groups)
+      storage.is_valid() and retraces(entries[..at], was, storage.groups)
     }
 
-    storage.undo(undo.key, undo.standing, undo.was)
-    proof if is_sound { retraces_too(undos[..at], was, undo.was, storage.groups) }
+    storage.undo(entry.key, entry.standing, entry.was)
+    proof if is_sound { retraces_too(entries[..at], was, entry.was, storage.groups) }
   }
 }
 
-// Ends the newest trial, or returns false if there's none. Its undos pass to the trial around it.
+// Ends the newest trial, or returns false if there's none. Its entries pass to the trial around it.
 pub fn Journal.keep(edit self, storage: Storage<K>) -> Bool {
   spec is_sound = (old self).is_sound_with(storage)
 
@@ -172,33 +199,37 @@ pub fn Journal.keep(edit self, storage: Storage<K>) -> Bool {
   length = @length()
   inner = @trials.pop() else return false
   if edit @trials.last() is some(outer) {
-    outer.take_over(@undos[outer.start..inner.start], inner)
+    outer.take_over(@entries[outer.start..inner.start], inner)
     proof if is_sound { @follows_keep(old self, storage.groups) }
     if @is_overgrown(storage.groups.size) { @condense(storage) }
+    @release_spare_memory(length)
   } else {
-    @undos.clear()
+    // New lists give the memory back, where cleared ones would hold on to it.
+    self = Journal.new()
   }
 
-  @release_spare_memory(length)
   true
 }
 
-// Takes over from an inner trial that was kept. `undos` are those from before that one began.
-fn Trial.take_over(edit self, undos: [Undo<K>], take inner: Trial<K>) {
-  spec is_sound = (old self).comes_before(undos, old inner)
+// Takes over from an inner trial that was kept. `entries` are those from before that one began.
+fn Trial.take_over(edit self, entries: [Entry<K>], take inner: Trial<K>) {
+  spec is_sound = (old self).comes_before(entries, old inner)
 
-  claim if is_sound { @has_true_copy() }
-  claim (@saved is none) == ((old self).saved is none and (old inner).saved is none)
+  claim if is_sound { @has_true_snapshot() }
+  claim @is_condensed() == ((old self).is_condensed() or (old inner).is_condensed())
   claim @start == old @start and identical(@was, old @was)
 
-  @scale = max(@scale, inner.scale)
+  @keys_to_condense = max(@keys_to_condense, inner.keys_to_condense)
 
-  // If the inner trial was condensed, its undos can't lead back to the beginning of this one.
-  if @saved is none and take inner.saved is some(copied) {
-    var saved = copied
-    proof if is_sound { retraces_too(undos, @was, (old inner).was, saved.groups) }
-    rewind(edit saved.value, undos, @was)
-    @saved = saved
+  // A condensed trial's entries can't be undone, so taking them over calls for a snapshot too.
+  if not @is_condensed() and take inner.snapshot is some(copied) {
+    var snapshot = copied
+    proof if is_sound {
+      retraces_too(entries, @was, (old inner).was, snapshot.groups)
+    }
+
+    rewind(edit snapshot.value, entries, @was)
+    @snapshot = snapshot
   }
 }
 
@@ -215,23 +246,28 @@ pub fn Journal.roll_back(edit self, edit storage: Storage<K>) -> Bool {
 
   claim result or identical(storage, old storage)
 
-  prove if is_sound { are_chained(@trials, @undos, storage.groups) }
+  prove if is_sound { are_chained(@trials, @entries, storage.groups) }
   length = @length()
   trial = @trials.pop() else return false
   prove if is_sound {
-    trial.records(@undos[trial.start..], storage.groups)
-      and are_chained(@trials, @undos[..trial.start], trial.was)
+    trial.records(@entries[trial.start..], storage.groups)
+      and are_chained(@trials, @entries[..trial.start], trial.was)
   }
 
   spec began = trial.was
-  if take trial.saved is some(saved) {
-    storage.restore(saved.groups)
+  if take trial.snapshot is some(snapshot) {
+    storage.restore(snapshot.groups)
   } else {
-    rewind(edit storage, @undos[trial.start..], trial.was)
+    rewind(edit storage, @entries[trial.start..], trial.was)
   }
 
-  @undos.truncate(trial.start)
-  @release_spare_memory(length)
+  if @trials.is_empty() {
+    self = Journal.new()
+  } else {
+    @entries.truncate(trial.start)
+    @release_spare_memory(length)
+  }
+
   proof if is_sound {
     prove storage.groups.has_same_members(began)
     storage.groups.same_members_weigh_the_same(began)
@@ -243,15 +279,12 @@ pub fn Journal.roll_back(edit self, edit storage: Storage<K>) -> Bool {
 
 // Otherwise a trial that stays open would hold on to the memory of those that ended inside it.
 fn Journal.release_spare_memory(edit self, earlier_length: Size) {
-  claim identical(@trials, old @trials) and identical(@undos, old @undos)
+  claim identical(@trials, old @trials) and identical(@entries, old @entries)
 
   @peak = max(@peak, earlier_length)
-  if @trials.is_empty() {
-    // New lists give the memory back, where cleared ones would hold on to it.
-    self = Journal.new()
-  } else if @peak > few and @length() < @peak / 4 {
+  if @peak > small_journal and @length() < @peak / 4 {
     @trials.shrink_to_fit()
-    @undos.shrink_to_fit()
+    @entries.shrink_to_fit()
     @peak = @length()
   }
 }
@@ -264,15 +297,15 @@ pub fn Journal.changes(self, storage: Storage<K>) -> List<Change<K>> {
   claim if is_sound { lists_differences(result, was, storage.groups) }
 
   start = @trials.last()?.start else return []
-  prove if is_sound { are_chained(@trials, @undos, storage.groups) }
-  prove if is_sound { covers(@undos[start..], was, storage.groups) }
+  prove if is_sound { are_chained(@trials, @entries, storage.groups) }
+  prove if is_sound { covers(@entries[start..], was, storage.groups) }
   var seen = Set<K>(), changes = List<Change<K>>()
-  for at in start..@undos.size {
+  for at in start..@entries.size {
     invariant if is_sound { are_differences(changes, was, storage.groups) }
     invariant every change in changes { seen.has(change.key) }
     invariant if is_sound {
       every key: K {
-        seen.has(key) == (first_undo(@undos[start..at], key) is not none)
+        seen.has(key) == (first_entry(@entries[start..at], key) is not none)
       }
     }
 
@@ -284,15 +317,15 @@ pub fn Journal.changes(self, storage: Storage<K>) -> List<Change<K>> {
       }
     }
 
-    undo = @undos[at]
-    prove identical(@undos[start..at + 1][..at - start], @undos[start..at])
-    prove identical(@undos[start..at + 1] + @undos[at + 1..], @undos[start..])
-    proof first_undo_of_both(@undos[start..at + 1], @undos[at + 1..], undo.key)
+    entry = @entries[at]
+    prove identical(@entries[start..at + 1][..at - start], @entries[start..at])
+    prove identical(@entries[start..at + 1] + @entries[at + 1..], @entries[start..])
+    proof first_entry_of_both(@entries[start..at + 1], @entries[at + 1..], entry.key)
 
-    // Only a key's first undo has the weight that it began with.
-    if not seen.add(undo.key) { continue }
-    (before, after) = (undo.standing?.weight, storage.get(undo.key))
-    if before != after { changes.push(Change { key: undo.key, before, after }) }
+    // Only a key's first entry has the weight that it began with.
+    if not seen.add(entry.key) { continue }
+    (before, after) = (entry.standing?.weight, storage.get(entry.key))
+    if before != after { changes.push(Change { key: entry.key, before, after }) }
   }
 
   changes

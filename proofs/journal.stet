@@ -6,7 +6,7 @@ part of journal
 pub spec fn Journal.is_history_of(self, now: Groups<K>) -> Bool {
   opaque
 
-  are_chained(@trials, @undos, now) and every trial in @trials { trial.has_true_copy() }
+  are_chained(@trials, @entries, now) and every trial in @trials { trial.has_true_snapshot() }
 }
 
 // What the journal's methods rely on and keep, given the whole storage and not just its groups.
@@ -14,89 +14,91 @@ pub spec fn Journal.is_sound_with(self, now: Storage<K>) -> Bool {
   now.is_valid() and @is_history_of(now.groups)
 }
 
-// If a trial has saved a copy of the storage, that's of the storage as it was when it began.
-spec fn Trial.has_true_copy(self) -> Bool {
-  if @saved is some(saved) { saved.is_valid() and saved.groups.has_same_members(@was) }
+// If a trial has a snapshot, that's of the storage as it was when it began.
+spec fn Trial.has_true_snapshot(self) -> Bool {
+  if @snapshot is some(snapshot) {
+    snapshot.is_valid() and snapshot.groups.has_same_members(@was)
+  }
 }
 
 // The newest trial records how the groups came to be as they are, and the others how they came to
 // be as they were when it began.
 spec fn are_chained<K: Key + Hashable + Copy + Owned>(
   trials: [Trial<K>],
-  undos: [Undo<K>],
+  entries: [Entry<K>],
   now: Groups<K>,
 ) -> Bool {
   decreases trials.size
 
   trial = trials.last() else return true
-  trial.start <= undos.size
-    and trial.records(undos[trial.start..], now)
-    and are_chained(trials[..trials.size - 1], undos[..trial.start], trial.was)
+  trial.start <= entries.size
+    and trial.records(entries[trial.start..], now)
+    and are_chained(trials[..trials.size - 1], entries[..trial.start], trial.was)
 }
 
-// With these undos, a trial can list its changes, and can take the groups back to its beginning.
-spec fn Trial.records(self, undos: [Undo<K>], now: Groups<K>) -> Bool {
+// With these entries, a trial can list its changes, and can take the groups back to its beginning.
+spec fn Trial.records(self, entries: [Entry<K>], now: Groups<K>) -> Bool {
   opaque
 
   @was.is_well_formed()
-    and covers(undos, @was, now)
-    and (@saved is not none or retraces(undos, @was, now))
+    and covers(entries, @was, now)
+    and (@is_condensed() or retraces(entries, @was, now))
 }
 
-// This trial is sound, and these undos of its own lead to where a sound inner one began.
-spec fn Trial.comes_before(self, undos: [Undo<K>], inner: Trial<K>) -> Bool {
-  @records(undos, inner.was)
-    and @has_true_copy()
+// This trial is sound, and these entries of its own lead to where a sound inner one began.
+spec fn Trial.comes_before(self, entries: [Entry<K>], inner: Trial<K>) -> Bool {
+  @records(entries, inner.was)
+    and @has_true_snapshot()
     and inner.was.is_well_formed()
-    and inner.has_true_copy()
+    and inner.has_true_snapshot()
 }
 
-// A key's first undo has the weight that it began with, and a key that has none hasn't changed.
-spec fn covers<K: Owned + Copy>(undos: [Undo<K>], was: Groups<K>, now: Groups<K>) -> Bool {
+// A key's first entry has the weight that it began with, and a key that has none hasn't changed.
+spec fn covers<K: Owned + Copy>(entries: [Entry<K>], was: Groups<K>, now: Groups<K>) -> Bool {
   opaque
 
   every key: K {
     was.weight_of(key)
-      == if first_undo(undos, key) is some(undo) {
-        undo.standing?.weight
+      == if first_entry(entries, key) is some(entry) {
+        entry.standing?.weight
       } else {
         now.weight_of(key)
       }
   }
 }
 
-spec fn first_undo<K: Owned + Copy>(undos: [Undo<K>], key: K) -> Undo<K>? {
-  decreases undos.size
+spec fn first_entry<K: Owned + Copy>(entries: [Entry<K>], key: K) -> Entry<K>? {
+  decreases entries.size
 
-  undo = try undos.last()
-  if first_undo(undos[..undos.size - 1], key) is some(earlier) { return earlier }
-  if identical(undo.key, key) { undo } else { none }
+  entry = try entries.last()
+  if first_entry(entries[..entries.size - 1], key) is some(earlier) { return earlier }
+  if identical(entry.key, key) { entry } else { none }
 }
 
-// Each undo is one change away from the next, so undoing them all leads from `now` back to `was`.
-spec fn retraces<K: Owned + Copy>(undos: [Undo<K>], was: Groups<K>, now: Groups<K>) -> Bool {
-  decreases undos.size
+// Each entry is one change away from the next, so undoing them all leads from `now` back to `was`.
+spec fn retraces<K: Owned + Copy>(entries: [Entry<K>], was: Groups<K>, now: Groups<K>) -> Bool {
+  decreases entries.size
 
-  undo = undos.last() else return now.has_same_members(was)
-  can_undo(now, undo.key, undo.standing, undo.was)
-    and retraces(undos[..undos.size - 1], was, undo.was)
+  entry = entries.last() else return now.has_same_members(was)
+  can_undo(now, entry.key, entry.standing, entry.was)
+    and retraces(entries[..entries.size - 1], was, entry.was)
 }
 
 // The slots that members keep make no difference to `retraces`.
 proof fn retraces_too<K: Owned + Copy>(
-  undos: [Undo<K>],
+  entries: [Entry<K>],
   was: Groups<K>,
   like: Groups<K>,
   now: Groups<K>,
 ) {
-  require retraces(undos, was, like),
+  require retraces(entries, was, like),
     like.is_well_formed(),
     now.is_well_formed(),
     now.has_same_members(like)
-  claim retraces(undos, was, now)
+  claim retraces(entries, was, now)
 
-  if undos.last() is some(undo) {
-    now.is_result_too(undo.was, like, undo.was, undo.key, standing_in(like, undo.key)?.weight)
+  if entries.last() is some(entry) {
+    now.is_result_too(entry.was, like, entry.was, entry.key, standing_in(like, entry.key)?.weight)
   } else {
     prove like.has_same_members(was)
     prove now.has_same_members(was)
@@ -104,8 +106,8 @@ proof fn retraces_too<K: Owned + Copy>(
 }
 
 proof fn retraces_both<K: Owned + Copy>(
-  earlier: [Undo<K>],
-  later: [Undo<K>],
+  earlier: [Entry<K>],
+  later: [Entry<K>],
   was: Groups<K>,
   between: Groups<K>,
   now: Groups<K>,
@@ -115,26 +117,26 @@ proof fn retraces_both<K: Owned + Copy>(
   claim retraces(earlier + later, was, now)
   decreases later.size
 
-  if later.last() is some(undo) {
-    retraces_both(earlier, later[..later.size - 1], was, between, undo.was)
+  if later.last() is some(entry) {
+    retraces_both(earlier, later[..later.size - 1], was, between, entry.was)
   } else {
     retraces_too(earlier, was, between, now)
   }
 }
 
-proof fn first_undo_of_both<K: Owned + Copy>(earlier: [Undo<K>], later: [Undo<K>], key: K) {
+proof fn first_entry_of_both<K: Owned + Copy>(earlier: [Entry<K>], later: [Entry<K>], key: K) {
   claim identical(
-    first_undo(earlier + later, key),
-    first_undo(earlier, key) else first_undo(later, key),
+    first_entry(earlier + later, key),
+    first_entry(earlier, key) else first_entry(later, key),
   )
   decreases later.size
 
-  if later.size > 0 { first_undo_of_both(earlier, later[..later.size - 1], key) }
+  if later.size > 0 { first_entry_of_both(earlier, later[..later.size - 1], key) }
 }
 
 proof fn covers_both<K: Owned + Copy>(
-  earlier: [Undo<K>],
-  later: [Undo<K>],
+  earlier: [Entry<K>],
+  later: [Entry<K>],
   was: Groups<K>,
   between: Groups<K>,
   now: Groups<K>,
@@ -144,33 +146,34 @@ proof fn covers_both<K: Owned + Copy>(
 
   prove every key: K {
     identical(
-      first_undo(earlier + later, key),
-      first_undo(earlier, key) else first_undo(later, key),
+      first_entry(earlier + later, key),
+      first_entry(earlier, key) else first_entry(later, key),
     )
   } by {
-    first_undo_of_both(earlier, later, key)
+    first_entry_of_both(earlier, later, key)
   }
 }
 
-proof fn Trial.records_one_more(self, undos: [Undo<K>], undo: Undo<K>, now: Groups<K>) {
-  require @records(undos, undo.was), can_undo(now, undo.key, undo.standing, undo.was)
-  claim @records(undos + [undo], now)
+proof fn Trial.records_one_more(self, entries: [Entry<K>], entry: Entry<K>, now: Groups<K>) {
+  require @records(entries, entry.was), can_undo(now, entry.key, entry.standing, entry.was)
+  claim @records(entries + [entry], now)
 
-  covers_both(undos, [undo], @was, undo.was, now)
+  covers_both(entries, [entry], @was, entry.was, now)
 }
 
 proof fn Journal.follows_begin(self, earlier: Journal<K>, now: Groups<K>) {
-  require earlier.is_history_of(now), now.is_well_formed(), identical(@undos, earlier.undos)
+  require earlier.is_history_of(now), now.is_well_formed(), identical(@entries, earlier.entries)
   require @trials.last() is some(trial)
     and identical(@trials, earlier.trials + [trial])
     and identical(trial.was, now)
-    and trial.start == @undos.size
-    and trial.saved is none
+    and trial.start == @entries.size
+    and not trial.is_condensed()
   claim @is_history_of(now)
 
   prove identical(@trials[..@trials.size - 1], earlier.trials)
-  prove identical(@undos[..@undos.size], earlier.undos)
-  prove covers(@undos[@undos.size..], now, now) and retraces(@undos[@undos.size..], now, now)
+  prove identical(@entries[..@entries.size], earlier.entries)
+  prove covers(@entries[@entries.size..], now, now)
+    and retraces(@entries[@entries.size..], now, now)
 }
 
 proof fn Journal.newest_two_are_chained(self, now: Groups<K>) {
@@ -178,19 +181,19 @@ proof fn Journal.newest_two_are_chained(self, now: Groups<K>) {
 
   require @is_history_of(now), @trials.size > 1
 
-  claim outer.start <= inner.start <= @undos.size
-  claim outer.comes_before(@undos[outer.start..inner.start], inner)
-  claim inner.records(@undos[inner.start..], now)
-  claim are_chained(@trials[..@trials.size - 2], @undos[..outer.start], outer.was)
+  claim outer.start <= inner.start <= @entries.size
+  claim outer.comes_before(@entries[outer.start..inner.start], inner)
+  claim inner.records(@entries[inner.start..], now)
+  claim are_chained(@trials[..@trials.size - 2], @entries[..outer.start], outer.was)
 
-  prove are_chained(@trials, @undos, now)
-  prove are_chained(@trials[..@trials.size - 1], @undos[..inner.start], inner.was)
-  prove identical(@undos[..inner.start][outer.start..], @undos[outer.start..inner.start])
-  prove identical(@undos[..inner.start][..outer.start], @undos[..outer.start])
+  prove are_chained(@trials, @entries, now)
+  prove are_chained(@trials[..@trials.size - 1], @entries[..inner.start], inner.was)
+  prove identical(@entries[..inner.start][outer.start..], @entries[outer.start..inner.start])
+  prove identical(@entries[..inner.start][..outer.start], @entries[..outer.start])
   prove identical(@trials[..@trials.size - 1][..@trials.size - 2], @trials[..@trials.size - 2])
 }
 
-// The two newest trials have become one, which has a copy if either of them had.
+// The two newest trials have become one, which has a snapshot if either of them had.
 proof fn Journal.follows_keep(self, earlier: Journal<K>, now: Groups<K>) {
   spec last = @trials.size - 1
   spec (merged, outer, inner) = (@trials[last], earlier.trials[last], earlier.trials[last + 1])
@@ -199,32 +202,32 @@ proof fn Journal.follows_keep(self, earlier: Journal<K>, now: Groups<K>) {
     earlier.trials.size == last + 2,
     earlier.is_history_of(now),
     now.is_well_formed()
-  require identical(@undos, earlier.undos), identical(@trials[..last], earlier.trials[..last])
-  require merged.start == outer.start, identical(merged.was, outer.was), merged.has_true_copy()
-  require (merged.saved is none) == (outer.saved is none and inner.saved is none)
+  require identical(@entries, earlier.entries), identical(@trials[..last], earlier.trials[..last])
+  require merged.start == outer.start, identical(merged.was, outer.was), merged.has_true_snapshot()
+  require merged.is_condensed() == (outer.is_condensed() or inner.is_condensed())
 
   claim @is_history_of(now)
 
   earlier.newest_two_are_chained(now)
-  (own, kept) = (@undos[outer.start..inner.start], @undos[inner.start..])
+  (own, kept) = (@entries[outer.start..inner.start], @entries[inner.start..])
   covers_both(own, kept, outer.was, inner.was, now)
-  if merged.saved is none { retraces_both(own, kept, outer.was, inner.was, now) }
-  prove identical(@undos[outer.start..], own + kept)
-  prove merged.records(@undos[outer.start..], now)
-  prove every trial in @trials[..last] { trial.has_true_copy() }
+  if not merged.is_condensed() { retraces_both(own, kept, outer.was, inner.was, now) }
+  prove identical(@entries[outer.start..], own + kept)
+  prove merged.records(@entries[outer.start..], now)
+  prove every trial in @trials[..last] { trial.has_true_snapshot() }
 }
 
 proof fn Journal.follows_change(self, earlier: Journal<K>, was: Groups<K>, now: Groups<K>) {
   require earlier.is_history_of(was), identical(@trials, earlier.trials)
-  require @undos.last() is some(undo)
-    and identical(@undos, earlier.undos + [undo])
-    and identical(undo.was, was)
-    and can_undo(now, undo.key, undo.standing, was)
+  require @entries.last() is some(entry)
+    and identical(@entries, earlier.entries + [entry])
+    and identical(entry.was, was)
+    and can_undo(now, entry.key, entry.standing, was)
   claim @is_history_of(now)
 
-  if @trials.last() is some(trial) and @undos.last() is some(undo) {
-    prove are_chained(@trials, earlier.undos, was)
-    trial.records_one_more(earlier.undos[trial.start..], undo, now)
+  if @trials.last() is some(trial) and @entries.last() is some(entry) {
+    prove are_chained(@trials, earlier.entries, was)
+    trial.records_one_more(earlier.entries[trial.start..], entry, now)
   }
 }
 
@@ -234,10 +237,10 @@ pub proof fn Journal.is_still_history_of(self, was: Groups<K>, now: Groups<K>) {
   claim @is_history_of(now)
 
   if @trials.last() is some(trial) {
-    prove trial.records(@undos[trial.start..], was)
+    prove trial.records(@entries[trial.start..], was)
     now.same_members_weigh_the_same(was)
-    prove covers(@undos[trial.start..], trial.was, now)
-    if trial.saved is none { retraces_too(@undos[trial.start..], trial.was, was, now) }
+    prove covers(@entries[trial.start..], trial.was, now)
+    if not trial.is_condensed() { retraces_too(@entries[trial.start..], trial.was, was, now) }
   }
 }
 
