@@ -138,33 +138,32 @@ fn Journal.condense(edit self, storage: Storage<K>) {
     trial.snapshot = Box.of(snapshot)
   }
 
-  firsts = first_of_each_key(@entries[trial.start..])
+  firsts = collect_firsts(@entries[trial.start..], entry => some(entry))
+  proof firsts_are_first(@entries[trial.start..])
   trial.keys_to_condense = max(trial.keys_to_condense, firsts.size)
   prove if is_sound { trial.records(firsts, storage.groups) }
   @entries.truncate(trial.start)
   @entries.append(firsts)
 }
 
-fn first_of_each_key<K: Key + Copy + Owned>(entries: [Entry<K>]) -> List<Entry<K>> {
-  claim every key: K {
-    identical(first_entry(result, key), first_entry(entries, key))
-  }
+// Goes through the first entry of each key, in order, and collects what `make` gives for it.
+inline fn collect_firsts<K: Key + Copy + Owned, T: Owned>(
+  entries: [Entry<K>],
+  make: pure fn(Entry<K>) -> T?,
+) -> List<T> {
+  claim identical(result, firsts_of(entries).filter_map(entry => make(entry)))
 
-  var seen = Set<K>(), firsts = List<Entry<K>>()
+  var seen = Set<K>(), made = List<T>()
   for at, entry in entries {
-    // So far, each key has the same first entry in both lists.
-    invariant every key: K {
-      identical(first_entry(firsts, key), first_entry(entries[..at], key))
-    }
-
+    invariant identical(made, firsts_of(entries[..at]).filter_map(each => make(each)))
     invariant every key: K {
       seen.has(key) == (first_entry(entries[..at], key) is not none)
     }
 
-    if seen.add(entry.key) { firsts.push(entry) }
+    if seen.add(entry.key) and make(entry) is some(item) { made.push(item) }
   }
 
-  firsts
+  made
 }
 
 // Undoes these changes, which have to be all of the latest ones.
@@ -299,33 +298,16 @@ pub fn Journal.changes(self, storage: Storage<K>) -> List<Change<K>> {
   start = @trials.last()?.start else return []
   prove if is_sound { are_chained(@trials, @entries, storage.groups) }
   prove if is_sound { covers(@entries[start..], was, storage.groups) }
-  var seen = Set<K>(), changes = List<Change<K>>()
-  for at in start..@entries.size {
-    invariant if is_sound { are_differences(changes, was, storage.groups) }
-    invariant every change in changes { seen.has(change.key) }
-    invariant if is_sound {
-      every key: K {
-        seen.has(key) == (first_entry(@entries[start..at], key) is not none)
-      }
-    }
 
-    invariant if is_sound {
-      every key: K {
-        if seen.has(key) and storage.groups.weight_of(key) != was.weight_of(key) {
-          any change in changes { identical(change.key, key) }
-        }
-      }
-    }
-
-    entry = @entries[at]
-    prove identical(@entries[start..at + 1][..at - start], @entries[start..at])
-    prove identical(@entries[start..at + 1] + @entries[at + 1..], @entries[start..])
-    proof first_entry_of_both(@entries[start..at + 1], @entries[at + 1..], entry.key)
-
-    // Only a key's first entry has the weight that it began with.
-    if not seen.add(entry.key) { continue }
+  // Only a key's first entry has the weight that it began with.
+  changes = collect_firsts(@entries[start..], entry => {
     (before, after) = (entry.standing?.weight, storage.get(entry.key))
-    if before != after { changes.push(Change { key: entry.key, before, after }) }
+    if before != after { Change { key: entry.key, before, after } } else { none }
+  })
+
+  proof if is_sound {
+    prove identical(changes, changes_for(firsts_of(@entries[start..]), storage.groups))
+    firsts_list_differences(@entries[start..], was, storage.groups)
   }
 
   changes
