@@ -236,32 +236,30 @@ pub inline fn Groups.move(
 
   @make_room(group_of(weight))
   spec ready = self
-  prove if is_sound { ready.is_valid() and ready.weighs(place, previous) }
-  prove ready.last_place(place.group) == (old self).last_place(place.group)
   edit group = @by_number.own(place.group)
-  prove identical(group, ready.by_number.items()[place.group])
   stored = group.swap_remove(place.position, previous)
   key = (take copy_of_key) else stored
+
+  // For speed, one test covers two rare cases. `release_spare_memory` only needs `<`, but that
+  // would miss a group that's now empty and whose peak is under four.
   if group.members.size <= group.peak / 4 {
     if group.members.is_empty() { @nonempty &= ~(u64(1) << place.group) }
     group.release_spare_memory()
   }
 
-  prove if is_sound { group.has_exact_total() }
-  proof @by_number.follows_edit(ready.by_number, place.group)
   spec between = @by_number
-  prove between.items().sum(each => each.total.value()) == ready.total.value() - previous
-  prove if is_sound { are_valid(between.items()) }
-  prove if is_sound { ready.removal_leaves(place, between.items()) }
-  prove if is_sound { (old self).removal_leaves(place, between.items()) }
-  prove if is_sound { between.items()[group_of(weight)].members.size == position }
+  proof {
+    between.follows_edit(ready.by_number, place.group)
+    ready.follows_departure(old self, between.items(), place, previous)
+  }
 
   @total.add(weight - previous)
   @nonempty |= u64(1) << group_of(weight)
   @by_number.own(group_of(weight)).push(key, weight, slot)
-  proof @by_number.follows_edit(between, group_of(weight))
-  prove if is_sound { @by_number.get(group_of(weight)).has_exact_total() }
-  prove if is_sound { are_valid(@by_number.items()) }
+  proof {
+    @by_number.follows_edit(between, group_of(weight))
+    follows_arrival(between.items(), @by_number.items(), weight)
+  }
 }
 
 pub fn Groups.release_spare_memory(edit self, number: GroupNumber) {

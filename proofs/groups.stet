@@ -20,6 +20,13 @@ spec fn are_valid<K: Owned + Copy>(all: [Group<K>]) -> Bool {
   }
 }
 
+// This is the claim on Groups that each member is in the group for its weight, for the same use.
+spec fn are_grouped_by_weight<K: Owned + Copy>(all: [Group<K>]) -> Bool {
+  every number, group in all {
+    every member in group.members { member.weight().bit_width() == number }
+  }
+}
+
 pub spec fn Group.has_exact_total(self) -> Bool {
   @total.value() == @members.sum(member => member.weight())
 }
@@ -153,6 +160,63 @@ spec fn Groups.removal_leaves(self, removed: Place, left: [Group<K>]) -> Bool {
   left.size == group_count and every place: Place {
     identical(left[place.group].members.get(place.position), @at_after_removal(removed, place))
   }
+}
+
+// The first half of a move. These groups hold the same as `start`, and `left` is what they become
+// once the member at `removed` has been swapped out.
+proof fn Groups.follows_departure(
+  self,
+  start: Groups<K>,
+  left: [Group<K>],
+  removed: Place,
+  weight: Weight,
+) {
+  spec (was, now) = (@by_number.items()[removed.group], left[removed.group])
+
+  require @holds_the_same_as(start), left.size == group_count
+  require identical(left, @by_number.items().with_item_at(removed.group, now))
+  require now.total.value() == was.total.value() - weight
+  require removed.position < was.members.size, now.members.size == was.members.size - 1
+  require every position, member in now.members {
+    identical(
+      member,
+      was.members[if position == removed.position { now.members.size } else { position }],
+    )
+  }
+
+  require if was.has_exact_total() and was.members[removed.position].weight() == weight {
+    now.has_exact_total()
+  }
+
+  claim left.sum(group => group.total.value()) == @total.value() - weight
+  claim left.sum(group => group.members.size) == @size - 1
+  claim are_grouped_by_weight(left)
+  claim every number in 0..group_count {
+    number == removed.group
+      or left[number].members.size == start.by_number.items()[number].members.size
+  }
+
+  claim if start.is_valid() and start.weighs(removed, weight) {
+    are_valid(left) and start.removal_leaves(removed, left)
+  }
+
+  prove @last_place(removed.group) == start.last_place(removed.group)
+  prove if start.is_valid() { @is_valid() and @removal_leaves(removed, left) }
+}
+
+// The second half of a move, in which one group gains a member of this weight.
+proof fn follows_arrival<K: Owned + Copy>(was: [Group<K>], now: [Group<K>], weight: Weight) {
+  spec number = group_of(weight)
+
+  require was.size == group_count, now.size == group_count, are_grouped_by_weight(was)
+  require identical(now, was.with_item_at(number, now[number]))
+  require now[number].members.last() is some(member)
+    and member.weight() == weight
+    and identical(now[number].members, was[number].members + [member])
+  require if was[number].has_exact_total() { now[number].has_exact_total() }
+
+  claim are_grouped_by_weight(now)
+  claim if are_valid(was) and was[number].members.size < position_count { are_valid(now) }
 }
 
 pub proof fn Groups.removal_loses_one_key(self, was: Groups<K>, removed: Place, key: K) {
