@@ -70,7 +70,7 @@ first_block() {
 }
 
 # The README's examples print what the README says.
-for heading in Trials 'Saving and resuming'; do
+for heading in 'Running a simulation' Trials 'Saving and resuming'; do
   first_block "$heading" stet > src/main.stet
   stet run > printed.txt
   first_block "$heading" text | diff - printed.txt
