@@ -1,6 +1,7 @@
 // Checks that a trial which stays open for millions of changes is small and exact.
 
-import ./helpers { check, draw_alike, listed, map_of, million, numbered, visited, within_memory }
+import ./helpers { check, million, within_memory }
+import ./maps { draw_alike, listed, map_of, numbered, visited }
 
 // A program that makes just these calls has to stay under 20 MB, and this leaves plenty to spare.
 const memory_limit = million

@@ -2,7 +2,8 @@
 
 import drawmap { DrawMap }
 import random
-import ./helpers { check, draw_alike, map_of, million, name_of, numbered, within_time }
+import ./helpers { check, million, name_of, within_time }
+import ./maps { draw_alike, listed, map_of, numbered }
 
 fn first_weight(number: Int) -> Int { number % 1_000 }
 
@@ -78,7 +79,7 @@ fn keep_nested_trials_of_passing_keys() {
   }
 
   while map.depth() > 1 { map.keep() }
-  check(map.changes().is_empty(), "keys that came and went aren't listed")
+  check(listed(map).is_empty(), "keys that came and went aren't listed")
   map.roll_back()
   check(map.size() == 1 and map.total() == 1, "the size and total are back")
 }

@@ -2,7 +2,7 @@
 
 import drawmap { DrawMap, Hashable }
 import random
-import /test/helpers { listed, map_of, numbered }
+import /test/maps { listed, map_of, numbered }
 import ./fixtures { heaviest, letters, weather }
 import ./frequencies { expect_shares, many_draws, weight_mixes }
 

@@ -1,7 +1,7 @@
 // A draw only gives a key that has weight, with a chance of that weight over the total.
 
 import random
-import /test/helpers { map_of, numbered }
+import /test/maps { map_of, numbered }
 import ./fixtures { heaviest }
 import ./frequencies { expect_shares, many_draws, weight_mixes }
 

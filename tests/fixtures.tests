@@ -2,7 +2,7 @@
 
 import drawmap { DrawMap, Hashable }
 import random
-import /test/helpers { draw_alike, map_of, visited }
+import /test/maps { draw_alike, map_of, visited }
 
 pub const heaviest = Int.max_value()
 

@@ -1,7 +1,8 @@
 // The groups give back the memory of members that have left, and a small map stays small.
 
 import drawmap { DrawMap, Weight, expect_sound }
-import /test/helpers { numbered, within_memory }
+import /test/helpers { within_memory }
+import /test/maps { numbered }
 
 // One full array of these members takes about 100 KB, so one in every group would take 6 MB.
 test "weights that drift through every group leave no memory behind" {

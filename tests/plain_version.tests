@@ -3,7 +3,7 @@
 import drawmap { DrawMap, Hashable, expect_sound }
 import random { Rng }
 import /plain { PlainMap }
-import /test/helpers { listed, visited }
+import /test/maps { listed, visited }
 import ./fixtures { Colliding, SmallKey }
 import ./steps { Answer, Odds, Step, Width, play, random_step }
 

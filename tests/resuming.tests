@@ -2,7 +2,7 @@
 
 import drawmap { DrawMap, Hashable }
 import random
-import /test/helpers { draw_alike, listed, map_of, visited }
+import /test/maps { draw_alike, listed, map_of, visited }
 import ./fixtures { Colliding, SmallKey, expect_same_answers, weather }
 import ./steps { Answer, Odds, Width, play_inside, random_step }
 

@@ -1,7 +1,7 @@
 // The index has the room that was asked for, and only grows when new keys need it to.
 
 import drawmap { expect_sound, has_room }
-import /test/helpers { numbered }
+import /test/maps { numbered }
 
 test "reserve makes room beside the keys that are there, and removals don't take it away" {
   (present, more) = (each(0, 6, 700), each(1, 7, 100, 5_000))

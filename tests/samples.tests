@@ -1,7 +1,7 @@
 // A sample has no repeats, and each of its draws is among the keys that are left.
 
 import random
-import /test/helpers { numbered }
+import /test/maps { numbered }
 import ./fixtures { heaviest }
 import ./frequencies { expect_frequency, many_draws }
 

@@ -1,7 +1,8 @@
 // An open trial doesn't keep growing, and one that has ended gives its memory back.
 
 import drawmap { DrawMap, Weight, has_room }
-import /test/helpers { numbered, visited, within_memory }
+import /test/helpers { within_memory }
+import /test/maps { numbered, visited }
 import ./fixtures { SmallKey }
 import ./steps { Step, play_inside, with_key }
 

@@ -2,7 +2,7 @@
 
 import drawmap { DrawMap }
 import random
-import /test/helpers { listed, numbered, visited }
+import /test/maps { listed, numbered, visited }
 import ./fixtures { expect_same_answers, heaviest, letters, weather }
 
 test "a trial's changes are seen and listed until it's rolled back" {

@@ -2,7 +2,7 @@
 
 import drawmap { DrawMap }
 import random
-import /test/helpers { map_of, visited }
+import /test/maps { map_of, visited }
 import ./fixtures { heaviest }
 
 test "a key has its latest weight until it's removed" {
