@@ -150,7 +150,6 @@ fn Groups.start_using(edit self, number: GroupNumber) {
   } else {
     donor = idle.bit_width() - 1
     prove has_bit(idle, donor)
-    prove not has_bit(@nonempty, donor)
     prove @by_number.items()[donor].members.size == 0
     @by_number.hand_over(donor, number)
     prove every n in 0..group_count {

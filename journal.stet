@@ -127,7 +127,6 @@ fn Journal.condense(edit self, storage: Storage<K>) {
 
   prove if is_sound { are_chained(@trials, @entries, storage.groups) }
   edit trial = @trials[@trials.size - 1]
-  prove if is_sound { trial.records(@entries[trial.start..], storage.groups) }
   if not trial.is_condensed() {
     var snapshot = storage.compact_copy()
     proof if is_sound {

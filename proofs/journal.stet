@@ -134,9 +134,6 @@ proof fn retraces_too<K: Owned + Copy>(
 
   if entries.last() is some(entry) {
     now.is_result_too(entry.was, like, entry.was, entry.key, standing_in(like, entry.key)?.weight)
-  } else {
-    prove like.has_same_members(was)
-    prove now.has_same_members(was)
   }
 }
 
@@ -193,6 +190,7 @@ proof fn Trial.records_one_more(self, entries: [Entry<K>], entry: Entry<K>, now:
   require @records(entries, entry.was), can_undo(now, entry.key, entry.standing, entry.was)
   claim @records(entries + [entry], now)
 
+  // The new entry covers its own change, and the earlier ones cover the rest.
   covers_both(entries, [entry], @was, entry.was, now)
 }
 
@@ -206,7 +204,6 @@ proof fn Journal.follows_begin(self, earlier: Journal<K>, now: Groups<K>) {
   claim @is_history_of(now)
 
   prove identical(@trials[..@trials.size - 1], earlier.trials)
-  prove identical(@entries[..@entries.size], earlier.entries)
   prove covers(@entries[@entries.size..], now, now)
     and retraces(@entries[@entries.size..], now, now)
 }
@@ -222,10 +219,6 @@ proof fn Journal.newest_two_are_chained(self, now: Groups<K>) {
   claim are_chained(@trials[..@trials.size - 2], @entries[..outer.start], outer.was)
 
   prove are_chained(@trials, @entries, now)
-  prove are_chained(@trials[..@trials.size - 1], @entries[..inner.start], inner.was)
-  prove identical(@entries[..inner.start][outer.start..], @entries[outer.start..inner.start])
-  prove identical(@entries[..inner.start][..outer.start], @entries[..outer.start])
-  prove identical(@trials[..@trials.size - 1][..@trials.size - 2], @trials[..@trials.size - 2])
 }
 
 // The two newest trials have become one, which has a snapshot if either of them had.
@@ -247,7 +240,6 @@ proof fn Journal.follows_keep(self, earlier: Journal<K>, now: Groups<K>) {
   (own, kept) = (@entries[outer.start..inner.start], @entries[inner.start..])
   covers_both(own, kept, outer.was, inner.was, now)
   if not merged.is_condensed() { retraces_both(own, kept, outer.was, inner.was, now) }
-  prove identical(@entries[outer.start..], own + kept)
   prove merged.records(@entries[outer.start..], now)
   prove every trial in @trials[..last] { trial.has_true_snapshot() }
 }
@@ -261,7 +253,6 @@ proof fn Journal.follows_change(self, earlier: Journal<K>, was: Groups<K>, now: 
   claim @is_history_of(now)
 
   if @trials.last() is some(trial) and @entries.last() is some(entry) {
-    prove are_chained(@trials, earlier.entries, was)
     trial.records_one_more(earlier.entries[trial.start..], entry, now)
   }
 }
