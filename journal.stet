@@ -11,6 +11,7 @@
 
 part proofs/journal
 
+import hint
 import ./groups { Groups }
 import ./hashing { Hashable }
 import ./places { Weight }
@@ -200,12 +201,13 @@ pub fn Journal.keep(edit self, storage: Storage<K>) -> Bool {
     outer.take_over(@entries[outer.start..inner.start], inner)
     proof if is_sound { @follows_keep(old self, storage.groups) }
     if @is_overgrown(storage.groups.size) { @condense(storage) }
-    @release_spare_memory(length)
   } else {
-    // New lists give the memory back, where cleared ones would hold on to it.
-    self = Journal.new()
+    // The call below drops these anyway. But a journal has to meet its claims whenever it's passed
+    // on, and one is that nothing is recorded outside a trial.
+    @entries.clear()
   }
 
+  @release_spare_memory(length)
   true
 }
 
@@ -259,13 +261,8 @@ pub fn Journal.roll_back(edit self, edit storage: Storage<K>) -> Bool {
     rewind(edit storage, @entries[trial.start..], trial.was)
   }
 
-  if @trials.is_empty() {
-    self = Journal.new()
-  } else {
-    @entries.truncate(trial.start)
-    @release_spare_memory(length)
-  }
-
+  @entries.truncate(trial.start)
+  @release_spare_memory(length)
   proof if is_sound {
     prove storage.groups.has_same_members(began)
     storage.groups.same_members_weigh_the_same(began)
@@ -280,7 +277,10 @@ fn Journal.release_spare_memory(edit self, earlier_length: Size) {
   claim identical(@trials, old @trials) and identical(@entries, old @entries)
 
   @peak = max(@peak, earlier_length)
-  if @peak > small_journal and @length() < @peak / 4 {
+  if @trials.is_empty() {
+    // New lists give the memory back, where cleared ones would hold on to it.
+    self = Journal.new()
+  } else if @peak > small_journal and @length() < @peak / 4 {
     @trials.shrink_to_fit()
     @entries.shrink_to_fit()
     @peak = @length()
@@ -294,6 +294,8 @@ pub fn Journal.changes(self, storage: Storage<K>) -> List<Change<K>> {
 
   claim if is_sound { lists_differences(result, was, storage.groups) }
 
+  // This looks small enough to inline, but would crowd hotter code out of a caller's loop.
+  hint.no_inline()
   start = @trials.last()?.start else return []
   prove if is_sound { are_chained(@trials, @entries, storage.groups) }
   prove if is_sound { covers(@entries[start..], was, storage.groups) }
