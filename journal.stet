@@ -11,7 +11,6 @@
 
 part proofs/journal
 
-import hint
 import ./groups { Groups }
 import ./hashing { Hashable }
 import ./places { Weight }
@@ -138,32 +137,34 @@ fn Journal.condense(edit self, storage: Storage<K>) {
     trial.snapshot = Box.of(snapshot)
   }
 
-  firsts = collect_firsts(@entries[trial.start..], entry => some(entry))
-  proof firsts_are_first(@entries[trial.start..])
+  firsts = first_of_each_key(@entries[trial.start..])
   trial.keys_to_condense = max(trial.keys_to_condense, firsts.size)
   prove if is_sound { trial.records(firsts, storage.groups) }
   @entries.truncate(trial.start)
   @entries.append(firsts)
 }
 
-// Goes through the first entry of each key, in order, and collects what `make` gives for it.
-inline fn collect_firsts<K: Key + Copy + Owned, T: Owned>(
-  entries: [Entry<K>],
-  make: pure fn(Entry<K>) -> T?,
-) -> List<T> {
-  claim identical(result, firsts_of(entries).filter_map(entry => make(entry)))
+// Returns the first entry of each key, in order. For speed, `changes` has its own such loop.
+fn first_of_each_key<K: Key + Copy + Owned>(entries: [Entry<K>]) -> List<Entry<K>> {
+  claim every key: K {
+    identical(first_entry(result, key), first_entry(entries, key))
+  }
 
-  var seen = Set<K>(), made = List<T>()
+  var seen = Set<K>(), firsts = List<Entry<K>>()
   for at, entry in entries {
-    invariant identical(made, firsts_of(entries[..at]).filter_map(each => make(each)))
+    // So far, each key has the same first entry in both lists.
+    invariant every key: K {
+      identical(first_entry(firsts, key), first_entry(entries[..at], key))
+    }
+
     invariant every key: K {
       seen.has(key) == (first_entry(entries[..at], key) is not none)
     }
 
-    if seen.add(entry.key) and make(entry) is some(item) { made.push(item) }
+    if seen.add(entry.key) { firsts.push(entry) }
   }
 
-  made
+  firsts
 }
 
 // Undoes these changes, which have to be all of the latest ones.
@@ -294,21 +295,39 @@ pub fn Journal.changes(self, storage: Storage<K>) -> List<Change<K>> {
 
   claim if is_sound { lists_differences(result, was, storage.groups) }
 
-  // This looks small enough to inline, but would crowd hotter code out of a caller's loop.
-  hint.no_inline()
   start = @trials.last()?.start else return []
   prove if is_sound { are_chained(@trials, @entries, storage.groups) }
   prove if is_sound { covers(@entries[start..], was, storage.groups) }
 
-  // Only a key's first entry has the weight that it began with.
-  changes = collect_firsts(@entries[start..], entry => {
-    (before, after) = (entry.standing?.weight, storage.get(entry.key))
-    if before != after { Change { key: entry.key, before, after } } else { none }
-  })
+  // This repeats the search in `first_of_each_key`, for speed. Calling that would build a list of
+  // copied keys on the way, and a shared loop that took a closure cost some callers 3% more work.
+  var seen = Set<K>(), changes = List<Change<K>>()
+  for at in start..@entries.size {
+    invariant if is_sound { are_differences(changes, was, storage.groups) }
+    invariant every change in changes { seen.has(change.key) }
+    invariant if is_sound {
+      every key: K {
+        seen.has(key) == (first_entry(@entries[start..at], key) is not none)
+      }
+    }
 
-  proof if is_sound {
-    prove identical(changes, changes_for(firsts_of(@entries[start..]), storage.groups))
-    firsts_list_differences(@entries[start..], was, storage.groups)
+    invariant if is_sound {
+      every key: K {
+        if seen.has(key) and storage.groups.weight_of(key) != was.weight_of(key) {
+          any change in changes { identical(change.key, key) }
+        }
+      }
+    }
+
+    entry = @entries[at]
+    prove identical(@entries[start..at + 1][..at - start], @entries[start..at])
+    prove identical(@entries[start..at + 1] + @entries[at + 1..], @entries[start..])
+    proof first_entry_of_both(@entries[start..at + 1], @entries[at + 1..], entry.key)
+
+    // Only a key's first entry has the weight that it began with.
+    if not seen.add(entry.key) { continue }
+    (before, after) = (entry.standing?.weight, storage.get(entry.key))
+    if before != after { changes.push(Change { key: entry.key, before, after }) }
   }
 
   changes

@@ -75,41 +75,6 @@ spec fn first_entry<K: Owned + Copy>(entries: [Entry<K>], key: K) -> Entry<K>? {
   if identical(entry.key, key) { entry } else { none }
 }
 
-// Returns the entries that are the first of their keys, in order.
-spec fn firsts_of<K: Owned + Copy>(entries: [Entry<K>]) -> [Entry<K>] {
-  decreases entries.size
-
-  entry = entries.last() else return []
-  earlier = entries[..entries.size - 1]
-  if first_entry(earlier, entry.key) is none {
-    firsts_of(earlier) + [entry]
-  } else {
-    firsts_of(earlier)
-  }
-}
-
-// `firsts_of` has each key's first entry once, and no other.
-proof fn firsts_are_first<K: Owned + Copy>(entries: [Entry<K>]) {
-  spec firsts = firsts_of(entries)
-
-  claim every key: K {
-    identical(first_entry(firsts, key), first_entry(entries, key))
-  }
-
-  claim every i, entry in firsts {
-    identical(first_entry(entries, entry.key), some(entry))
-      and every j in 0..i { not identical(firsts[j].key, entry.key) }
-  }
-
-  claim every key: K {
-    first_entry(entries, key) is none or any entry in firsts { identical(entry.key, key) }
-  }
-
-  decreases entries.size
-
-  if entries.size > 0 { firsts_are_first(entries[..entries.size - 1]) }
-}
-
 // Each entry is one change away from the next, so undoing them all leads from `now` back to `was`.
 spec fn retraces<K: Owned + Copy>(entries: [Entry<K>], was: Groups<K>, now: Groups<K>) -> Bool {
   decreases entries.size
@@ -291,54 +256,4 @@ pub spec fn lists_differences<K: Owned + Copy>(
   are_differences(changes, was, now) and every key: K {
     now.weight_of(key) == was.weight_of(key) or any change in changes { identical(change.key, key) }
   }
-}
-
-// Compares the weight in each entry with the one that its key has now.
-spec fn changes_for<K: Owned + Copy>(entries: [Entry<K>], now: Groups<K>) -> [Change<K>] {
-  entries.filter_map(entry => {
-    (before, after) = (entry.standing?.weight, standing_in(now, entry.key)?.weight)
-    if before != after { some(Change { key: entry.key, before, after }) } else { none }
-  })
-}
-
-// Entries of different keys, with the weights that those began with, give just those keys' changes.
-proof fn changes_are_for_entries<K: Owned + Copy>(
-  entries: [Entry<K>],
-  was: Groups<K>,
-  now: Groups<K>,
-) {
-  spec changes = changes_for(entries, now)
-
-  require every i, entry in entries {
-    entry.standing?.weight == was.weight_of(entry.key)
-      and every j in 0..i { not identical(entries[j].key, entry.key) }
-  }
-
-  claim are_differences(changes, was, now)
-  claim every change in changes {
-    any entry in entries { identical(entry.key, change.key) }
-  }
-
-  claim every entry in entries {
-    now.weight_of(entry.key) == was.weight_of(entry.key)
-      or any change in changes { identical(change.key, entry.key) }
-  }
-
-  decreases entries.size
-
-  if entries.size > 0 {
-    changes_are_for_entries(entries[..entries.size - 1], was, now)
-  }
-}
-
-proof fn firsts_list_differences<K: Owned + Copy>(
-  entries: [Entry<K>],
-  was: Groups<K>,
-  now: Groups<K>,
-) {
-  require covers(entries, was, now)
-  claim lists_differences(changes_for(firsts_of(entries), now), was, now)
-
-  firsts_are_first(entries)
-  changes_are_for_entries(firsts_of(entries), was, now)
 }
